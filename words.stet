@@ -1,0 +1,101 @@
+// Splits text into words, and says what lies between each and the one before it. Nothing here
+// depends on case, so a sample and its flattened copy are split alike.
+
+import unicode
+import ./spelling { is_accent }
+
+// `start` and `end` are byte offsets. `key` is what the word is counted and looked up under.
+pub data Word { start: Size, end: Size, key: Text, gap: Gap, starts_line: Bool }
+
+pub type Gap =
+  | space    // The two words are neighbors, and may be a phrase.
+  | pause    // A comma or the like parts them.
+  | aside    // A quote, a bracket or a dash parts them, after which writers may use a capital.
+  | opening  // A sentence, a paragraph or an item of a list begins.
+
+// These endings are left off a word, so that "Alice's" and "I'm" follow "Alice" and "I".
+const contractions: List<Text> = ["s", "m", "d", "ll", "re", "ve"]
+
+const bullets: List<Text> = ["- ", "* ", "+ ", "• "]
+
+pub fn split(text: Str) -> List<Word> {
+  var words = List<Word>(), at = 0, is_heading = false
+  loop {
+    (between, rest) = unicode.split_prefix_where(text[at..], c => not is_word_char(c))
+    if rest.is_empty() { return words }
+
+    starts_line = words.is_empty() or between.has('\n')
+    gap = if words.is_empty() or (starts_line and is_heading) { :opening } else { gap_of(between) }
+    if starts_line { is_heading = is_heading_mark(last_line(between)) }
+
+    written = first_word(rest)
+    stem = without_contraction(written)
+    start = at + between.size
+    words.push(Word { start, end: start + stem.size, key: key_of(stem), gap, starts_line })
+    at = start + written.size
+  }
+}
+
+// Whether a line that begins this way is a heading in Markdown.
+pub fn is_heading_mark(line: Str) -> Bool {
+  line.trim_start().starts_with("#") and line.trim_start().trim_chars("#").starts_with(" ")
+}
+
+pub fn last_line(text: Str) -> Str { text.cut_last('\n').1 else text }
+
+fn is_word_char(c: Char) -> Bool {
+  if Int(c) < 128 { return c is 'a'..='z' | 'A'..='Z' | '0'..='9' }
+  unicode.is_letter(c) or is_accent(c) or unicode.category(c) is :decimal_number | :letter_number
+}
+
+// A mark with a letter on each side is part of the word, as in "O'Brien", "AT&T" or "example.com".
+fn first_word(text: Str) -> Str {
+  var end = 0
+  loop {
+    end += unicode.split_prefix_where(text[end..], is_word_char).0.size
+    (mark, size) = text.bytes.decode_char(end) else break
+    (next, _) = text.bytes.decode_char(end + size) else break
+    if mark is not '\'' | '’' | '.' | '&' | '@' | '_' or not is_word_char(next) { break }
+    end += size
+  }
+
+  text[..end]
+}
+
+fn without_contraction(word: Str) -> Str {
+  (rest, ending) = unicode.split_suffix_where(word, is_word_char)
+  stem = rest.strip_suffix("'") else rest.strip_suffix("’") else return word
+  if contractions.any(known => ending.equals_no_case_ascii(known)) { stem } else { word }
+}
+
+// All numbers share a key, so that "May 5" also teaches "May 12".
+fn key_of(word: Str) -> Text {
+  if word.bytes.all(byte => byte.is_digit() or byte == '.') { return "0" }
+  if word.is_ascii() { return word.lower_ascii() }
+  unicode.nfc(unicode.fold_full(word)).replace("’", "'")
+}
+
+fn gap_of(between: Str) -> Gap {
+  if between == " " or between == "-" { return :space }
+  if starts_block(between) or ends_sentence(between) { return :opening }
+  if between.chars.all(is_transparent) { return :space }
+  if between.chars.all(c => is_transparent(c) or c is ',' | ';' | '/') { :pause } else { :aside }
+}
+
+// Stars and underscores only add emphasis, and "&" joins names.
+fn is_transparent(c: Char) -> Bool { c.is_space() or c is '*' | '_' | '&' }
+
+// A block begins after a line with no words, or with a bullet or a heading's mark.
+fn starts_block(between: Str) -> Bool {
+  if not between.has('\n') { return false }
+  indent = last_line(between).trim_start()
+  between.count("\n") >= 2
+    or is_heading_mark(indent)
+    or bullets.any(bullet => indent.starts_with(bullet))
+}
+
+// The mark needs a space somewhere after it, or ".NET" would begin a sentence.
+fn ends_sentence(between: Str) -> Bool {
+  from_mark = unicode.split_prefix_where(between, c => c is not '.' | '!' | '?').1
+  from_mark.chars.any(c => c.is_space())
+}
