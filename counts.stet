@@ -1,0 +1,48 @@
+// Counts how often each thing was seen in each form. The counts keep no trace of the order in which
+// things were seen, so nothing that's decided from them can depend on it.
+
+import ./spelling { Spelling }
+
+// What a count is about. Each holds the key of a word.
+pub type Topic =
+  | word(Text)        // The word in running text.
+  | discounted(Text)  // The word where its capitals prove little.
+
+// One spelling for each word of a topic.
+pub type Form = List<Spelling>
+
+pub data Sighting { topic: Topic, form: Form }
+
+pub data Count { form: Form, times: Int }
+
+// The forms in which one topic was seen, sorted by form.
+pub type Tally { pub readonly counts: List<Count> = [] }
+
+pub type Counts { tallies: Map<Topic, Tally> = Map() }
+
+Tally is Equal
+Counts is Equal
+
+pub fn Counts.new() -> Counts { Counts {} }
+
+pub fn Counts.add_all(edit self, sightings: [Sighting]) {
+  for sighting in sightings {
+    @tallies.get_or_insert(sighting.topic, Tally {}).add(sighting.form)
+  }
+}
+
+pub fn Counts.get(self, topic: Topic) -> read Tally? { @tallies.get(topic) }
+
+fn Tally.add(edit self, form: Form) {
+  at = @counts.find_where(count => count.form >= form) else @counts.size
+  if at < @counts.size and @counts[at].form == form {
+    @counts[at].times += 1
+  } else {
+    @counts.insert(at, Count { form, times: 1 })
+  }
+}
+
+// The commonest form. A tie goes to the form that sorts first, and lowercase sorts before the rest.
+pub fn Tally.favorite(self) -> read Count {
+  @counts.min_by(count => -count.times) else panic("a tally is only made to count a sighting")
+}
