@@ -13,6 +13,6 @@
 2. The case that my text arrived in makes no difference to the result, or to what is marked.
 3. A phrase that my samples know is spelled their way, whatever its words do elsewhere.
 4. The order in which I supply my samples makes no difference.
-5. However often a word opens a sentence or stands in a heading, that never outvotes how it's
-   written in running text.
+5. However often a word has capitals in a heading or at the start of a sentence, that never outvotes
+   how it's written in running text.
 6. A guess is never passed off as knowledge: a word that my samples don't have is marked.

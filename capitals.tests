@@ -27,10 +27,20 @@ test "other alphabets are restored too" {
 }
 
 test "openings never outvote running text" {
-  opening = each("Still it rains. ", "Still it rains\n", "- Still it rains\n", "a: \"Still on\" ")
+  opening = each("Still it rains. ", "Still it rains\n", "- Still it rains\n", "a: \"STILL on\" ")
   expect taught([opening.repeat(100), "It is still here."]).recovers("We still wait.")
 }
 
 test "capitals that an opening doesn't explain still count there" {
   expect taught(["NASA flew. McDonald ran. iPhone sales rose."]).recovers("A NASA McDonald iPhone")
+}
+
+test "headings never outvote running text" {
+  heading = each("The Annual Report\n", "THE ANNUAL REPORT\n", "# our Annual REPORT is out.\n")
+  restorer = taught([heading.repeat(100), "We read the annual report."])
+  expect restorer.recovers("See the annual report.")
+}
+
+test "a word that's only in headings keeps just the capitals that a heading doesn't explain" {
+  expect taught(["Working With NASA\n\nANNUAL REPORT"]).recovers("An annual report, with NASA")
 }

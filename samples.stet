@@ -1,12 +1,14 @@
 // Turns a well-written sample into sightings, and decides how much each capital in it proves.
 
 import ./counts { Counts, Sighting, Topic }
-import ./spelling { Spelling, capitalized, spelling_of }
+import ./headings { Style }
+import ./spelling { Spelling, lowercase, spelling_of }
 import ./words { Word }
 
 type Evidence =
-  | firm  // The writer chose this spelling for the word itself.
-  | weak  // The word's position may be the reason for its capitals.
+  | firm       // The writer chose this spelling for the word itself.
+  | weak       // The word's position may be the reason for its capitals.
+  | worthless  // Every letter around it is a capital too.
 
 data Use { word: Word, spelling: Spelling, evidence: Evidence }
 
@@ -16,22 +18,32 @@ pub fn count_sample(edit counts: Counts, sample: Str) {
 }
 
 fn read_uses(sample: Str) -> List<Use> {
-  var uses = List<Use>()
-  for word in take words.split(sample) {
+  found = words.split(sample)
+  var uses = List<Use>(), style = Style.prose
+  for at, word in found {
+    if word.starts_line { style = headings.style_of(sample, first_line(found[at..])) }
     spelling = spelling_of(sample[word.start..word.end])
-    evidence = weigh(spelling, invites_capital(word))
+    evidence = weigh(spelling, style, invites_capital(word))
     uses.push(Use { word, spelling, evidence })
   }
 
   uses
 }
 
+fn first_line(words: [Word]) -> [Word] {
+  next = words[1..].find_where(word => word.starts_line) else return words
+  words[..next + 1]
+}
+
 // Lines of verse, lists and transcripts begin with capitals too.
 fn invites_capital(word: Word) -> Bool { word.starts_line or word.gap is not :space | :pause }
 
-// An opening explains one leading capital, but not "NASA" or "iPhone".
-fn weigh(spelling: Spelling, invites_capital: Bool) -> Evidence {
-  if invites_capital and spelling == capitalized { :weak } else { :firm }
+fn weigh(spelling: Spelling, style: Style, invites_capital: Bool) -> Evidence {
+  match style {
+    :all_capitals => :worthless
+    :heading => :weak
+    :prose => if invites_capital and spelling != lowercase { :weak } else { :firm }
+  }
 }
 
 fn sightings_at(uses: [Use], at: Size) -> List<Sighting> {
@@ -39,6 +51,7 @@ fn sightings_at(uses: [Use], at: Size) -> List<Sighting> {
   topic: Topic = match use.evidence {
     :firm => :word(use.word.key)
     :weak => :discounted(use.word.key)
+    :worthless => return []
   }
 
   [Sighting { topic, form: [use.spelling] }]

@@ -1,0 +1,45 @@
+// Recognizes the lines of a sample whose capitals are a matter of style.
+
+import ./spelling { is_capital, is_small }
+import ./words { Word, is_heading_mark, last_line }
+
+pub type Style = prose | heading | all_capitals
+
+// The words that an English title may leave in lowercase.
+const minor_words = Set.of(
+  (
+    "a about after against among an and as at before between but by for from in into nor of off on "
+      + "onto or over per so than the through to under up upon via vs with within without yet"
+  ).words().map(word => copy word)
+)
+
+// `line` is all the words on one line of `sample`.
+pub fn style_of(sample: Str, line: [Word]) -> Style {
+  require not line.is_empty()
+
+  start = line[0].start
+  end = line[line.size - 1].end
+  (ending, below) = sample[end..].cut('\n')
+  if not sample[start..end].chars.any(is_small) { return :all_capitals }
+  if is_heading_mark(last_line(sample[..start])) { return :heading }
+  if below is some(rest) and is_underline(rest.cut('\n').0.trim()) { return :heading }
+
+  // A short sentence can be nothing but names, so a period speaks against a title.
+  if not ending.has('.') and is_title_case(sample, line) { :heading } else { :prose }
+}
+
+fn is_underline(line: Str) -> Bool { line.size >= 3 and line.chars.all(c => c is '=' | '-' | '~') }
+
+fn is_title_case(sample: Str, line: [Word]) -> Bool {
+  for at, word in line {
+    written = sample[word.start..word.end]
+    is_lowercase = written.chars.any(is_small) and not written.chars.any(is_capital)
+
+    // A title may have "3rd" or the second half of "Follow-up" in lowercase.
+    is_excused = written[0].is_digit()
+      or (at > 0 and (minor_words.has(word.key) or sample[word.start - 1] == '-'))
+    if is_lowercase and not is_excused { return false }
+  }
+
+  true
+}
