@@ -26,10 +26,11 @@ pub fn Restorer.restore(self, text: Str) -> Restored { @restore_flat(unicode.fol
 // This never sees the original text, so it can't be swayed by its case.
 fn Restorer.restore_flat(self, flat: Str) -> Restored {
   found = words.split(flat)
+  chosen = choices.choose_all(@counts, found)
   var text = "", done = 0
   for at, word in found {
     text.add(flat[done..word.start])
-    text.add(spell(flat[word.start..word.end], choices.choose(@counts, found, at)))
+    text.add(spell(flat[word.start..word.end], chosen[at]))
     done = word.end
   }
 

@@ -44,3 +44,48 @@ test "headings never outvote running text" {
 test "a word that's only in headings keeps just the capitals that a heading doesn't explain" {
   expect taught(["Working With NASA\n\nANNUAL REPORT"]).recovers("An annual report, with NASA")
 }
+
+test "a known phrase outranks the habits of its words" {
+  restorer = taught([
+    "It was a new day. ".repeat(50),
+    "We sat on the bank of a river, a bank of mud. ".repeat(50),
+    "She left New York for a job at Bank of America.",
+  ])
+
+  expect restorer.recovers("A new flat near New York, by a bank of sand and Bank of America.")
+}
+
+test "a lowercase phrase outranks a habit of capitals" {
+  restorer = taught(["We saw Turkey. ".repeat(50), "They ate roast turkey."])
+  expect restorer.recovers("Cold roast turkey, from Turkey")
+}
+
+test "a name beats a commoner phrase that overlaps it" {
+  restorer = taught(["We sat in the new car. ".repeat(50), "She left New York."])
+  expect restorer.recovers("It's in the New York office, not in the new one.")
+}
+
+test "a longer phrase beats a name inside it" {
+  restorer = taught(["We saw a White House aide. ".repeat(50), "Buy white house paint."])
+  expect restorer.recovers("Some white house paint for one White House room")
+}
+
+test "a name lends its capitals neither to its words nor to their other neighbors" {
+  restorer = taught(["We like the New York office. ".repeat(50), "It is new."])
+  expect restorer.recovers("Take the new road to York.")
+}
+
+test "a name of any length is restored" {
+  restorer = taught([
+    "A royal guest of the society pays for the protection of all birds. ".repeat(9),
+    "She joined a Royal Society for the Protection of Birds walk.",
+  ])
+
+  expect restorer.recovers("One Royal Society for the Protection of Birds badge")
+}
+
+test "a phrase spans a hyphen or a wrapped line, but not punctuation" {
+  restorer = taught(["It is new. She left New York on May 5, as you may know."])
+  expect restorer.recovers("A New-York cab, in New\nYork by May 12")
+  expect restorer.recovers("It is new, York is not. All new. York is old.")
+}

@@ -3,10 +3,12 @@
 
 import ./spelling { Spelling }
 
-// What a count is about. Each holds the key of a word.
+// What a count is about. Each holds the key of a word, or several with spaces between them.
 pub type Topic =
-  | word(Text)        // The word in running text.
+  | word(Text)        // The word in running text, outside any name of several words.
+  | name_part(Text)   // The word in such a name, as "New" is in "New York".
   | discounted(Text)  // The word where its capitals prove little.
+  | phrase(Text)      // Neighboring words in running text.
 
 // One spelling for each word of a topic.
 pub type Form = List<Spelling>
@@ -31,7 +33,11 @@ pub fn Counts.add_all(edit self, sightings: [Sighting]) {
   }
 }
 
-pub fn Counts.get(self, topic: Topic) -> read Tally? { @tallies.get(topic) }
+pub fn Counts.get(self, topic: Topic) -> read Tally? {
+  from self
+
+  @tallies.get(topic)
+}
 
 fn Tally.add(edit self, form: Form) {
   at = @counts.find_where(count => count.form >= form) else @counts.size

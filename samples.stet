@@ -2,6 +2,7 @@
 
 import ./counts { Counts, Sighting, Topic }
 import ./headings { Style }
+import ./phrases
 import ./spelling { Spelling, lowercase, spelling_of }
 import ./words { Word }
 
@@ -10,21 +11,26 @@ type Evidence =
   | weak       // The word's position may be the reason for its capitals.
   | worthless  // Every letter around it is a capital too.
 
-data Use { word: Word, spelling: Spelling, evidence: Evidence }
+// How the sample wrote one word. `extends_name` says that it and the word before it are neighbors,
+// and that both have capitals.
+data Use { spelling: Spelling, evidence: Evidence, extends_name: Bool }
 
 pub fn count_sample(edit counts: Counts, sample: Str) {
-  uses = read_uses(sample)
-  for at in 0..uses.size { counts.add_all(sightings_at(uses, at)) }
+  found = words.split(sample)
+  uses = read_uses(sample, found)
+  for at in 0..uses.size { counts.add_all(sightings_at(found, uses, at)) }
 }
 
-fn read_uses(sample: Str) -> List<Use> {
-  found = words.split(sample)
+fn read_uses(sample: Str, words: [Word]) -> List<Use> {
   var uses = List<Use>(), style = Style.prose
-  for at, word in found {
-    if word.starts_line { style = headings.style_of(sample, first_line(found[at..])) }
+  for at, word in words {
+    if word.starts_line { style = headings.style_of(sample, first_line(words[at..])) }
     spelling = spelling_of(sample[word.start..word.end])
     evidence = weigh(spelling, style, invites_capital(word))
-    uses.push(Use { word, spelling, evidence })
+    follows_capital =
+      uses.last() is some(last) and last.evidence is :firm and last.spelling != lowercase
+    extends_name = follows_capital and word.gap is :space and spelling != lowercase
+    uses.push(Use { spelling, evidence, extends_name })
   }
 
   uses
@@ -46,13 +52,35 @@ fn weigh(spelling: Spelling, style: Style, invites_capital: Bool) -> Evidence {
   }
 }
 
-fn sightings_at(uses: [Use], at: Size) -> List<Sighting> {
-  use = uses[at]
-  topic: Topic = match use.evidence {
-    :firm => :word(use.word.key)
-    :weak => :discounted(use.word.key)
+// The sightings of word number `at`, and of the phrases that begin with it.
+fn sightings_at(words: [Word], uses: [Use], at: Size) -> List<Sighting> {
+  key = words[at].key
+  topic: Topic = match uses[at].evidence {
+    :firm if is_inside_name(uses, at) or is_inside_name(uses, at + 1) => :name_part(key)
+    :firm => :word(key)
+    :weak => :discounted(key)
     :worthless => return []
   }
 
-  [Sighting { topic, form: [use.spelling] }]
+  var sightings: List<Sighting> = [Sighting { topic, form: [uses[at].spelling] }]
+  for end in at + 2..=min(at + phrases.longest, uses.size) {
+    if uses[at..end].any(use => use.evidence is not :firm) or strands_name_part(uses, at, end) {
+      continue
+    }
+
+    phrase = phrases.topic_of(words[at..end]) else break
+    sightings.push(Sighting { topic: phrase, form: uses[at..end].map(use => copy use.spelling) })
+  }
+
+  sightings
+}
+
+// Whether the gap before word number `at` lies between two words of a name.
+fn is_inside_name(uses: [Use], at: Size) -> Bool { at < uses.size and uses[at].extends_name }
+
+// "the New York office" mustn't teach "the New" or "York office", which hold one word of a name
+// without the neighbor that explains its capital.
+fn strands_name_part(uses: [Use], start: Size, end: Size) -> Bool {
+  (is_inside_name(uses, start) and not is_inside_name(uses, start + 1))
+    or (is_inside_name(uses, end) and not is_inside_name(uses, end - 1))
 }

@@ -1,0 +1,55 @@
+// Finds the phrases that the samples know in a flattened text, and settles which of several
+// overlapping ones decides a word.
+
+import ./counts { Counts, Tally, Topic }
+import ./spelling { Spelling, lowercase }
+import ./words { Word }
+
+// A longer name is covered by the overlapping phrases that it's made of.
+pub const longest = 3
+
+// The words from `start` up to `end`, and the forms that the samples gave them.
+pub data Phrase { start: Size, end: Size, tally: read Tally }
+
+// Returns none if the words aren't all neighbors.
+pub fn topic_of(words: [Word]) -> Topic? {
+  if words[1..].any(word => word.gap is not :space) { return none }
+  some(:phrase(words.map(word => word.key[..]).join(" ")))
+}
+
+pub fn starting_at(counts: Counts, words: [Word], start: Size) -> List<Phrase> {
+  from counts
+
+  var found = List<Phrase>()
+  for end in start + 2..=min(start + longest, words.size) {
+    topic = topic_of(words[start..end]) else break
+    if counts.get(topic) is some(tally) { found.push(Phrase { start, end, tally }) }
+  }
+
+  found
+}
+
+// `covering` is the known phrases that one word is in. A phrase gives way to a longer one that
+// contains it, so "white house paint" beats "White House". Among the rest a name comes first, so
+// "New York" beats "in the new". Then come the longer, the commoner and the earlier.
+pub fn strongest(covering: [Phrase]) -> read Phrase? {
+  covering.min_by(
+    phrase => (
+      covering.any(other => other.contains(phrase)),
+      not phrase.is_name(),
+      phrase.start - phrase.end,
+      -phrase.tally.favorite().times,
+    )
+  )
+}
+
+// The spelling that this phrase usually gives the text's word number `at`.
+pub fn Phrase.spelling_at(self, at: Size) -> read Spelling { @tally.favorite().form[at - @start] }
+
+pub fn Phrase.is_name(self) -> Bool {
+  @tally.favorite().form.count(spelling => spelling != lowercase) >= 2
+}
+
+fn Phrase.contains(self, other: Phrase) -> Bool {
+  @start <= other.start and other.end <= @end and @end - @start > other.end - other.start
+}
