@@ -89,3 +89,24 @@ test "a phrase spans a hyphen or a wrapped line, but not punctuation" {
   expect restorer.recovers("A New-York cab, in New\nYork by May 12")
   expect restorer.recovers("It is new, York is not. All new. York is old.")
 }
+
+test "with no samples, each stop has its usual meaning" {
+  expect Restorer.new().recovers(`One: two, e.g. three... four. "Why?" she said, "Five." Six`)
+}
+
+test "the samples show which periods don't end a sentence" {
+  expect taught(["It took approx. five days."]).recovers("Wait approx. ten days. Then go.")
+}
+
+test "the samples show whether a colon is followed by a capital" {
+  expect taught(["Note: The door is by the stairs."]).recovers("Warning: Mind the step.")
+  expect taught(["We met two: Ann and Bo."]).recovers("Bring this: a map.")
+}
+
+test "a name after an abbreviation doesn't make it the end of a sentence" {
+  expect taught(["He left the U.S. Army. ".repeat(9)]).recovers("Some U.S. troops")
+}
+
+test "a name follows a title" {
+  expect taught(["We asked Dr. Okafor."]).recovers("Ask Okafor, or Dr. Brown.")
+}

@@ -1,6 +1,6 @@
 // Chooses a spelling for each word of a flattened text, from what the samples showed.
 
-import ./counts { Counts }
+import ./counts { Counts, topic_after }
 import ./phrases { Phrase }
 import ./spelling { Spelling, as_opening, capitalized, lowercase }
 import ./words { Word }
@@ -11,10 +11,22 @@ pub fn choose_all(counts: Counts, words: [Word]) -> List<Spelling> {
     covering.retain(phrase => at < phrase.end)
     covering.append(phrases.starting_at(counts, words, at))
     choice = choose(counts, word.key, covering, at)
-    choices.push(if word.gap is :opening { as_opening(choice) } else { choice })
+    choices.push(if needs_capital(counts, words, at) { as_opening(choice) } else { choice })
   }
 
   choices
+}
+
+fn needs_capital(counts: Counts, words: [Word], at: Size) -> Bool {
+  match words[at].gap {
+    :space | :pause | :aside => false
+    :opening | :title => true
+    :stop(stop) => {
+      tally = counts.get(topic_after(stop, words[at - 1].key)) else return stop.usually_opens
+      lead = tally.times([capitalized]) - tally.times([lowercase])
+      if lead == 0 { stop.usually_opens } else { lead > 0 }
+    }
+  }
 }
 
 // `covering` is the known phrases that the text's word number `at` is in.

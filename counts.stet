@@ -2,13 +2,20 @@
 // things were seen, so nothing that's decided from them can depend on it.
 
 import ./spelling { Spelling }
+import ./stops { Stop }
 
 // What a count is about. Each holds the key of a word, or several with spaces between them.
 pub type Topic =
-  | word(Text)        // The word in running text, outside any name of several words.
-  | name_part(Text)   // The word in such a name, as "New" is in "New York".
-  | discounted(Text)  // The word where its capitals prove little.
-  | phrase(Text)      // Neighboring words in running text.
+  | word(Text)         // The word in running text, outside any name of several words.
+  | name_part(Text)    // The word in such a name, as "New" is in "New York".
+  | discounted(Text)   // The word where its capitals prove little.
+  | phrase(Text)       // Neighboring words in running text.
+  | after(Stop, Text)  // Whichever word follows a stop. Only a period has a key.
+
+// Whether a period ends a sentence depends on the word before it, so each word's is counted apart.
+pub fn topic_after(stop: Stop, previous: Str) -> Topic {
+  :after(stop, if stop is :period | :abbreviation { previous } else { "" })
+}
 
 // One spelling for each word of a topic.
 pub type Form = List<Spelling>
@@ -46,6 +53,10 @@ fn Tally.add(edit self, form: Form) {
   } else {
     @counts.insert(at, Count { form, times: 1 })
   }
+}
+
+pub fn Tally.times(self, form: Form) -> Int {
+  @counts.first_where(count => count.form == form)?.times else 0
 }
 
 // The commonest form. A tie goes to the form that sorts first, and lowercase sorts before the rest.

@@ -13,7 +13,7 @@ pub data Phrase { start: Size, end: Size, tally: read Tally }
 
 // Returns none if the words aren't all neighbors.
 pub fn topic_of(words: [Word]) -> Topic? {
-  if words[1..].any(word => word.gap is not :space) { return none }
+  if words[1..].any(word => not word.gap.joins_neighbors()) { return none }
   some(:phrase(words.map(word => word.key[..]).join(" ")))
 }
 

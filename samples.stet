@@ -1,9 +1,9 @@
 // Turns a well-written sample into sightings, and decides how much each capital in it proves.
 
-import ./counts { Counts, Sighting, Topic }
+import ./counts { Counts, Sighting, Topic, topic_after }
 import ./headings { Style }
 import ./phrases
-import ./spelling { Spelling, lowercase, spelling_of }
+import ./spelling { Spelling, capitalized, is_small, lowercase, spelling_of }
 import ./words { Word }
 
 type Evidence =
@@ -13,12 +13,13 @@ type Evidence =
 
 // How the sample wrote one word. `extends_name` says that it and the word before it are neighbors,
 // and that both have capitals.
-data Use { spelling: Spelling, evidence: Evidence, extends_name: Bool }
+data Use { spelling: Spelling, style: Style, evidence: Evidence, extends_name: Bool }
 
 pub fn count_sample(edit counts: Counts, sample: Str) {
   found = words.split(sample)
   uses = read_uses(sample, found)
   for at in 0..uses.size { counts.add_all(sightings_at(found, uses, at)) }
+  counts.add_all(stop_sightings(found, uses))
 }
 
 fn read_uses(sample: Str, words: [Word]) -> List<Use> {
@@ -29,8 +30,8 @@ fn read_uses(sample: Str, words: [Word]) -> List<Use> {
     evidence = weigh(spelling, style, invites_capital(word))
     follows_capital =
       uses.last() is some(last) and last.evidence is :firm and last.spelling != lowercase
-    extends_name = follows_capital and word.gap is :space and spelling != lowercase
-    uses.push(Use { spelling, evidence, extends_name })
+    extends_name = follows_capital and word.gap.joins_neighbors() and spelling != lowercase
+    uses.push(Use { spelling, style, evidence, extends_name })
   }
 
   uses
@@ -42,7 +43,9 @@ fn first_line(words: [Word]) -> [Word] {
 }
 
 // Lines of verse, lists and transcripts begin with capitals too.
-fn invites_capital(word: Word) -> Bool { word.starts_line or word.gap is not :space | :pause }
+fn invites_capital(word: Word) -> Bool {
+  word.starts_line or word.gap is not :space | :title | :pause
+}
 
 fn weigh(spelling: Spelling, style: Style, invites_capital: Bool) -> Evidence {
   match style {
@@ -83,4 +86,29 @@ fn is_inside_name(uses: [Use], at: Size) -> Bool { at < uses.size and uses[at].e
 fn strands_name_part(uses: [Use], start: Size, end: Size) -> Bool {
   (is_inside_name(uses, start) and not is_inside_name(uses, start + 1))
     or (is_inside_name(uses, end) and not is_inside_name(uses, end - 1))
+}
+
+// How the word after each stop was written, which shows whether that stop begins a sentence.
+fn stop_sightings(words: [Word], uses: [Use]) -> List<Sighting> {
+  var seen_lowercase = Set<Str>(), sightings = List<Sighting>()
+  for at, word in words {
+    if uses[at].spelling == lowercase { seen_lowercase.add(word.key) }
+  }
+
+  for at, word in words {
+    :stop(stop) = word.gap else continue
+    if uses[at].style is not :prose { continue }
+
+    // "U.S. Army" mustn't teach that "U.S." ends a sentence, so a capital only counts against a
+    // stop's usual meaning if this sample has the same word in lowercase.
+    spelling = uses[at].spelling
+    opens = spelling == capitalized and (stop.usually_opens or seen_lowercase.has(word.key))
+    continues =
+      spelling == lowercase and is_small(word.key.chars.first() else panic("no word is empty"))
+    if opens or continues {
+      sightings.push(Sighting { topic: topic_after(stop, words[at - 1].key), form: [spelling] })
+    }
+  }
+
+  sightings
 }

@@ -3,15 +3,22 @@
 
 import unicode
 import ./spelling { is_accent }
+import ./stops { Stop }
 
 // `start` and `end` are byte offsets. `key` is what the word is counted and looked up under.
 pub data Word { start: Size, end: Size, key: Text, gap: Gap, starts_line: Bool }
 
 pub type Gap =
-  | space    // The two words are neighbors, and may be a phrase.
-  | pause    // A comma or the like parts them.
-  | aside    // A quote, a bracket or a dash parts them, after which writers may use a capital.
-  | opening  // A sentence, a paragraph or an item of a list begins.
+  | space       // The two words are neighbors, and may be a phrase.
+  | pause       // A comma or the like parts them.
+  | aside       // A quote, a bracket or a dash parts them, after which writers may use a capital.
+  | title       // The period of "Mr." or the like parts them, so a name follows.
+  | stop(Stop)  // A sentence may begin.
+  | opening     // A sentence, a paragraph or an item of a list begins.
+
+pub fn Gap.joins_neighbors(self) -> Bool { self is :space | :title }
+
+const titles: List<Text> = ["mr", "mrs", "ms", "dr", "prof"]
 
 // These endings are left off a word, so that "Alice's" and "I'm" follow "Alice" and "I".
 const contractions: List<Text> = ["s", "m", "d", "ll", "re", "ve"]
@@ -25,7 +32,11 @@ pub fn split(text: Str) -> List<Word> {
     if rest.is_empty() { return words }
 
     starts_line = words.is_empty() or between.has('\n')
-    gap = if words.is_empty() or (starts_line and is_heading) { :opening } else { gap_of(between) }
+    gap: Gap = match words.last() {
+      some(previous) if not (starts_line and is_heading) => gap_of(previous.key, between)
+      else => :opening
+    }
+
     if starts_line { is_heading = is_heading_mark(last_line(between)) }
 
     written = first_word(rest)
@@ -75,9 +86,13 @@ fn key_of(word: Str) -> Text {
   unicode.nfc(unicode.fold_full(word)).replace("’", "'")
 }
 
-fn gap_of(between: Str) -> Gap {
+// `previous` is the key of the word before the gap.
+fn gap_of(previous: Str, between: Str) -> Gap {
   if between == " " or between == "-" { return :space }
-  if starts_block(between) or ends_sentence(between) { return :opening }
+  if starts_block(between) { return :opening }
+  if between.trim_end() == "." and titles.any(title => title == previous) { return :title }
+  if stops.find(previous, between) is some(stop) { return :stop(stop) }
+  if stops.has_outcry(between) and between.chars.any(c => c.is_space()) { return :opening }
   if between.chars.all(is_transparent) { return :space }
   if between.chars.all(c => is_transparent(c) or c is ',' | ';' | '/') { :pause } else { :aside }
 }
@@ -92,10 +107,4 @@ fn starts_block(between: Str) -> Bool {
   between.count("\n") >= 2
     or is_heading_mark(indent)
     or bullets.any(bullet => indent.starts_with(bullet))
-}
-
-// The mark needs a space somewhere after it, or ".NET" would begin a sentence.
-fn ends_sentence(between: Str) -> Bool {
-  from_mark = unicode.split_prefix_where(between, c => c is not '.' | '!' | '?').1
-  from_mark.chars.any(c => c.is_space())
 }

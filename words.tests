@@ -14,23 +14,35 @@ test keys {
 fn last_gap(text: Str) -> Gap? { split(text).last()?.gap }
 
 test last_gap {
-  "one"            => :opening
-  "one two"        => :space
-  "one's two"      => :space
-  "one\r\ntwo"     => :space
-  "one *two*"      => :space
-  "one, two"       => :pause
-  "one (two"       => :aside
-  "one - two"      => :aside
-  "one .two"       => :aside
-  "one\n#two"      => :aside
-  "one. two"       => :opening
-  "one.\" two"     => :opening
-  "one? two"       => :opening
-  "one\r\n\r\ntwo" => :opening
-  "one\n  - two"   => :opening
-  "one\n## two"    => :opening
-  "# one\ntwo"     => :opening
+  "one"              => :opening
+  "one two"          => :space
+  "one's two"        => :space
+  "one\r\ntwo"       => :space
+  "one *two*"        => :space
+  "one, two"         => :pause
+  "one (two"         => :aside
+  "one - two"        => :aside
+  "one .two"         => :aside
+  "one\n#two"        => :aside
+  "Dr. Two"          => :title
+  "one. two"         => :stop(:period)
+  "one.\" two"       => :stop(:period)
+  "example.com. two" => :stop(:period)
+  "e.g. two"         => :stop(:abbreviation)
+  "etc., two"        => :aside
+  "one?” two"        => :stop(:quoted_outcry)
+  "one... two"       => :stop(:ellipsis)
+  "one: two"         => :stop(:colon)
+  "one, \"two"       => :stop(:quotation)
+  "one,\" two"       => :aside
+  "one\", \"two"     => :aside
+  "one?two"          => :aside
+  "one! \"two"       => :opening
+  "one? two"         => :opening
+  "one\r\n\r\ntwo"   => :opening
+  "one\n  - two"     => :opening
+  "one\n## two"      => :opening
+  "# one\ntwo"       => :opening
 }
 
 test "words come in order, and their case doesn't change how they're split" (text: Text) {
