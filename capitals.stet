@@ -4,16 +4,25 @@
 pub module
 
 import unicode
-import ./choices
+import ./choices { Choice }
 import ./counts { Counts }
 import ./samples
-import ./spelling { spell }
+import ./spelling { is_small, spell }
 import ./words
 
 // What has been learned from the samples so far.
 pub type Restorer { counts: Counts }
 
-pub data Restored { text: Text }
+// `text` differs from the input only in case. `doubts` is its doubtful words, in order.
+pub type Restored { pub readonly text: Text, pub readonly doubts: List<Doubt> }
+
+// The word is `text[start..end]`, counted in bytes of the restored text. `alternatives` is the
+// other ways in which it might be written, and can only be empty for an unknown word.
+pub data Doubt { start: Size, end: Size, reason: Reason, alternatives: List<Text> }
+
+pub type Reason = choices.Reason
+
+pub Restored is Equal
 
 pub fn Restorer.new() -> Restorer { Restorer { counts: Counts.new() } }
 
@@ -27,13 +36,45 @@ pub fn Restorer.restore(self, text: Str) -> Restored { @restore_flat(unicode.fol
 fn Restorer.restore_flat(self, flat: Str) -> Restored {
   found = words.split(flat)
   chosen = choices.choose_all(@counts, found)
-  var text = "", done = 0
+  var text = "", doubts = List<Doubt>(), done = 0
   for at, word in found {
     text.add(flat[done..word.start])
-    text.add(spell(flat[word.start..word.end], chosen[at]))
+    letters = flat[word.start..word.end]
+    if doubt_about(letters, chosen[at], text.size) is some(doubt) { doubts.push(doubt) }
+    text.add(spell(letters, chosen[at].spelling))
     done = word.end
   }
 
   text.add(flat[done..])
-  Restored { text }
+  Restored { text, doubts }
+}
+
+// A doubt is dropped if every rival would look the same, as at the start of a sentence.
+fn doubt_about(letters: Str, choice: Choice, start: Size) -> Doubt? {
+  reason = try choice.doubt
+  written = spell(letters, choice.spelling)
+  var alternatives = List<Text>()
+  for rival in choice.rivals {
+    alternative = spell(letters, rival)
+    if alternative != written { alternatives.push_unique(alternative) }
+  }
+
+  // An unknown word could have any capitals, if it has letters that take them.
+  if alternatives.is_empty() and not (reason is :unknown_word and letters.chars.any(is_small)) {
+    return none
+  }
+
+  Doubt { start, end: start + written.size, reason, alternatives }
+}
+
+// Returns the text with `before` and `after` around each doubtful word. Nothing is escaped, so a
+// program should read `doubts` instead.
+pub fn Restored.marked(self, before: Str = "[", after: Str = "?]") -> Text {
+  var marked = "", done = 0
+  for doubt in @doubts {
+    marked.add("{@text[done..doubt.start]}{before}{@text[doubt.start..doubt.end]}{after}")
+    done = doubt.end
+  }
+
+  marked + @text[done..]
 }

@@ -1,48 +1,138 @@
-// Chooses a spelling for each word of a flattened text, from what the samples showed.
+// Chooses a spelling for each word of a flattened text, and says which choices are doubtful.
 
-import ./counts { Counts, topic_after }
+import ./counts { Counts, Tally, topic_after }
 import ./phrases { Phrase }
 import ./spelling { Spelling, as_opening, capitalized, lowercase }
 import ./words { Word }
 
-pub fn choose_all(counts: Counts, words: [Word]) -> List<Spelling> {
-  var choices = List<Spelling>(), covering = List<Phrase>()
+pub type Reason =
+  | unknown_word     // The samples don't have the word, or only on lines that are all capitals.
+  | weak_evidence    // They only have it in openings, in headings or as part of other names.
+  | mixed_usage      // They often spell it another way too.
+  | rare_phrase      // A phrase that they have just once went against the word's habit.
+  | unclear_opening  // The punctuation before the word may or may not begin a sentence.
+
+// `rivals` is the other spellings that could be right.
+pub data Choice { spelling: Spelling, doubt: Reason? = none, rivals: List<Spelling> = [] }
+
+// Whether a word needs a capital because of what comes before it.
+data Position { needs_capital: Bool, is_sure: Bool }
+
+// A spelling is beyond doubt once it's this many times as common as each of its rivals.
+const decisive_lead = 4
+
+pub fn choose_all(counts: Counts, words: [Word]) -> List<Choice> {
+  var choices = List<Choice>(), covering = List<Phrase>()
   for at, word in words {
     covering.retain(phrase => at < phrase.end)
     covering.append(phrases.starting_at(counts, words, at))
-    choice = choose(counts, word.key, covering, at)
-    choices.push(if needs_capital(counts, words, at) { as_opening(choice) } else { choice })
+    choices.push(placed(choose(counts, word.key, covering, at), position_of(counts, words, at)))
   }
 
   choices
 }
 
-fn needs_capital(counts: Counts, words: [Word], at: Size) -> Bool {
-  match words[at].gap {
-    :space | :pause | :aside => false
-    :opening | :title => true
-    :stop(stop) => {
-      tally = counts.get(topic_after(stop, words[at - 1].key)) else return stop.usually_opens
-      lead = tally.times([capitalized]) - tally.times([lowercase])
-      if lead == 0 { stop.usually_opens } else { lead > 0 }
-    }
-  }
-}
-
 // `covering` is the known phrases that the text's word number `at` is in.
-fn choose(counts: Counts, key: Str, covering: [Phrase], at: Size) -> Spelling {
-  phrase = phrases.strongest(covering) else return habit_of(counts, key)
-  phrase.spelling_at(at)
-}
-
-fn habit_of(counts: Counts, key: Str) -> Spelling {
-  if (counts.get(:word(key)) else counts.get(:name_part(key))) is some(tally) {
-    return tally.favorite().form[0]
+fn choose(counts: Counts, key: Str, covering: [Phrase], at: Size) -> Choice {
+  habit = habit_of(counts, key)
+  phrase = phrases.strongest(covering) else return habit
+  times = phrase.tally.favorite().times
+  var choice = Choice { spelling: phrase.spelling_at(at) }
+  for other in covering {
+    // A name explains its capitals, so it's only challenged by itself or by another name.
+    if other.is_inside(covering) or (phrase.is_name() and not other.is_name()) { continue }
+    choice.weigh_rivals(times, other.tally, at - other.start)
   }
 
-  hints = counts.get(:discounted(key)) else return lowercase
+  if times == 1 and not phrase.is_name() { choice.add_rival(habit.spelling, :rare_phrase) }
+  choice
+}
+
+fn habit_of(counts: Counts, key: Str) -> Choice {
+  in_names = counts.get(:name_part(key))
+  tally = counts.get(:word(key)) else {
+    return if in_names is some(names) { habit_from_names(names) } else { guess(counts, key) }
+  }
+
+  favorite = tally.favorite()
+  var choice = Choice { spelling: favorite.form[0] }
+  choice.weigh_rivals(favorite.times, tally, 0)
+
+  // "smith" is doubtful if it's mostly seen in "John Smith".
+  if in_names is some(names) and names.favorite().times > favorite.times {
+    choice.add_rival(names.favorite().form[0], :mixed_usage)
+  }
+
+  choice
+}
+
+// Nothing tells "York" from "New" when both were only seen in "New York".
+fn habit_from_names(names: Tally) -> Choice {
+  var choice = Choice { spelling: names.favorite().form[0] }
+  choice.add_rival(lowercase, :weak_evidence)
+  choice
+}
+
+// The choice for a word that was never seen in running text.
+fn guess(counts: Counts, key: Str) -> Choice {
+  hints = counts.get(:discounted(key))
+    else return Choice { spelling: lowercase, doubt: :unknown_word, rivals: [capitalized] }
 
   // An opening or a heading explains one leading capital, but not "NASA" or "iPhone".
   hint = hints.favorite().form[0]
-  if hint == capitalized { lowercase } else { hint }
+  var choice = Choice { spelling: if hint == capitalized { lowercase } else { hint } }
+  for count in hints.counts { choice.add_rival(count.form[0], :weak_evidence) }
+  choice.add_rival(lowercase, :weak_evidence)
+  choice
 }
+
+fn position_of(counts: Counts, words: [Word], at: Size) -> Position {
+  stop = match words[at].gap {
+    :space | :pause | :aside => return Position { needs_capital: false, is_sure: true }
+    :opening | :title => return Position { needs_capital: true, is_sure: true }
+    :stop(stop) => stop
+  }
+
+  tally = counts.get(topic_after(stop, words[at - 1].key))
+    else return Position { needs_capital: stop.usually_opens, is_sure: stop is :period }
+
+  usual = tally.times([if stop.usually_opens { capitalized } else { lowercase }])
+  unusual = tally.times([if stop.usually_opens { lowercase } else { capitalized }])
+  if usual >= unusual {
+    Position { needs_capital: stop.usually_opens, is_sure: is_decisive(usual, unusual) }
+  } else {
+    // One sighting overrules the usual meaning, but it could be a slip.
+    is_sure = unusual > 1 and is_decisive(unusual, usual)
+    Position { needs_capital: not stop.usually_opens, is_sure }
+  }
+}
+
+// Adds the capital that a word's position calls for.
+fn placed(take choice: Choice, position: Position) -> Choice {
+  var result = choice
+  opening = as_opening(result.spelling)
+  rival = if position.needs_capital { replace(edit result.spelling, opening) } else { opening }
+  if not position.is_sure {
+    result.add_rival(rival, :unclear_opening)
+  } else if position.needs_capital {
+    result.rivals = result.rivals.map(as_opening)
+  }
+
+  result
+}
+
+// Adds each spelling of word number `place` in `tally` that isn't far rarer than `times`.
+fn Choice.weigh_rivals(edit self, times: Int, tally: Tally, place: Int) {
+  for count in tally.counts {
+    if not is_decisive(times, count.times) { @add_rival(count.form[place], :mixed_usage) }
+  }
+}
+
+// The first reason for doubt is the one that's reported.
+fn Choice.add_rival(edit self, rival: Spelling, reason: Reason) {
+  if rival == @spelling { return }
+  @rivals.push(rival)
+  if @doubt is none { @doubt = reason }
+}
+
+fn is_decisive(times: Int, rival_times: Int) -> Bool { times / decisive_lead >= rival_times }

@@ -35,7 +35,7 @@ pub fn starting_at(counts: Counts, words: [Word], start: Size) -> List<Phrase> {
 pub fn strongest(covering: [Phrase]) -> read Phrase? {
   covering.min_by(
     phrase => (
-      covering.any(other => other.contains(phrase)),
+      phrase.is_inside(covering),
       not phrase.is_name(),
       phrase.start - phrase.end,
       -phrase.tally.favorite().times,
@@ -50,6 +50,9 @@ pub fn Phrase.is_name(self) -> Bool {
   @tally.favorite().form.count(spelling => spelling != lowercase) >= 2
 }
 
-fn Phrase.contains(self, other: Phrase) -> Bool {
-  @start <= other.start and other.end <= @end and @end - @start > other.end - other.start
+// Whether a longer one of `others` contains this phrase.
+pub fn Phrase.is_inside(self, others: [Phrase]) -> Bool {
+  others.any(
+    other => other.start <= @start and @end <= other.end and other.end - other.start > @end - @start
+  )
 }
