@@ -121,24 +121,26 @@ fn doubts(sample: Str, text: Str) -> List<Text> {
 }
 
 test doubts {
-  "We saw Ann.", "ANN, ann, 12, 東京"            => []
-  "We saw Ann.", "zed, zed"                      => ["Zed unknown_word", "zed unknown_word Zed"]
-  "Ann ran.", "ann, ann"                         => ["ann weak_evidence Ann"]
-  "NASA ran.", "ran, nasa"                       => ["NASA weak_evidence nasa"]
-  "We left New York.", "left, york"              => ["York weak_evidence york"]
-  "It may, in May.", "may, may"                  => ["may mixed_usage May"]
-  "It may, may, may, May.", "may, may"           => ["may mixed_usage May"]
-  "It may, may, may, may, May.", "may, may"      => []
-  "A smith, Jo Smith, Al Smith.", "smith, smith" => ["smith mixed_usage Smith"]
-  "It may, may, in May.", "in may"               => ["May rare_phrase may"]
-  "It may, may, may, in May, in May.", "in may"  => []
-  "So, in may, in May.", "in may"                => ["may mixed_usage May"]
-  "So, in May, in May, may be.", "in may be"     => ["May mixed_usage may"]
-  "It is new, in New York.", "in new york"       => []
-  "So, a, b.", "a: b"                            => ["b unclear_opening B"]
-  "So, a: b.", "a: b"                            => []
-  "So, ca. ten.", "ca. ten"                      => ["ten unclear_opening Ten"]
-  "So, ca. ten, ca. ten.", "ca. ten"             => []
+  "We saw Ann.", "ANN, ann, 12, 東京"                => []
+  "We saw Ann.", "zed, zed"                          => ["Zed unknown_word", "zed unknown_word Zed"]
+  "Ann ran.", "ann, ann"                             => ["ann weak_evidence Ann"]
+  "NASA ran.", "ran, nasa"                           => ["NASA weak_evidence nasa"]
+  "We left New York.", "left, york"                  => ["York weak_evidence york"]
+  "It may, in May.", "may, may"                      => ["may mixed_usage May"]
+  "It may, may, may, May.", "may, may"               => ["may mixed_usage May"]
+  "It may, may, may, may, May.", "may, may"          => []
+  "A smith, Jo Smith, Al Smith.", "smith, smith"     => ["smith mixed_usage Smith"]
+  "It may, may, in May.", "in may"                   => ["May rare_phrase may"]
+  "It may, may, may, in May, in May.", "in may"      => []
+  "So, in may, in May.", "in may"                    => ["may mixed_usage May"]
+  "So, in May, in May, may be.", "in may be"         => ["May mixed_usage may"]
+  "It is new, in New York.", "in new york"           => []
+  "New York is new.", "is new york"                  => ["new weak_evidence New"]
+  "a Red Car Co, red car, red car.", "a, red car co" => ["Red mixed_usage red", "Car mixed_usage car"]
+  "So, a, b.", "a: b"                                => ["b unclear_opening B"]
+  "So, a: b.", "a: b"                                => []
+  "So, ca. ten.", "ca. ten"                          => ["ten unclear_opening Ten"]
+  "So, ca. ten, ca. ten.", "ca. ten"                 => []
 }
 
 test "doubts are marked in a copy of the text" {

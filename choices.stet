@@ -26,7 +26,12 @@ pub fn choose_all(counts: Counts, words: [Word]) -> List<Choice> {
   for at, word in words {
     covering.retain(phrase => at < phrase.end)
     covering.append(phrases.starting_at(counts, words, at))
-    choices.push(placed(choose(counts, word.key, covering, at), position_of(counts, words, at)))
+    var choice = choose(counts, word.key, covering, at)
+    if choice.spelling == lowercase and phrases.may_be_name(counts, words[at..]) {
+      choice.add_rival(capitalized, :weak_evidence)
+    }
+
+    choices.push(placed(choice, position_of(counts, words, at)))
   }
 
   choices
@@ -39,8 +44,15 @@ fn choose(counts: Counts, key: Str, covering: [Phrase], at: Size) -> Choice {
   times = phrase.tally.favorite().times
   var choice = Choice { spelling: phrase.spelling_at(at) }
   for other in covering {
-    // A name explains its capitals, so it's only challenged by itself or by another name.
-    if other.is_inside(covering) or (phrase.is_name() and not other.is_name()) { continue }
+    // A name explains its capitals, so an ordinary phrase that overlaps it is no challenge. Nor is
+    // a phrase that gave way to a longer one, unless the winner was only seen once.
+    is_challenger = if other.is_inside(covering) {
+      times == 1
+    } else {
+      other.is_name() or not phrase.is_name()
+    }
+
+    if not is_challenger { continue }
     choice.weigh_rivals(times, other.tally, at - other.start)
   }
 

@@ -1,7 +1,7 @@
 // Finds the phrases that the samples know in a flattened text, and settles which of several
 // overlapping ones decides a word.
 
-import ./counts { Counts, Tally, Topic }
+import ./counts { Counts, Tally }
 import ./spelling { Spelling, lowercase }
 import ./words { Word }
 
@@ -12,9 +12,18 @@ pub const longest = 3
 pub data Phrase { start: Size, end: Size, tally: read Tally }
 
 // Returns none if the words aren't all neighbors.
-pub fn topic_of(words: [Word]) -> Topic? {
+pub fn key_of(words: [Word]) -> Text? {
   if words[1..].any(word => not word.gap.joins_neighbors()) { return none }
-  some(:phrase(words.map(word => word.key[..]).join(" ")))
+  words.map(word => word.key[..]).join(" ")
+}
+
+// Whether the first two words were only seen together with capitals at the start of a sentence.
+// That could be a name, as "New York" is, or not, as with "In Paris".
+pub fn may_be_name(counts: Counts, words: [Word]) -> Bool {
+  words.size >= 2
+    and key_of(words[..2]) is some(key)
+    and counts.get(:opening_name(key)) is not none
+    and counts.get(:phrase(key)) is none
 }
 
 pub fn starting_at(counts: Counts, words: [Word], start: Size) -> List<Phrase> {
@@ -22,8 +31,8 @@ pub fn starting_at(counts: Counts, words: [Word], start: Size) -> List<Phrase> {
 
   var found = List<Phrase>()
   for end in start + 2..=min(start + longest, words.size) {
-    topic = topic_of(words[start..end]) else break
-    if counts.get(topic) is some(tally) { found.push(Phrase { start, end, tally }) }
+    key = key_of(words[start..end]) else break
+    if counts.get(:phrase(key)) is some(tally) { found.push(Phrase { start, end, tally }) }
   }
 
   found

@@ -67,12 +67,17 @@ fn sightings_at(words: [Word], uses: [Use], at: Size) -> List<Sighting> {
 
   var sightings: List<Sighting> = [Sighting { topic, form: [uses[at].spelling] }]
   for end in at + 2..=min(at + phrases.longest, uses.size) {
-    if uses[at..end].any(use => use.evidence is not :firm) or strands_name_part(uses, at, end) {
-      continue
+    phrase = phrases.key_of(words[at..end]) else break
+    form = uses[at..end].map(use => copy use.spelling)
+    if uses[at..end].all(use => use.evidence is :firm) {
+      if not strands_name_part(uses, at, end) {
+        sightings.push(Sighting { topic: :phrase(phrase), form })
+      }
+    } else if uses[at..end] is [_, second]
+        and second.evidence is :firm
+        and not form.has(lowercase) {
+      sightings.push(Sighting { topic: :opening_name(phrase), form })
     }
-
-    phrase = phrases.topic_of(words[at..end]) else break
-    sightings.push(Sighting { topic: phrase, form: uses[at..end].map(use => copy use.spelling) })
   }
 
   sightings
