@@ -75,6 +75,11 @@ test "a name lends its capitals neither to its words nor to their other neighbor
   expect restorer.recovers("Take the new road to York.")
 }
 
+test "nor does a name that begins after a quote or a wrapped line" {
+  sample = each("We read “Red Giants of the sky”.", "We read\nRed Giants of the sky.")
+  expect taught([sample, "They are giants."]).recovers("Two giants of the sea")
+}
+
 test "a name of any length is restored" {
   restorer = taught([
     "A royal guest of the society pays for the protection of all birds. ".repeat(9),

@@ -28,13 +28,18 @@ fn read_uses(sample: Str, words: [Word]) -> List<Use> {
     if word.starts_line { style = headings.style_of(sample, first_line(words[at..])) }
     spelling = spelling_of(sample[word.start..word.end])
     evidence = weigh(spelling, style, invites_capital(word))
-    follows_capital =
-      uses.last() is some(last) and last.evidence is :firm and last.spelling != lowercase
-    extends_name = follows_capital and word.gap.joins_neighbors() and spelling != lowercase
+    extends_name = word.gap.joins_neighbors()
+      and spelling != lowercase
+      and could_begin_name(words[at - 1], uses[at - 1])
     uses.push(Use { spelling, style, evidence, extends_name })
   }
 
   uses
+}
+
+// Any word can open a sentence, but most capitals after a quote or a wrapped line belong to a name.
+fn could_begin_name(word: Word, use: Use) -> Bool {
+  use.spelling != lowercase and use.style is :prose and word.gap is not :opening | :stop(:period)
 }
 
 fn first_line(words: [Word]) -> [Word] {
