@@ -21,6 +21,7 @@ pub type Restored { pub readonly text: Text, pub readonly doubts: List<Doubt> }
 pub data Doubt { start: Size, end: Size, reason: Reason, alternatives: List<Text> }
 
 pub type Reason = choices.Reason
+pub type Lines = words.Lines
 
 pub Restored is Equal
 
@@ -30,11 +31,13 @@ pub fn Restorer.new() -> Restorer { Restorer { counts: Counts.new() } }
 pub fn Restorer.learn(edit self, sample: Str) { samples.count_sample(edit @counts, sample) }
 
 // Returns `text` with its case restored. The case that it has now is ignored.
-pub fn Restorer.restore(self, text: Str) -> Restored { @restore_flat(unicode.fold_simple(text)) }
+pub fn Restorer.restore(self, text: Str, lines: Lines = :wrapped) -> Restored {
+  @restore_flat(unicode.fold_simple(text), lines)
+}
 
 // This never sees the original text, so it can't be swayed by its case.
-fn Restorer.restore_flat(self, flat: Str) -> Restored {
-  found = words.split(flat)
+fn Restorer.restore_flat(self, flat: Str, lines: Lines) -> Restored {
+  found = words.split(flat, lines)
   chosen = choices.choose_all(@counts, found)
   var text = "", doubts = List<Doubt>(), done = 0
   for at, word in found {

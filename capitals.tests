@@ -154,3 +154,10 @@ test "doubts are marked in a copy of the text" {
   expect restored.marked() == "Émile saw [æsop?]'s, Émile"
   expect restored.marked("<i>", "</i>") == "Émile saw <i>æsop</i>'s, Émile"
 }
+
+test "separate lines each begin a sentence, and share no phrase" {
+  restorer = taught(["It is new, in New York."])
+  expect restorer.restore("IT IS NEW\nYORK\nIT IS").text == "It is New\nYork\nit is"
+  expect restorer.restore("IT IS NEW\nYORK\nIT IS", lines: :separate).text
+    == "It is new\nYork\nIt is"
+}

@@ -18,6 +18,10 @@ pub type Gap =
 
 pub fn Gap.joins_neighbors(self) -> Bool { self is :space | :title }
 
+pub type Lines =
+  | wrapped   // A single line break is like a space.
+  | separate  // Each line begins a sentence, as in a file of records.
+
 const titles: List<Text> = ["mr", "mrs", "ms", "dr", "prof"]
 
 // These endings are left off a word, so that "Alice's" and "I'm" follow "Alice" and "I".
@@ -25,15 +29,16 @@ const contractions: List<Text> = ["s", "m", "d", "ll", "re", "ve"]
 
 const bullets: List<Text> = ["- ", "* ", "+ ", "• "]
 
-pub fn split(text: Str) -> List<Word> {
+pub fn split(text: Str, lines: Lines = :wrapped) -> List<Word> {
   var words = List<Word>(), at = 0, is_heading = false
   loop {
     (between, rest) = unicode.split_prefix_where(text[at..], c => not is_word_char(c))
     if rest.is_empty() { return words }
 
     starts_line = words.is_empty() or between.has('\n')
+    starts_afresh = starts_line and (is_heading or lines is :separate)
     gap: Gap = match words.last() {
-      some(previous) if not (starts_line and is_heading) => gap_of(previous.key, between)
+      some(previous) if not starts_afresh => gap_of(previous.key, between)
       else => :opening
     }
 
