@@ -16,6 +16,7 @@ const minor_words = Set.of(
 // `line` is all the words on one line of `sample`.
 pub fn style_of(sample: Str, line: [Word]) -> Style {
   require not line.is_empty()
+  require line.all(word => word.start < word.end and sample.slice(word.start, word.end) is not none)
 
   start = line[0].start
   end = line[line.size - 1].end

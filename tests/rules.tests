@@ -1,0 +1,137 @@
+// The rules in NOTES.md, tried on generated documents through the public interface.
+
+import random
+import unicode
+import ../capitals { Lines, Restorer }
+
+// There are few words, so that documents share phrases and disagree about them.
+const vocabulary: List<Text> = ["new", "york", "of", "dr", "u.s", "é's", "ⱥσ", "7"]
+
+type Casing = lower | title | upper
+
+table Separator | text: Str {
+  space         | " "
+  space_too     | " "
+  hyphen        | "-"
+  comma         | ", "
+  period        | ". "
+  colon         | ": "
+  quote         | ", \""
+  line          | "\n"
+  paragraph     | "\n\n"
+  heading       | "\n# "
+}
+
+type WordNumber = Int where 0 <= it < 8
+data Piece { word: WordNumber, casing: Casing, separator: Separator }
+type Document = List<Piece> where it.size <= 40
+
+fn written(document: Document) -> Text {
+  var text = ""
+  for piece in document {
+    for at, c in vocabulary[piece.word].char_list() {
+      is_capital = piece.casing is :upper or (piece.casing is :title and at == 0)
+      text.push_char(if is_capital { unicode.upper_char(c) } else { c })
+    }
+
+    text.add(piece.separator.text)
+  }
+
+  text
+}
+
+fn taught(samples: [Text]) -> Restorer {
+  var restorer = Restorer.new()
+  for sample in samples { restorer.learn(sample) }
+  restorer
+}
+
+test "only case changes, and the input's case has no effect" (
+  sample: Document,
+  input: Document,
+  lines: Lines,
+) {
+  restorer = taught([written(sample)])
+  text = written(input)
+  restored = restorer.restore(text, lines)
+  expect unicode.equals_no_case(restored.text, text)
+  expect restorer.restore(unicode.lower(text), lines) == restored
+  expect restorer.restore(unicode.upper(text), lines) == restored
+  expect restorer.restore(restored.text, lines) == restored
+}
+
+test "any text can be learned from and restored" (sample: Text, text: Text) {
+  restored = taught([sample, text]).restore(text + sample)
+  expect unicode.equals_no_case(restored.text, text + sample)
+  expect restored.marked("", "") == restored.text
+}
+
+test "every character keeps its identity" {
+  var text = ""
+  for code in 0..0x2_0000 {
+    if Char.of(u32(code)) is some(c) and unicode.upper_char(c) != unicode.lower_char(c) {
+      text.add("a {c}{c}. {c}, ")
+    }
+  }
+
+  expect unicode.equals_no_case(taught([text]).restore(text).text, text)
+}
+
+test "the order of the samples has no effect" (
+  documents: [Document; 4],
+  input: Document,
+  seed: u64,
+) {
+  samples = documents.map(written)
+  var shuffled = copy samples, rng = random.new(seed)
+  rng.shuffle(edit shuffled)
+  text = written(input) + samples.join(" ")
+  expect taught(shuffled).restore(text) == taught(samples).restore(text)
+}
+
+test "each doubt is about one word, and its alternatives are other cases of it" (
+  sample: Document,
+  input: Document,
+) {
+  restored = taught([written(sample)]).restore(written(input))
+  var done = 0
+  for doubt in restored.doubts {
+    expect done <= doubt.start < doubt.end
+    word = restored.text[doubt.start..doubt.end]
+    expect vocabulary.any(known => unicode.equals_no_case(known.trim_suffix("'s"), word))
+    expect doubt.alternatives.all(other => other != word and unicode.equals_no_case(other, word))
+    expect doubt.reason is :unknown_word or not doubt.alternatives.is_empty()
+    done = doubt.end
+  }
+}
+
+test "a phrase outranks whatever its words do apart" (
+  habits: Document,
+  first: Casing,
+  second: Casing,
+) {
+  phrase = written([
+    Piece { word: 0, casing: first, separator: :space },
+    Piece { word: 1, casing: second, separator: :comma },
+  ])
+  apart = written(habits.map(piece => Piece { ..piece, separator: :comma }))
+  restorer = taught(["so, {apart}so. ".repeat(9), "so, {phrase}so."])
+  expect restorer.restore("so, new york, so.").text == "So, {phrase}so."
+}
+
+test "openings and headings never outvote running text" (noise: Document, casing: Casing) {
+  word = written([Piece { word: 0, casing, separator: :comma }])
+  openings = written(noise.map(piece => Piece { ..piece, casing: :title, separator: :paragraph }))
+  headings = "# " + written(noise.map(piece => Piece { ..piece, separator: :space }))
+  restorer = taught([openings.replace("\n\n", " ran. "), headings, "so, {word}so."])
+  expect restorer.restore("so, new, so.").text == "So, {word}so."
+}
+
+test "a word that the samples don't have is marked" (
+  sample: Document,
+  before: Document,
+  after: Document,
+) {
+  marked = taught([written(sample)]).restore("{written(before)}zed {written(after)}").marked()
+  expect marked.lower_ascii().contains("[zed?]")
+}
