@@ -6,6 +6,7 @@ pub module
 import unicode
 import ./choices { Choice }
 import ./counts { Counts }
+import ./folding
 import ./samples
 import ./spelling { is_small, spell }
 import ./words
@@ -32,22 +33,36 @@ pub fn Restorer.learn(edit self, sample: Str) { samples.count_sample(edit @count
 
 // Returns `text` with its case restored. The case that it has now is ignored.
 pub fn Restorer.restore(self, text: Str, lines: Lines = :wrapped) -> Restored {
+  claim unicode.equals_no_case(result.text, text)
+
   @restore_flat(unicode.fold_simple(text), lines)
 }
 
 // This never sees the original text, so it can't be swayed by its case.
 fn Restorer.restore_flat(self, flat: Str, lines: Lines) -> Restored {
+  claim unicode.folded(result.text) == unicode.folded(flat)
+
   found = words.split(flat, lines)
   chosen = choices.choose_all(@counts, found)
   var text = "", doubts = List<Doubt>(), done = 0
   for at, word in found {
-    text.add(flat[done..word.start])
+    invariant flat.is_boundary(done) and unicode.folded(text) == unicode.folded(flat[..done])
+
+    gap = flat[done..word.start]
     letters = flat[word.start..word.end]
+    written = spell(letters, chosen[at].spelling)
+    proof folding.folds_piecewise(text, gap)
+    proof folding.folds_piecewise(flat[..done], gap)
+    text.add(gap)
     if doubt_about(letters, chosen[at], text.size) is some(doubt) { doubts.push(doubt) }
-    text.add(spell(letters, chosen[at].spelling))
+    proof folding.folds_piecewise(text, written)
+    proof folding.folds_piecewise(flat[..word.start], letters)
+    text.add(written)
     done = word.end
   }
 
+  proof folding.folds_piecewise(text, flat[done..])
+  proof folding.folds_piecewise(flat[..done], flat[done..])
   text.add(flat[done..])
   Restored { text, doubts }
 }

@@ -4,6 +4,7 @@
 // letters, whichever word it was learned from.
 
 import unicode
+import ./folding
 
 // The places of a word's capitals, in rising order: [0, 2] for "McDonald". Combining accents take
 // no place, so "é" counts once however it's encoded.
@@ -25,21 +26,31 @@ pub fn spelling_of(word: Str) -> Spelling {
 
 // Writes a word that has been through `unicode.fold_simple` with the given capitals.
 pub fn spell(word: Str, spelling: Spelling) -> Text {
-  var spelled = "", place = 0, next = 0
-  for (at, c) in unicode.char_indices(word) {
-    if is_accent(c) {
-      spelled.push_char(c)
-      continue
-    }
+  claim unicode.folded(result) == unicode.folded(word)
 
-    if spelling.get(next) == place {
-      spelled.push_char(capital_of(c))
-      next += 1
+  var spelled = "", place = 0, next = 0, done = 0
+  spec var seen: [u8] = []
+  for c in word.chars {
+    invariant is_utf8(seen) and seen + _rest.bytes == word.bytes
+    invariant unicode.folded(spelled) == unicode.folded(seen)
+
+    done += c.utf8_size()
+    gets_capital = not is_accent(c) and spelling.get(next) == place
+    letter = if gets_capital {
+      capital_of(c)
     } else {
-      spelled.push_char(small_of(c, is_final: at > 0 and at + c.utf8_size() == word.size))
+      small_of(c, is_final: place > 0 and done == word.size)
     }
 
-    place += 1
+    prove unicode.fold_char(letter) == unicode.fold_char(c)
+    proof folding.folds_one(c)
+    proof folding.folds_one(letter)
+    proof folding.folds_piecewise(seen, "{c}")
+    proof folding.folds_piecewise(spelled, "{letter}")
+    spec seen = seen + "{c}".bytes
+    spelled.push_char(letter)
+    if gets_capital { next += 1 }
+    if not is_accent(c) { place += 1 }
   }
 
   spelled
@@ -60,11 +71,15 @@ pub fn is_accent(c: Char) -> Bool {
 
 // The capital of Turkish ı is I, which folds to another letter, so ı stays as it is.
 fn capital_of(c: Char) -> Char {
+  claim unicode.fold_char(result) == unicode.fold_char(c)
+
   capital = unicode.title_char(c)
   if unicode.fold_char(capital) == unicode.fold_char(c) { capital } else { c }
 }
 
 // Folding loses the form that a Greek sigma has at the end of a word.
 fn small_of(c: Char, is_final: Bool) -> Char {
+  claim unicode.fold_char(result) == unicode.fold_char(c)
+
   if c == 'σ' and is_final { 'ς' } else { c }
 }
