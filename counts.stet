@@ -1,6 +1,8 @@
 // Counts how often each thing was seen in each form. The counts keep no trace of the order in which
 // things were seen, so nothing that's decided from them can depend on it.
 
+part counting_order
+
 import ./spelling { Spelling }
 import ./stops { Stop }
 
@@ -36,7 +38,15 @@ Counts is Equal
 pub fn Counts.new() -> Counts { Counts {} }
 
 pub fn Counts.add_all(edit self, sightings: [Sighting]) {
-  for sighting in sightings {
+  claim every topic: Topic {
+    @seen(topic) == with_sightings((old self).seen(topic), topic, sightings)
+  }
+
+  for at, sighting in sightings {
+    invariant every topic: Topic {
+      @seen(topic) == with_sightings((old self).seen(topic), topic, sightings[..at])
+    }
+
     @tallies.get_or_insert(sighting.topic, Tally {}).add(sighting.form)
   }
 }
@@ -48,7 +58,10 @@ pub fn Counts.get(self, topic: Topic) -> read Tally? {
 }
 
 fn Tally.add(edit self, form: Form) {
+  claim @seen() == with_form((old self).seen(), form)
+
   at = @counts.find_where(count => count.form >= form) else @counts.size
+  proof passes_smaller_forms(@seen(), form, at)
   if at < @counts.size and @counts[at].form == form {
     @counts[at].times += 1
   } else {
@@ -62,5 +75,7 @@ pub fn Tally.times(self, form: Form) -> Int {
 
 // The commonest form. A tie goes to the form that sorts first, and lowercase sorts before the rest.
 pub fn Tally.favorite(self) -> read Count {
+  claim @counts.has(result) and @counts.all(count => count.times <= result.times)
+
   @counts.min_by(count => -count.times) else panic("a tally is only made to count a sighting")
 }
