@@ -31,7 +31,8 @@ pub fn choose_all(counts: Counts, words: [Word]) -> List<Choice> {
       choice.add_rival(capitalized, :weak_evidence)
     }
 
-    choices.push(placed(choice, position_of(counts, words, at)))
+    choice.place(position_of(counts, words, at))
+    choices.push(choice)
   }
 
   choices
@@ -39,6 +40,23 @@ pub fn choose_all(counts: Counts, words: [Word]) -> List<Choice> {
 
 // `covering` is the known phrases that the text's word number `at` is in.
 fn choose(counts: Counts, key: Str, covering: [Phrase], at: Size) -> Choice {
+  // Habits have no say in the spelling of a word that's in a known phrase.
+  claim covering.is_empty() or any phrase in covering { result.spelling == phrase.spelling_at(at) }
+
+  // Otherwise running text decides, whatever was seen in openings and headings.
+  claim if covering.is_empty()
+      and (counts.get(:word(key)) else counts.get(:name_part(key))) is some(tally) {
+    result.spelling == tally.favorite().form[0]
+  }
+
+  // A word that was never seen is always in doubt.
+  claim if covering.is_empty()
+      and counts.get(:word(key)) is none
+      and counts.get(:name_part(key)) is none
+      and counts.get(:discounted(key)) is none {
+    result.doubt == :unknown_word
+  }
+
   habit = habit_of(counts, key)
   phrase = phrases.strongest(covering) else return habit
   times = phrase.tally.favorite().times
@@ -120,17 +138,17 @@ fn position_of(counts: Counts, words: [Word], at: Size) -> Position {
 }
 
 // Adds the capital that a word's position calls for.
-fn placed(take choice: Choice, position: Position) -> Choice {
-  var result = choice
-  opening = as_opening(result.spelling)
-  rival = if position.needs_capital { replace(edit result.spelling, opening) } else { opening }
-  if not position.is_sure {
-    result.add_rival(rival, :unclear_opening)
-  } else if position.needs_capital {
-    result.rivals = result.rivals.map(as_opening)
-  }
+fn Choice.place(edit self, position: Position) {
+  claim @spelling == old @spelling or (position.needs_capital and old @spelling == lowercase)
+  claim old @doubt is none or @doubt == old @doubt
 
-  result
+  opening = as_opening(@spelling)
+  rival = if position.needs_capital { replace(edit @spelling, opening) } else { opening }
+  if not position.is_sure {
+    @add_rival(rival, :unclear_opening)
+  } else if position.needs_capital {
+    @rivals = @rivals.map(as_opening)
+  }
 }
 
 // Adds each spelling of word number `place` in `tally` that isn't far rarer than `times`.
