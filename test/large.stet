@@ -1,0 +1,23 @@
+// Learns and restores a document of half a million words, as paragraphs and as a single line.
+
+import unicode
+import ../capitals { Restorer }
+
+fn main() -> u8 {
+  for separator in ["\n\n", " "] {
+    var document = ""
+    for n in 0..50_000 {
+      document.add("We took a new car{n} to New York with Ann{n}.{separator}")
+    }
+
+    var restorer = Restorer.new()
+    restorer.learn(document)
+    restored = restorer.restore(unicode.upper(document))
+    if restored.text != document or not restored.doubts.is_empty() {
+      Log.line("the document didn't come back as it was written")
+      return 1
+    }
+  }
+
+  0
+}
