@@ -16,3 +16,36 @@
 5. However often a word has capitals in a heading or at the start of a sentence, that never outvotes
    how it's written in running text.
 6. A guess is never passed off as knowledge: a word that my samples don't have is marked.
+
+## Other rules
+Words
+- An apostrophe, period, `&`, `@` or `_` between letters or digits is part of a word. A hyphen parts
+  two words, which can still be a phrase.
+- The endings 's, 'm, 'd, 'll, 're and 've are left off a word, and come back in lowercase.
+- Words are looked up without regard to how an accent or an apostrophe is encoded, or to ß and ss.
+- All numbers count as one word, so "May 5" teaches "May 12".
+
+Samples
+- Capitals are discounted at the start of a sentence or a line, and after any punctuation but a
+  comma, a semicolon, a slash or the period of a title (Mr, Mrs, Ms, Dr, Prof).
+- A heading is a line that begins with `#` and a space, is underlined, or is in title case with no
+  final period. So a bare list of names teaches little: put them in sentences.
+- A line with no lowercase letter teaches nothing.
+- A phrase is only known if none of its words was discounted. A name that only ever opened a
+  sentence leaves its first word in lowercase, and marked.
+
+Choices
+- A phrase gives way to a longer one that contains it. Among overlapping ones a name (two or more
+  words with capitals) wins, then the longer, the commoner and the earlier.
+- A tie between spellings goes to lowercase, and then to the one whose capitals come first.
+- A spelling is doubtful unless it's at least four times as common as each rival.
+- A doubt is dropped if every alternative would look the same, unless the word is unknown. A word
+  with no letter that has case is never marked.
+
+Sentences
+- A sentence begins after a blank line, a bullet, a `#` heading, or a `?` or `!` that doesn't close a
+  quotation or a bracket. The word after a title gets a capital too.
+- Unless the samples show otherwise, one also begins after a period and in `said, "…`, but not after
+  a colon, an ellipsis, `?"` or a dotted abbreviation such as "e.g.".
+- Headings in the input are restored as sentences, and "iPhone" keeps its spelling at an opening.
+- Lines end in LF or CR LF.
