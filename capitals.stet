@@ -55,13 +55,11 @@ fn Restorer.restore_flat(self, flat: Str, lines: Lines) -> Restored {
     proof folding.folds_piecewise(flat[..done], gap)
     text.add(gap)
     if doubt_about(letters, chosen[at], text.size) is some(doubt) { doubts.push(doubt) }
-    proof folding.folds_piecewise(text, written)
     proof folding.folds_piecewise(flat[..word.start], letters)
     text.add(written)
     done = word.end
   }
 
-  proof folding.folds_piecewise(text, flat[done..])
   proof folding.folds_piecewise(flat[..done], flat[done..])
   text.add(flat[done..])
   Restored { text, doubts }

@@ -16,8 +16,4 @@ proof fn maps_piecewise(left: [Int], right: [Int]) {
     == apply_mapping(:fold, left) + apply_mapping(:fold, right)
 }
 
-pub proof fn folds_one(c: Char) {
-  claim folded("{c}") == "{unicode.fold_char(c)}".bytes
-
-  utf8_one(Int(c))
-}
+pub proof fn folds_one(c: Char) { claim folded("{c}") == "{unicode.fold_char(c)}".bytes }
