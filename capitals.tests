@@ -116,6 +116,28 @@ test "a name follows a title" {
   expect taught(["We asked Dr. Okafor."]).recovers("Ask Okafor, or Dr. Brown.")
 }
 
+test "a known phrase keeps the word after its title in lowercase" {
+  expect taught(["We met Mr. and Mrs. Smith and the dog."]).recovers("We met Mr. and Mrs. Smith")
+  expect taught(["We met Dr. van Dyke today."]).recovers("We met Dr. van Dyke today.")
+}
+
+test "phrases with a title rank as others do" {
+  restorer = taught(["We met Dr. van Dyke today.", "We met Dr. Van Horn today. ".repeat(3)])
+  expect restorer.recovers("Today, Dr. van Dyke, Dr. Van Horn")
+}
+
+test "a word that no phrase ties to its title gets a capital" {
+  expect taught(["We know brown is dull, said Dr. Ray."]).recovers("Dr. Brown is dull")
+  expect taught(["We met Dr. van Dyke today."]).recovers("Mr. Van Dyke")
+}
+
+test "a phrase with a title spans a wrapped line, but no separate line or paragraph" {
+  restorer = taught(["We met Dr. van Dyke today."])
+  expect restorer.recovers("We met Dr.\nvan Dyke")
+  expect restorer.recovers("We met Dr.\n\nVan Dyke")
+  expect restorer.restore("WE MET DR.\nVAN DYKE", lines: :separate).text == "We met Dr.\nVan Dyke"
+}
+
 // Each doubt about `text`, as its word, its reason and its alternatives.
 fn doubts(sample: Str, text: Str) -> List<Text> {
   restored = taught([sample]).restore(text)
