@@ -23,19 +23,29 @@ const decisive_lead = 4
 
 pub fn choose_all(counts: Counts, words: [Word]) -> List<Choice> {
   var choices = List<Choice>(), covering = List<Phrase>()
-  for at, word in words {
+  for at in 0..words.size {
     covering.retain(phrase => at < phrase.end)
     covering.append(phrases.starting_at(counts, words, at))
-    var choice = choose(counts, word.key, covering, at)
-    if choice.spelling == lowercase and phrases.may_be_name(counts, words[at..]) {
-      choice.add_rival(capitalized, :weak_evidence)
-    }
-
-    choice.place(position_of(counts, words, at))
-    choices.push(choice)
+    choices.push(choose_in_place(counts, words, covering, at))
   }
 
   choices
+}
+
+// The final choice for word number `at`, with any capital that its position calls for.
+fn choose_in_place(counts: Counts, words: [Word], covering: [Phrase], at: Size) -> Choice {
+  // Whatever lies between two words of a known phrase, the second is spelled as a phrase has it.
+  claim if covering.any(phrase => phrase.start < at) {
+    any phrase in covering { result.spelling == phrase.spelling_at(at) }
+  }
+
+  var choice = choose(counts, words[at].key, covering, at)
+  if choice.spelling == lowercase and phrases.may_be_name(counts, words[at..]) {
+    choice.add_rival(capitalized, :weak_evidence)
+  }
+
+  choice.place(position_of(counts, words, at))
+  choice
 }
 
 // `covering` is the known phrases that the text's word number `at` is in.

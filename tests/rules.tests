@@ -8,6 +8,7 @@ import ../capitals { Lines, Restorer }
 const vocabulary: List<Text> = ["new", "york", "of", "dr", "u.s", "é's", "ⱥσ", "7"]
 
 type Casing = lower | title | upper
+type Title = mr | mrs | ms | dr | prof
 
 table Separator | text: Str {
   space         | " "
@@ -26,18 +27,18 @@ type WordNumber = Int where 0 <= it < 8
 data Piece { word: WordNumber, casing: Casing, separator: Separator }
 type Document = List<Piece> where it.size <= 40
 
-fn written(document: Document) -> Text {
+fn cased(word: Str, casing: Casing) -> Text {
   var text = ""
-  for piece in document {
-    for at, c in vocabulary[piece.word].char_list() {
-      is_capital = piece.casing is :upper or (piece.casing is :title and at == 0)
-      text.push_char(if is_capital { unicode.upper_char(c) } else { c })
-    }
-
-    text.add(piece.separator.text)
+  for at, c in word.char_list() {
+    is_capital = casing is :upper or (casing is :title and at == 0)
+    text.push_char(if is_capital { unicode.upper_char(c) } else { c })
   }
 
   text
+}
+
+fn written(document: Document) -> Text {
+  document.map(piece => cased(vocabulary[piece.word], piece.casing) + piece.separator.text).join("")
 }
 
 fn taught(samples: [Text]) -> Restorer {
@@ -117,6 +118,18 @@ test "a phrase outranks whatever its words do apart" (
   apart = written(habits.map(piece => Piece { ..piece, separator: :comma }))
   restorer = taught(["so, {apart}so. ".repeat(9), "so, {phrase}so."])
   expect restorer.restore("so, new york, so.").text == "So, {phrase}so."
+}
+
+test "a phrase with a title is spelled the samples' way too" (
+  habits: Document,
+  title: Title,
+  casings: [Casing; 4],
+) {
+  phrase = "{cased("of", casings[0])} {cased(title.name, casings[1])}. "
+    + "{cased("new", casings[2])} {cased("york", casings[3])}"
+  apart = written(habits.map(piece => Piece { ..piece, separator: :comma }))
+  restorer = taught(["so, {apart}so. ".repeat(9), "so, {phrase}, so."])
+  expect restorer.restore("so, of {title.name}. new york, so.").text == "So, {phrase}, so."
 }
 
 test "openings and headings never outvote running text" (noise: Document, casing: Casing) {
