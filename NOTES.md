@@ -11,7 +11,8 @@
 ## Rules that must always hold
 1. I get my own text back. Only the case of its letters changes.
 2. The case that my text arrived in makes no difference to the result, or to what is marked.
-3. A phrase that my samples know is spelled their way, whatever its words do elsewhere.
+3. A phrase that my samples know is spelled their way, whatever its words do elsewhere, and also
+   when it has a title in it.
 4. The order in which I supply my samples makes no difference.
 5. However often a word has capitals in a heading or at the start of a sentence, that never outvotes
    how it's written in running text.
@@ -44,8 +45,13 @@ Choices
 
 Sentences
 - A sentence begins after a blank line, a bullet, a `#` heading, or a `?` or `!` that doesn't close a
-  quotation or a bracket. The word after a title gets a capital too.
+  quotation or a bracket.
 - Unless the samples show otherwise, one also begins after a period and in `said, "…`, but not after
   a colon, an ellipsis, `?"` or a dotted abbreviation such as "e.g.".
 - Headings in the input are restored as sentences, and "iPhone" keeps its spelling at an opening.
 - Lines end in LF or CR LF.
+
+Titles
+- If a known phrase holds both a title and the next word, all of that word's phrases are ranked as
+  usual, and the title adds no capital to the winner or to a doubt's alternatives.
+- Any other word after a title gets a capital.

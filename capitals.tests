@@ -170,6 +170,14 @@ test doubts {
   "So, ca. ten, ca. ten.", "ca. ten"                 => []
 }
 
+test "phrases with a title tie and raise doubts as others do" {
+  tie = "So, Dr. van Dyke, Dr. Van Dyke"
+  expect doubts("{tie}.", "dr. van dyke") == ["van mixed_usage Van"]
+  expect doubts("{tie}, Dr. Van Dyke.", "dr. van dyke") == ["Van mixed_usage van"]
+  expect doubts("So, Long, Long, Dr. long.", "dr. long") == ["long rare_phrase Long"]
+  expect doubts("So, Dr. van Dyke.", "dr. van dyke") == []
+}
+
 test "doubts are marked in a copy of the text" {
   restored = taught(["We saw Émile."]).restore("ÉMILE SAW ÆSOP'S, ÉMILE")
   expect restored.text == "Émile saw æsop's, Émile"

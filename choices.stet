@@ -44,6 +44,8 @@ fn choose_in_place(counts: Counts, words: [Word], covering: [Phrase], at: Size) 
     choice.add_rival(capitalized, :weak_evidence)
   }
 
+  // A phrase that holds the word before this one already shows what follows that word.
+  if covering.any(phrase => phrase.start < at) { return choice }
   choice.place(position_of(counts, words, at))
   choice
 }
