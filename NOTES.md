@@ -54,4 +54,4 @@ Sentences
 Titles
 - If a known phrase holds both a title and the next word, all of that word's phrases are ranked as
   usual, and the title adds no capital to the winner or to a doubt's alternatives.
-- Any other word after a title gets a capital.
+- "and" and "or" get no capital from a title, but the samples can give them one, as in "Dr. Or".

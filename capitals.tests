@@ -138,6 +138,18 @@ test "a phrase with a title spans a wrapped line, but no separate line or paragr
   expect restorer.restore("WE MET DR.\nVAN DYKE", lines: :separate).text == "We met Dr.\nVan Dyke"
 }
 
+test "a conjunction gets no capital from a title" {
+  restorer = taught(["We saw Mrs. Lee, and Dr. Ray or Mr. Fox."])
+  expect restorer.recovers("Dr. and Mrs. Lee, Mr. or Mrs. Fox")
+  expect Restorer.new().recovers(each("Mr. and", "Ms.\nor", "Dr. Anders", "Dr. Orr"))
+}
+
+test "a conjunction after a title still gets one from an opening or a phrase" {
+  expect Restorer.new().recovers("Mr.\n\nAnd")
+  expect Restorer.new().restore("MR.\nOR", lines: :separate).text == "Mr.\nOr"
+  expect taught(["We met Dr. Or, or so."]).recovers("Dr. Or, or so")
+}
+
 // Each doubt about `text`, as its word, its reason and its alternatives.
 fn doubts(sample: Str, text: Str) -> List<Text> {
   restored = taught([sample]).restore(text)

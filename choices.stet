@@ -39,6 +39,13 @@ fn choose_in_place(counts: Counts, words: [Word], covering: [Phrase], at: Size) 
     any phrase in covering { result.spelling == phrase.spelling_at(at) }
   }
 
+  // Any other word after a title has a capital, unless it's "and" or "or".
+  claim if words[at].gap is :title
+      and words[at].key is not "and" | "or"
+      and covering.all(phrase => phrase.start >= at) {
+    result.spelling != lowercase
+  }
+
   var choice = choose(counts, words[at].key, covering, at)
   if choice.spelling == lowercase and phrases.may_be_name(counts, words[at..]) {
     choice.add_rival(capitalized, :weak_evidence)
@@ -131,7 +138,8 @@ fn guess(counts: Counts, key: Str) -> Choice {
 fn position_of(counts: Counts, words: [Word], at: Size) -> Position {
   stop = match words[at].gap {
     :space | :pause | :aside => return Position { needs_capital: false, is_sure: true }
-    :opening | :title => return Position { needs_capital: true, is_sure: true }
+    :opening => return Position { needs_capital: true, is_sure: true }
+    :title => return Position { needs_capital: not joins_titles(words[at].key), is_sure: true }
     :stop(stop) => stop
   }
 
@@ -148,6 +156,9 @@ fn position_of(counts: Counts, words: [Word], at: Size) -> Position {
     Position { needs_capital: not stop.usually_opens, is_sure }
   }
 }
+
+// In "Mr. and Mrs. Smith", the name is still to come.
+fn joins_titles(key: Str) -> Bool { key is "and" | "or" }
 
 // Adds the capital that a word's position calls for.
 fn Choice.place(edit self, position: Position) {

@@ -12,7 +12,7 @@ pub type Gap =
   | space       // The two words are neighbors, and may be a phrase.
   | pause       // A comma or the like parts them.
   | aside       // A quote, a bracket or a dash parts them, after which writers may use a capital.
-  | title       // The period of "Mr." or the like parts them, so a name follows.
+  | title       // The period of "Mr." or the like parts them, so a name usually follows.
   | stop(Stop)  // A sentence may begin.
   | opening     // A sentence, a paragraph or an item of a list begins.
 
