@@ -32,8 +32,8 @@ Samples
 - A heading is a line that begins with `#` and a space, is underlined, or is in title case with no
   final period. So a bare list of names teaches little: put them in sentences.
 - A line with no lowercase letter teaches nothing.
-- A phrase is only known if none of its words was discounted. A name that only ever opened a
-  sentence leaves its first word in lowercase, and marked.
+- A phrase is only known if none of its words was discounted, apart from a title (see Titles). A name
+  that only ever opened a sentence leaves its first word in lowercase, and marked.
 
 Choices
 - A phrase gives way to a longer one that contains it. Among overlapping ones a name (two or more
@@ -54,4 +54,6 @@ Sentences
 Titles
 - If a known phrase holds both a title and the next word, all of that word's phrases are ranked as
   usual, and the title adds no capital to the winner or to a doubt's alternatives.
+- Outside headings, a title and a lowercase word after it are a phrase even if the title's capital is
+  discounted. Such a sighting only spells the title itself if running text never has that title.
 - "and" and "or" get no capital from a title, but the samples can give them one, as in "Dr. Or".

@@ -138,6 +138,46 @@ test "a phrase with a title spans a wrapped line, but no separate line or paragr
   expect restorer.restore("WE MET DR.\nVAN DYKE", lines: :separate).text == "We met Dr.\nVan Dyke"
 }
 
+test "a lowercase word counts after a title that opened a sentence or a line" {
+  before = each("", "It rained. ", "It rained\n", "It rained\n- ", "She said, \"", "So (")
+  restorer = taught(["{before}Dr. de Vries came today."])
+  expect restorer.recovers("Dr. de Vries came today.")
+  expect restorer.recovers("We met Dr. de Vries.")
+}
+
+test "it counts along with the phrase's other sightings" {
+  opening = each("Dr. de Vries came. ", "So,\nDr. de Vries came. ")
+  others = "So, Dr. de Vries, Dr. De Vries, Dr. De Vries, Dr. De Vries."
+  expect taught([opening, others]).recovers("Dr. De Vries")
+  expect taught([opening.repeat(2), others]).recovers("Dr. de Vries")
+  expect taught(["We met\nDr. de Vries.", "We met Dr. De Vries."]).recovers("We met Dr. de Vries")
+}
+
+test "a title in a heading or on a line of capitals teaches no phrase" {
+  sample =
+    each("# Dr. de Vries came.", "Dr. de Vries\n====", "DR.\nde Vries came.", "Dr.\nde Vries\n====")
+  expect taught([sample]).restore("DR. DE").text == "Dr. De"
+  expect taught(["Dr. of Laws"]).restore("DR. OF").text == "Dr. Of"
+}
+
+test "an opening title never outvotes running text" {
+  openings = "Prof. de Vries came. ".repeat(100)
+  expect taught([openings, "We met prof. Smit."]).recovers("Ask prof. de Vries.")
+  expect taught([openings, "We met prof. de Vries."]).recovers("So prof. de Vries came.")
+  expect taught([openings, "So, Prof, Prof, prof. de Vries."]).recovers("Ask prof. de Vries.")
+}
+
+test "nor does it when the title's period is left out" {
+  openings = "Prof. de Vries came. ".repeat(100)
+  expect taught([openings, "We met prof. Smit."]).recovers("Ask prof de Vries.")
+  expect taught([openings, "So, Prof, Prof, prof de Vries."]).recovers("Ask prof. de Vries.")
+}
+
+test "a second title can be the lowercase word" {
+  restorer = taught(["Prof. dr. de Vries came.", "So, Dr, Dr, Dr."])
+  expect restorer.recovers("Prof. dr. Smit, Prof. dr. de Vries")
+}
+
 test "a conjunction gets no capital from a title" {
   restorer = taught(["We saw Mrs. Lee, and Dr. Ray or Mr. Fox."])
   expect restorer.recovers("Dr. and Mrs. Lee, Mr. or Mrs. Fox")

@@ -3,7 +3,7 @@
 import ./counts { Counts, Tally, topic_after }
 import ./phrases { Phrase }
 import ./spelling { Spelling, as_opening, capitalized, lowercase }
-import ./words { Word }
+import ./words { Word, is_title }
 
 pub type Reason =
   | unknown_word     // The samples don't have the word, or only on lines that are all capitals.
@@ -26,10 +26,21 @@ pub fn choose_all(counts: Counts, words: [Word]) -> List<Choice> {
   for at in 0..words.size {
     covering.retain(phrase => at < phrase.end)
     covering.append(phrases.starting_at(counts, words, at))
-    choices.push(choose_in_place(counts, words, covering, at))
+
+    // An opening "Dr. de Vries" only spells "Dr" where there's no running text for it to outvote.
+    if is_title(words[at].key) and is_in_running_text(counts, words[at].key) {
+      firm = phrases.with_firm_title(counts, words, covering, at)
+      choices.push(choose_in_place(counts, words, firm, at))
+    } else {
+      choices.push(choose_in_place(counts, words, covering, at))
+    }
   }
 
   choices
+}
+
+fn is_in_running_text(counts: Counts, key: Str) -> Bool {
+  counts.get(:word(key)) is not none or counts.get(:name_part(key)) is not none
 }
 
 // The final choice for word number `at`, with any capital that its position calls for.

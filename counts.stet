@@ -8,12 +8,13 @@ import ./stops { Stop }
 
 // What a count is about. Each holds the key of a word, or several with spaces between them.
 pub type Topic =
-  | word(Text)          // The word in running text, outside any name of several words.
-  | name_part(Text)     // The word in such a name, as "New" is in "New York".
-  | discounted(Text)    // The word where its capitals prove little.
-  | phrase(Text)        // Neighboring words in running text.
-  | opening_name(Text)  // Two neighbors with capitals, of which the first opened a sentence.
-  | after(Stop, Text)   // Whichever word follows a stop. Only a period has a key.
+  | word(Text)              // The word in running text, outside any name of several words.
+  | name_part(Text)         // The word in such a name, as "New" is in "New York".
+  | discounted(Text)        // The word where its capitals prove little.
+  | phrase(Text)            // Neighboring words in running text. A title may be discounted.
+  | firm_title(Text, Size)  // The same, counted only if the title at that place wasn't discounted.
+  | opening_name(Text)      // Two neighbors with capitals, of which the first opened a sentence.
+  | after(Stop, Text)       // Whichever word follows a stop. Only a period has a key.
 
 // Whether a period ends a sentence depends on the word before it, so each word's is counted apart.
 pub fn topic_after(stop: Stop, previous: Str) -> Topic {

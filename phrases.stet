@@ -1,7 +1,7 @@
 // Finds the phrases that the samples know in a flattened text, and settles which of several
 // overlapping ones decides a word.
 
-import ./counts { Counts, Tally }
+import ./counts { Counts, Tally, Topic }
 import ./spelling { Spelling, lowercase }
 import ./words { Word }
 
@@ -33,6 +33,35 @@ pub fn starting_at(counts: Counts, words: [Word], start: Size) -> List<Phrase> {
   for end in start + 2..=min(start + longest, words.size) {
     key = key_of(words[start..end]) else break
     if counts.get(:phrase(key)) is some(tally) { found.push(Phrase { start, end, tally }) }
+  }
+
+  found
+}
+
+// `covering` is the known phrases that a title, word number `at`, is in. They're returned without
+// the sightings in which that title was discounted, so that those can't outvote running text.
+pub fn with_firm_title(
+  counts: Counts,
+  words: [Word],
+  covering: [Phrase],
+  at: Size,
+) -> List<Phrase> {
+  from counts
+
+  var found = List<Phrase>()
+  for phrase in covering {
+    key = key_of(words[phrase.start..phrase.end]) else panic("a phrase's words are neighbors")
+
+    // A phrase's last word is never discounted.
+    topic: Topic = if at + 1 == phrase.end {
+      :phrase(key)
+    } else {
+      :firm_title(key, at - phrase.start)
+    }
+
+    if counts.get(topic) is some(tally) {
+      found.push(Phrase { start: phrase.start, end: phrase.end, tally })
+    }
   }
 
   found

@@ -4,7 +4,7 @@ import ./counts { Counts, Sighting, Topic, topic_after }
 import ./headings { Style }
 import ./phrases
 import ./spelling { Spelling, capitalized, is_small, lowercase, spelling_of }
-import ./words { Word }
+import ./words { Word, is_title }
 
 type Evidence =
   | firm       // The writer chose this spelling for the word itself.
@@ -12,8 +12,14 @@ type Evidence =
   | worthless  // Every letter around it is a capital too.
 
 // How the sample wrote one word. `extends_name` says that it and the word before it are neighbors,
-// and that both have capitals.
-data Use { spelling: Spelling, style: Style, evidence: Evidence, extends_name: Bool }
+// and that both have capitals. `extends_title` says that it's in lowercase after a title in prose.
+data Use {
+  spelling: Spelling,
+  style: Style,
+  evidence: Evidence,
+  extends_name: Bool,
+  extends_title: Bool,
+}
 
 pub fn count_sample(edit counts: Counts, sample: Str) {
   found = words.split(sample)
@@ -31,7 +37,11 @@ fn read_uses(sample: Str, words: [Word]) -> List<Use> {
     extends_name = word.gap.joins_neighbors()
       and spelling != lowercase
       and could_begin_name(words[at - 1], uses[at - 1])
-    uses.push(Use { spelling, style, evidence, extends_name })
+    extends_title = word.gap is :title
+      and spelling == lowercase
+      and word.key.chars.any(is_small)
+      and uses[at - 1].style is :prose
+    uses.push(Use { spelling, style, evidence, extends_name, extends_title })
   }
 
   uses
@@ -74,10 +84,15 @@ fn sightings_at(words: [Word], uses: [Use], at: Size) -> List<Sighting> {
   for end in at + 2..=min(at + phrases.longest, uses.size) {
     phrase = phrases.key_of(words[at..end]) else break
     form = uses[at..end].map(use => copy use.spelling)
-    if uses[at..end].all(use => use.evidence is :firm) {
-      if not strands_name_part(uses, at, end) {
-        sightings.push(Sighting { topic: :phrase(phrase), form })
+    if shows_phrase(uses[at..end]) {
+      if strands_name_part(uses, at, end) { continue }
+      for place in at..end - 1 {
+        if is_title(words[place].key) and uses[place].evidence is :firm {
+          sightings.push(Sighting { topic: :firm_title(phrase, place - at), form })
+        }
       }
+
+      sightings.push(Sighting { topic: :phrase(phrase), form })
     } else if uses[at..end] is [_, second]
         and second.evidence is :firm
         and not form.has(lowercase) {
@@ -86,6 +101,17 @@ fn sightings_at(words: [Word], uses: [Use], at: Size) -> List<Sighting> {
   }
 
   sightings
+}
+
+// No word of a phrase may be discounted, except a title before a lowercase word: "Dr. de Vries"
+// shows how "de" is written even where it opens a sentence.
+fn shows_phrase(uses: [Use]) -> Bool {
+  for at, use in uses {
+    is_excused = at + 1 < uses.size and uses[at + 1].extends_title
+    if use.evidence is not :firm and not is_excused { return false }
+  }
+
+  true
 }
 
 // Whether the gap before word number `at` lies between two words of a name.

@@ -52,6 +52,8 @@ pub fn split(text: Str, lines: Lines = :wrapped) -> List<Word> {
   }
 }
 
+pub fn is_title(key: Str) -> Bool { titles.any(title => title == key) }
+
 // Whether a line that begins this way is a heading in Markdown.
 pub fn is_heading_mark(line: Str) -> Bool {
   line.trim_start().starts_with("#") and line.trim_start().trim_chars("#").starts_with(" ")
@@ -95,7 +97,7 @@ fn key_of(word: Str) -> Text {
 fn gap_of(previous: Str, between: Str) -> Gap {
   if between == " " or between == "-" { return :space }
   if starts_block(between) { return :opening }
-  if between.trim_end() == "." and titles.any(title => title == previous) { return :title }
+  if between.trim_end() == "." and is_title(previous) { return :title }
   if stops.find(previous, between) is some(stop) { return :stop(stop) }
   if stops.has_outcry(between) and between.chars.any(c => c.is_space()) { return :opening }
   if between.chars.all(is_transparent) { return :space }

@@ -140,6 +140,14 @@ test "openings and headings never outvote running text" (noise: Document, casing
   expect restorer.restore("so, new, so.").text == "So, {word}so."
 }
 
+test "an opening title teaches the next word, and never outvotes running text" {
+  title = each(Title.all).name
+  usual = cased(title, each(Casing.all))
+  opening = "so{each(". ", "\n", ": ")}{cased(title, each(:title, :upper))}. of York ran. "
+  restorer = taught([opening.repeat(9), "so, {usual}{each("", ". of York")}, so."])
+  expect restorer.restore("so {title}. of york ran.").text == "So {usual}. of York ran."
+}
+
 test "a word that the samples don't have is marked" (
   sample: Document,
   before: Document,
