@@ -55,5 +55,6 @@ Titles
 - If a known phrase holds both a title and the next word, all of that word's phrases are ranked as
   usual, and the title adds no capital to the winner or to a doubt's alternatives.
 - Outside headings, a title and a lowercase word after it are a phrase even if the title's capital is
-  discounted. Such a sighting only spells the title itself if running text never has that title.
+  discounted, or follows another capital as in "Prof. Dr. van Dyke". A discounted sighting only
+  spells the title itself if running text never has that title.
 - "and" and "or" get no capital from a title, but the samples can give them one, as in "Dr. Or".

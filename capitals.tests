@@ -178,6 +178,11 @@ test "a second title can be the lowercase word" {
   expect restorer.recovers("Prof. dr. Smit, Prof. dr. de Vries")
 }
 
+test "a lowercase word counts after a title that follows another capital" {
+  sample = each("We met Prof. Dr. van Dyke.", "On Monday Dr. van Dyke came.")
+  expect taught([sample]).recovers("Ask Dr. van Dyke.")
+}
+
 test "a conjunction gets no capital from a title" {
   restorer = taught(["We saw Mrs. Lee, and Dr. Ray or Mr. Fox."])
   expect restorer.recovers("Dr. and Mrs. Lee, Mr. or Mrs. Fox")

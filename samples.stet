@@ -118,9 +118,12 @@ fn shows_phrase(uses: [Use]) -> Bool {
 fn is_inside_name(uses: [Use], at: Size) -> Bool { at < uses.size and uses[at].extends_name }
 
 // "the New York office" mustn't teach "the New" or "York office", which hold one word of a name
-// without the neighbor that explains its capital.
+// without the neighbor that explains its capital. A title needs no such neighbor, so
+// "Prof. Dr. van Dyke" does teach "Dr. van".
 fn strands_name_part(uses: [Use], start: Size, end: Size) -> Bool {
-  (is_inside_name(uses, start) and not is_inside_name(uses, start + 1))
+  (is_inside_name(uses, start)
+      and not is_inside_name(uses, start + 1)
+      and not uses[start + 1].extends_title)
     or (is_inside_name(uses, end) and not is_inside_name(uses, end - 1))
 }
 
