@@ -26,6 +26,13 @@ test "other alphabets are restored too" {
   expect restorer.restore("THE STRASSE, the straße").text == "The Strasse, the Straße"
 }
 
+test "case is simple folding" {
+  restorer = taught(["So, Straße, İzmir, ırmak, \u{B5}m."])
+  expect restorer.restore("SO, STRASSE, STRAẞE").text == "So, Strasse, Straße"
+  expect restorer.restore("SO, İZMİR, IRMAK. ırmak").text == "So, İzmİr, irmak. ırmak"
+  expect restorer.restore("SO, \u{B5}M").text == "So, \u{3BC}m"
+}
+
 test "openings never outvote running text" {
   opening = each("Still it rains. ", "Still it rains\n", "- Still it rains\n", "a: \"STILL on\" ")
   expect taught([opening.repeat(100), "It is still here."]).recovers("We still wait.")
