@@ -1,4 +1,4 @@
-// Learns and restores a document of half a million words, as paragraphs and as a single line.
+// Learns and restores a document of nearly a million words, as paragraphs and as a single line.
 
 import unicode
 import ../capitals { Restorer }
@@ -8,6 +8,7 @@ fn main() -> u8 {
     var document = ""
     for n in 0..50_000 {
       document.add("We took a new car{n} to New York with Ann{n}.{separator}")
+      document.add("Dr. de Vries{n} met Mr. and Mrs. Lee.{separator}")
     }
 
     var restorer = Restorer.new()
