@@ -1,5 +1,10 @@
 # Notes
 
+## Open questions
+- **Should a capitalized word after an opening title make a phrase too?** Only a lowercase one does.
+  So if sentences open with "Dr. De Vries" nine times and with "Dr. de Vries" twice, and running text
+  has neither, "de" wins and isn't marked.
+
 ## Rules that must always hold
 1. I get my own text back. Only the case of its letters changes.
 2. The case that my text arrived in makes no difference to the result, or to what is marked.
@@ -55,4 +60,5 @@ Titles
 - Outside headings, a title and a lowercase word after it are a phrase even if the title's capital is
   discounted, or follows another capital as in "Prof. Dr. van Dyke". A discounted sighting only
   spells the title itself if running text never has that title.
+- A street's "Dr." is taken for a title, so "Oak Dr. west of town" teaches "Dr. west".
 - "and" and "or" get no capital from a title, but the samples can give them one, as in "Dr. Or".

@@ -240,6 +240,7 @@ test "phrases with a title tie and raise doubts as others do" {
   expect doubts("{tie}, Dr. Van Dyke.", "dr. van dyke") == ["Van mixed_usage van"]
   expect doubts("So, Long, Long, Dr. long.", "dr. long") == ["long rare_phrase Long"]
   expect doubts("So, Dr. van Dyke.", "dr. van dyke") == []
+  expect doubts("So, Mr. Fox, Dr. van Dyke.", "mr. van dyke") == []
 }
 
 test "doubts are marked in a copy of the text" {
