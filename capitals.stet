@@ -8,7 +8,7 @@ import ./choices { Choice }
 import ./counts { Counts }
 import ./folding
 import ./samples
-import ./spelling { is_small, spell }
+import ./spelling { has_case, spell }
 import ./words
 
 // What has been learned from the samples so far.
@@ -76,7 +76,7 @@ fn doubt_about(letters: Str, choice: Choice, start: Size) -> Doubt? {
   }
 
   // An unknown word could have any capitals, if it has letters that take them.
-  if alternatives.is_empty() and not (reason is :unknown_word and letters.chars.any(is_small)) {
+  if alternatives.is_empty() and not (reason is :unknown_word and letters.chars.any(has_case)) {
     return none
   }
 

@@ -26,6 +26,12 @@ test "other alphabets are restored too" {
   expect restorer.restore("THE STRASSE, the straße").text == "The Strasse, the Straße"
 }
 
+test "Cherokee, which folds to its capitals, comes back in small letters too" {
+  restorer = taught(["Dr. ꭰꮒ came. ".repeat(2), "So, Ꮳꮃꭹ, ꭴꮩ. ꭰꮄ"])
+  expect restorer.recovers("So, Ꮳꮃꭹ, Dr. ꭰꮒ, ꭴꮩ. ꭰꮄ")
+  expect restorer.restore("SO, ᎦᏬ").marked() == "So, [ꭶꮼ?]"
+}
+
 test "case is simple folding" {
   restorer = taught(["So, Straße, İzmir, ırmak, \u{B5}m."])
   expect restorer.restore("SO, STRASSE, STRAẞE").text == "So, Strasse, Straße"

@@ -3,7 +3,7 @@
 import ./counts { Counts, Sighting, Topic, topic_after }
 import ./headings { Style }
 import ./phrases
-import ./spelling { Spelling, capitalized, is_small, lowercase, spelling_of }
+import ./spelling { Spelling, capitalized, has_case, lowercase, spelling_of }
 import ./words { Word, is_title }
 
 type Evidence =
@@ -39,7 +39,7 @@ fn read_uses(sample: Str, words: [Word]) -> List<Use> {
       and could_begin_name(words[at - 1], uses[at - 1])
     extends_title = word.gap is :title
       and spelling == lowercase
-      and word.key.chars.any(is_small)
+      and word.key.chars.any(has_case)
       and uses[at - 1].style is :prose
     uses.push(Use { spelling, style, evidence, extends_name, extends_title })
   }
@@ -143,7 +143,7 @@ fn stop_sightings(words: [Word], uses: [Use]) -> List<Sighting> {
     spelling = uses[at].spelling
     opens = spelling == capitalized and (stop.usually_opens or seen_lowercase.has(word.key))
     continues =
-      spelling == lowercase and is_small(word.key.chars.first() else panic("no word is empty"))
+      spelling == lowercase and has_case(word.key.chars.first() else panic("no word is empty"))
     if opens or continues {
       sightings.push(Sighting { topic: topic_after(stop, words[at - 1].key), form: [spelling] })
     }

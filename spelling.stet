@@ -65,6 +65,9 @@ pub fn is_capital(c: Char) -> Bool { unicode.lower_char(c) != c }
 
 pub fn is_small(c: Char) -> Bool { unicode.title_char(c) != c and not is_capital(c) }
 
+// Use this on a key or a folded word, since Cherokee folds to its capitals.
+pub fn has_case(c: Char) -> Bool { is_small(c) or is_capital(c) }
+
 pub fn is_accent(c: Char) -> Bool {
   Int(c) >= 128 and unicode.category(c) is :nonspacing_mark | :spacing_mark | :enclosing_mark
 }
@@ -77,9 +80,12 @@ fn capital_of(c: Char) -> Char {
   if unicode.fold_char(capital) == unicode.fold_char(c) { capital } else { c }
 }
 
-// Folding loses the form that a Greek sigma has at the end of a word.
+// Folding loses the form that a Greek sigma has at the end of a word, and leaves Cherokee in
+// capitals. The small letter of Turkish İ is i, which folds to another letter, so İ stays as it is.
 fn small_of(c: Char, is_final: Bool) -> Char {
   claim unicode.fold_char(result) == unicode.fold_char(c)
 
-  if c == 'σ' and is_final { 'ς' } else { c }
+  if c == 'σ' and is_final { return 'ς' }
+  small = unicode.lower_char(c)
+  if small == c or unicode.fold_char(small) == unicode.fold_char(c) { small } else { c }
 }

@@ -78,6 +78,30 @@ test "every character keeps its identity" {
   expect unicode.equals_no_case(taught([text]).restore(text).text, text)
 }
 
+// Each capital that can begin a word, with its small letter.
+fn letter_pairs() -> List<(Char, Char)> {
+  var pairs = List<(Char, Char)>()
+  for code in 0..0x2_0000 {
+    small = Char.of(u32(code)) else continue
+    capital = unicode.title_char(small)
+    if unicode.is_letter(small) and capital != small and unicode.lower_char(capital) == small {
+      pairs.push((capital, small))
+    }
+  }
+
+  pairs
+}
+
+test "every alphabet's words are learned, and marked if they're unknown" {
+  pairs = letter_pairs()
+  expect pairs.size > 1300
+  for (capital, small) in pairs {
+    sample = "So, {small}{capital}x, {capital}{small}y, Dr. {small}z."
+    expect taught([sample]).restore(cased(sample, :upper)).text == sample
+    expect Restorer.new().restore("1, {capital}").marked() == "1, [{small}?]"
+  }
+}
+
 test "the order of the samples has no effect" (
   documents: [Document; 4],
   input: Document,
