@@ -16,6 +16,13 @@ pub type Restorer { counts: Counts }
 
 // `text` differs from the input only in case. `doubts` is its doubtful words, in order.
 pub type Restored { pub readonly text: Text, pub readonly doubts: List<Doubt> }
+  // Each doubt's range can be sliced from the text, and isn't empty.
+  claim every doubt in @doubts {
+    doubt.start < doubt.end and @text.is_boundary(doubt.start) and @text.is_boundary(doubt.end)
+  }
+
+  // The ranges are in order, and don't overlap.
+  claim every at in 1..@doubts.size { @doubts[at - 1].end <= @doubts[at].start }
 
 // The word is `text[start..end]`, counted in bytes of the restored text. `alternatives` is the
 // other ways in which it might be written, and can only be empty for an unknown word.
@@ -47,6 +54,11 @@ fn Restorer.restore_flat(self, flat: Str, lines: Lines) -> Restored {
   var text = "", doubts = List<Doubt>(), done = 0
   for at, word in found {
     invariant flat.is_boundary(done) and unicode.folded(text) == unicode.folded(flat[..done])
+    invariant every doubt in doubts {
+      doubt.start < doubt.end and text.is_boundary(doubt.start) and text.is_boundary(doubt.end)
+    }
+
+    invariant every i in 1..doubts.size { doubts[i - 1].end <= doubts[i].start }
 
     gap = flat[done..word.start]
     letters = flat[word.start..word.end]
@@ -86,8 +98,16 @@ fn doubt_about(letters: Str, choice: Choice, start: Size) -> Doubt? {
 // Returns the text with `before` and `after` around each doubtful word. Nothing is escaped, so a
 // program should read `doubts` instead.
 pub fn Restored.marked(self, before: Str = "[", after: Str = "?]") -> Text {
+  // Only the marks are added, one pair for each doubt.
+  claim result.size == @text.size + @doubts.size * (before.size + after.size)
+  claim if before == "" and after == "" { result == @text }
+
   var marked = "", done = 0
-  for doubt in @doubts {
+  for at, doubt in @doubts {
+    invariant done == if at == 0 { 0 } else { @doubts[at - 1].end }
+    invariant marked.size == done + at * (before.size + after.size)
+    invariant if before == "" and after == "" { marked == @text[..done] }
+
     marked.add("{@text[done..doubt.start]}{before}{@text[doubt.start..doubt.end]}{after}")
     done = doubt.end
   }

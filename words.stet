@@ -30,11 +30,14 @@ const contractions: List<Text> = ["s", "m", "d", "ll", "re", "ve"]
 const bullets: List<Text> = ["- ", "* ", "+ ", "• "]
 
 pub fn split(text: Str, lines: Lines = :wrapped) -> List<Word> {
+  claim every word in result { word.start < word.end }
+
   var words = List<Word>(), at = 0, is_heading = false
   loop {
     (between, rest) = unicode.split_prefix_where(text[at..], c => not is_word_char(c))
     if rest.is_empty() { return words }
 
+    prove rest.chars.first() is some(c) and is_word_char(c)
     starts_line = words.is_empty() or between.has('\n')
     starts_afresh = starts_line and (is_heading or lines is :separate)
     gap: Gap = match words.last() {
@@ -68,6 +71,8 @@ fn is_word_char(c: Char) -> Bool {
 
 // A mark with a letter on each side is part of the word, as in "O'Brien", "AT&T" or "example.com".
 fn first_word(text: Str) -> Str {
+  claim if text.chars.first() is some(c) and is_word_char(c) { result.chars.first() == c }
+
   var end = 0
   loop {
     end += unicode.split_prefix_where(text[end..], is_word_char).0.size
@@ -80,9 +85,16 @@ fn first_word(text: Str) -> Str {
   text[..end]
 }
 
+// The build works this out, since a proof can't search Unicode's tables.
+const can_apostrophe_begin_word: Bool = is_word_char('’')
+
 fn without_contraction(word: Str) -> Str {
+  claim if word.chars.first() is some(c) and is_word_char(c) { not result.is_empty() }
+
   (rest, ending) = unicode.split_suffix_where(word, is_word_char)
   stem = rest.strip_suffix("'") else rest.strip_suffix("’") else return word
+  prove if stem.is_empty() { word.chars.first() == '\'' or word.chars.first() == '’' }
+  prove not is_word_char('’') by { prove not can_apostrophe_begin_word }
   if contractions.any(known => ending.equals_no_case_ascii(known)) { stem } else { word }
 }
 
