@@ -8,8 +8,8 @@ import ./choices { Choice }
 import ./counts { Counts }
 import ./folding
 import ./samples
-import ./spelling { has_case, spell }
-import ./words
+import ./spelling { has_cased_letter, spell }
+import ./words { Word }
 
 // What has been learned from the samples so far.
 pub type Restorer { counts: Counts }
@@ -50,8 +50,50 @@ fn Restorer.restore_flat(self, flat: Str, lines: Lines) -> Restored {
   claim unicode.folded(result.text) == unicode.folded(flat)
 
   found = words.split(flat, lines)
-  chosen = choices.choose_all(@counts, found)
+  write(flat, found, choices.choose_all(@counts, found))
+}
+
+// Whether `word` of the text `flat` comes back in its place as `written`, with a doubt for just
+// this reason. Its place is found by the text before it, since a capital can change a word's size.
+spec fn Restored.shows(self, flat: [u8], word: Word, written: [u8], reason: Reason?) -> Bool {
+  any start in 0..=@text.size {
+    is_written_at(@text.bytes, start, flat, word, written)
+      and is_doubted_at(@doubts, start, start + written.size, reason)
+  }
+}
+
+spec fn is_written_at(text: [u8], start: Int, flat: [u8], word: Word, written: [u8]) -> Bool {
+  0 <= start
+    and start + written.size <= text.size
+    and word.start <= flat.size
+    and unicode.folded(text[..start]) == unicode.folded(flat[..word.start])
+    and text[start..start + written.size] == written
+}
+
+spec fn is_doubted_at(doubts: [Doubt], start: Int, end: Int, reason: Reason?) -> Bool {
+  (reason is none or any doubt in doubts { doubt.start == start }) and every doubt in doubts {
+    if doubt.start == start { doubt.end == end and doubt.reason == reason }
+  }
+}
+
+// Writes each word of `flat` as it was chosen.
+fn write(flat: Str, found: [Word], chosen: [Choice]) -> Restored {
+  proved require every word in found { word.start < word.end }
+  claim unicode.folded(result.text) == unicode.folded(flat)
+
+  // Each word has its chosen spelling, and its doubt reaches the caller.
+  claim every at, word in found {
+    letters = flat[word.start..word.end]
+    result.shows(
+      flat,
+      word,
+      spell(letters, chosen[at].spelling),
+      reason_to_mark(letters, chosen[at]),
+    )
+  }
+
   var text = "", doubts = List<Doubt>(), done = 0
+  spec var starts: [Int] = []
   for at, word in found {
     invariant flat.is_boundary(done) and unicode.folded(text) == unicode.folded(flat[..done])
     invariant every doubt in doubts {
@@ -59,6 +101,26 @@ fn Restorer.restore_flat(self, flat: Str, lines: Lines) -> Restored {
     }
 
     invariant every i in 1..doubts.size { doubts[i - 1].end <= doubts[i].start }
+    invariant starts.size == at and every start in starts { start < text.size }
+    invariant every i, start in starts {
+      is_written_at(
+        text,
+        start,
+        flat,
+        found[i],
+        spell(flat[found[i].start..found[i].end], chosen[i].spelling),
+      )
+    }
+
+    invariant every i, start in starts {
+      its_letters = flat[found[i].start..found[i].end]
+      is_doubted_at(
+        doubts,
+        start,
+        start + spell(its_letters, chosen[i].spelling).size,
+        reason_to_mark(its_letters, chosen[i]),
+      )
+    }
 
     gap = flat[done..word.start]
     letters = flat[word.start..word.end]
@@ -68,6 +130,7 @@ fn Restorer.restore_flat(self, flat: Str, lines: Lines) -> Restored {
     text.add(gap)
     if doubt_about(letters, chosen[at], text.size) is some(doubt) { doubts.push(doubt) }
     proof folding.folds_piecewise(flat[..word.start], letters)
+    spec starts = starts + [text.size]
     text.add(written)
     done = word.end
   }
@@ -77,18 +140,33 @@ fn Restorer.restore_flat(self, flat: Str, lines: Lines) -> Restored {
   Restored { text, doubts }
 }
 
+// What the caller should be told about a word. Only claims call this.
+fn reason_to_mark(letters: Str, choice: Choice) -> Reason? {
+  if choice.doubt == :unknown_word and has_cased_letter(letters) { return :unknown_word }
+  written = spell(letters, choice.spelling)
+  if choice.rivals.any(rival => spell(letters, rival) != written) { choice.doubt } else { none }
+}
+
 // A doubt is dropped if every rival would look the same, as at the start of a sentence.
 fn doubt_about(letters: Str, choice: Choice, start: Size) -> Doubt? {
+  claim result?.reason == reason_to_mark(letters, choice)
+  claim if result is some(doubt) {
+    doubt.start == start and doubt.end == start + spell(letters, choice.spelling).size
+  }
+
   reason = try choice.doubt
   written = spell(letters, choice.spelling)
   var alternatives = List<Text>()
-  for rival in choice.rivals {
+  for at, rival in choice.rivals {
+    invariant alternatives.is_empty()
+      == every earlier in choice.rivals[..at] { spell(letters, earlier) == written }
+
     alternative = spell(letters, rival)
     if alternative != written { alternatives.push_unique(alternative) }
   }
 
   // An unknown word could have any capitals, if it has letters that take them.
-  if alternatives.is_empty() and not (reason is :unknown_word and letters.chars.any(has_case)) {
+  if alternatives.is_empty() and not (reason is :unknown_word and has_cased_letter(letters)) {
     return none
   }
 

@@ -256,6 +256,11 @@ test "doubts are marked in a copy of the text" {
   expect restored.marked("<i>", "</i>") == "Émile saw <i>æsop</i>'s, Émile"
 }
 
+test "each of several doubts is marked in its place, though case changes the size of words" {
+  restored = taught(["So, Ⱥb."]).restore("\u{212A}G ⱥb, ⱥc. ⱥd-ẞE ⱥb ZED")
+  expect restored.marked() == "[Kg?] Ⱥb, [ⱥc?]. [Ⱥd?]-[ße?] Ⱥb [zed?]"
+}
+
 test "separate lines each begin a sentence, and share no phrase" {
   restorer = taught(["It is new, in New York."])
   expect restorer.restore("IT IS NEW\nYORK\nIT IS").text == "It is New\nYork\nit is"

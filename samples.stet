@@ -3,7 +3,7 @@
 import ./counts { Counts, Sighting, Topic, topic_after }
 import ./headings { Style }
 import ./phrases
-import ./spelling { Spelling, capitalized, has_case, lowercase, spelling_of }
+import ./spelling { Spelling, capitalized, has_case, has_cased_letter, lowercase, spelling_of }
 import ./words { Word, is_title }
 
 type Evidence =
@@ -39,7 +39,7 @@ fn read_uses(sample: Str, words: [Word]) -> List<Use> {
       and could_begin_name(words[at - 1], uses[at - 1])
     extends_title = word.gap is :title
       and spelling == lowercase
-      and word.key.chars.any(has_case)
+      and has_cased_letter(word.key)
       and uses[at - 1].style is :prose
     uses.push(Use { spelling, style, evidence, extends_name, extends_title })
   }

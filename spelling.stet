@@ -68,6 +68,8 @@ pub fn is_small(c: Char) -> Bool { unicode.title_char(c) != c and not is_capital
 // Use this on a key or a folded word, since Cherokee folds to its capitals.
 pub fn has_case(c: Char) -> Bool { is_small(c) or is_capital(c) }
 
+pub fn has_cased_letter(word: Str) -> Bool { word.chars.any(has_case) }
+
 pub fn is_accent(c: Char) -> Bool {
   Int(c) >= 128 and unicode.category(c) is :nonspacing_mark | :spacing_mark | :enclosing_mark
 }
