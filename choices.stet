@@ -22,21 +22,33 @@ data Position { needs_capital: Bool, is_sure: Bool }
 const decisive_lead = 4
 
 pub fn choose_all(counts: Counts, words: [Word]) -> List<Choice> {
+  // No known phrase is missed, and none is made up.
+  claim result.size == words.size
+  claim every at, choice in result {
+    choice == choose_word(counts, words, phrases.covering(counts, words, at), at)
+  }
+
   var choices = List<Choice>(), covering = List<Phrase>()
   for at in 0..words.size {
-    covering.retain(phrase => at < phrase.end)
-    covering.append(phrases.starting_at(counts, words, at))
-
-    // An opening "Dr. de Vries" only spells "Dr" where there's no running text for it to outvote.
-    if is_title(words[at].key) and is_in_running_text(counts, words[at].key) {
-      firm = phrases.with_firm_title(counts, words, covering, at)
-      choices.push(choose_in_place(counts, words, firm, at))
-    } else {
-      choices.push(choose_in_place(counts, words, covering, at))
+    invariant choices.size == at and covering == phrases.covering(counts, words, at - 1)
+    invariant every i, choice in choices {
+      choice == choose_word(counts, words, phrases.covering(counts, words, i), i)
     }
+
+    phrases.move_on(edit covering, counts, words, at)
+    choices.push(choose_word(counts, words, covering, at))
   }
 
   choices
+}
+
+fn choose_word(counts: Counts, words: [Word], covering: [Phrase], at: Size) -> Choice {
+  // An opening "Dr. de Vries" only spells "Dr" where there's no running text for it to outvote.
+  if is_title(words[at].key) and is_in_running_text(counts, words[at].key) {
+    choose_in_place(counts, words, phrases.with_firm_title(counts, words, covering, at), at)
+  } else {
+    choose_in_place(counts, words, covering, at)
+  }
 }
 
 fn is_in_running_text(counts: Counts, key: Str) -> Bool {
@@ -48,6 +60,15 @@ fn choose_in_place(counts: Counts, words: [Word], covering: [Phrase], at: Size) 
   // Whatever lies between two words of a known phrase, the second is spelled as a phrase has it.
   claim if covering.any(phrase => phrase.start < at) {
     any phrase in covering { result.spelling == phrase.spelling_at(at) }
+  }
+
+  // The strongest phrase decides. Only a position that no phrase spans can add a capital to it.
+  claim if phrases.strongest(covering) is some(winner) {
+    result.spelling == winner.spelling_at(at)
+      or (winner.spelling_at(at) == lowercase
+        and result.spelling == capitalized
+        and words[at].gap is :opening | :title | :stop(_)
+        and covering.all(phrase => phrase.start >= at))
   }
 
   // Any other word after a title has a capital, unless it's "and" or "or".
@@ -72,6 +93,7 @@ fn choose_in_place(counts: Counts, words: [Word], covering: [Phrase], at: Size) 
 fn choose(counts: Counts, key: Str, covering: [Phrase], at: Size) -> Choice {
   // Habits have no say in the spelling of a word that's in a known phrase.
   claim covering.is_empty() or any phrase in covering { result.spelling == phrase.spelling_at(at) }
+  claim if phrases.strongest(covering) is some(winner) { result.spelling == winner.spelling_at(at) }
 
   // Otherwise running text decides, whatever was seen in openings and headings.
   claim if covering.is_empty()
@@ -173,6 +195,13 @@ fn joins_titles(key: Str) -> Bool { key is "and" | "or" }
 
 // Adds the capital that a word's position calls for.
 fn Choice.place(edit self, position: Position) {
+  claim @spelling
+    == if position.needs_capital and old @spelling == lowercase {
+      capitalized
+    } else {
+      old @spelling
+    }
+
   claim @spelling == old @spelling or (position.needs_capital and old @spelling == lowercase)
   claim old @doubt is none or @doubt == old @doubt
 

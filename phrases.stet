@@ -11,8 +11,58 @@ pub const longest = 3
 // The words from `start` up to `end`, and the forms that the samples gave them.
 pub data Phrase { start: Size, end: Size, tally: read Tally }
 
+pub spec fn are_neighbors(words: [Word]) -> Bool {
+  every at in 1..words.size { words[at].gap is :space | :title }
+}
+
+pub spec fn joined_keys(words: [Word]) -> [u8] { words.map(word => word.key.bytes).join(" ") }
+
+// The phrase from `start` up to `end` if the samples know it, and otherwise nothing.
+pub spec fn known(counts: Counts, words: [Word], start: Int, end: Int) -> [Phrase] {
+  claim result.all(phrase => phrase.start == start and phrase.end == end)
+
+  if not (0 <= start <= end <= words.size <= 1 << 48 and are_neighbors(words[start..end])) {
+    return []
+  }
+
+  key = joined_keys(words[start..end])
+  if not (is_utf8(key) and key.size <= 1 << 48) { return [] }
+  if counts.get(:phrase(key)) is some(tally) { [Phrase { start, end, tally }] } else { [] }
+}
+
+// Every known phrase that word number `at` is in, in order.
+pub spec fn covering(counts: Counts, words: [Word], at: Int) -> [Phrase] {
+  known(counts, words, at - 2, at + 1)
+    + known(counts, words, at - 1, at + 1)
+    + known(counts, words, at - 1, at + 2)
+    + known(counts, words, at, at + 2)
+    + known(counts, words, at, at + 3)
+}
+
+// Turns the phrases that the word before was in into those that word number `at` is in.
+pub fn move_on(edit found: List<Phrase>, counts: Counts, words: [Word], at: Size) {
+  from counts
+
+  proved require identical(found, covering(counts, words, at - 1))
+  claim identical(found, covering(counts, words, at))
+
+  spec a = known(counts, words, at - 3, at)
+  spec b = known(counts, words, at - 2, at)
+  spec c = known(counts, words, at - 2, at + 1)
+  spec d = known(counts, words, at - 1, at + 1)
+  spec e = known(counts, words, at - 1, at + 2)
+  prove identical(found, a + b + c + d + e)
+  prove (a + b).all(phrase => phrase.end == at) and (c + d + e).all(phrase => phrase.end > at)
+  found.retain(phrase => at < phrase.end)
+  prove identical(found, c + d + e)
+  found.append(starting_at(counts, words, at))
+}
+
 // Returns none if the words aren't all neighbors.
 pub fn key_of(words: [Word]) -> Text? {
+  claim (result is not none) == are_neighbors(words)
+  claim if result is some(key) { key == joined_keys(words) }
+
   if words[1..].any(word => not word.gap.joins_neighbors()) { return none }
   words.map(word => word.key[..]).join(" ")
 }
@@ -28,10 +78,14 @@ pub fn may_be_name(counts: Counts, words: [Word]) -> Bool {
 
 pub fn starting_at(counts: Counts, words: [Word], start: Size) -> List<Phrase> {
   from counts
+  claim result == known(counts, words, start, start + 2) + known(counts, words, start, start + 3)
 
   var found = List<Phrase>()
   for end in start + 2..=min(start + longest, words.size) {
+    invariant found == if end == start + 2 { [] } else { known(counts, words, start, start + 2) }
+
     key = key_of(words[start..end]) else break
+    prove are_neighbors(words[start..end]) and key == joined_keys(words[start..end])
     if counts.get(:phrase(key)) is some(tally) { found.push(Phrase { start, end, tally }) }
   }
 
@@ -71,6 +125,9 @@ pub fn with_firm_title(
 // contains it, so "white house paint" beats "White House". Among the rest a name comes first, so
 // "New York" beats "in the new". Then come the longer, the commoner and the earlier.
 pub fn strongest(covering: [Phrase]) -> read Phrase? {
+  claim (result is none) == covering.is_empty()
+  claim if result is some(winner) { wins(winner, covering) }
+
   covering.min_by(
     phrase => (
       phrase.is_inside(covering),
@@ -79,6 +136,33 @@ pub fn strongest(covering: [Phrase]) -> read Phrase? {
       -phrase.tally.favorite().times,
     )
   )
+}
+
+// Whether `winner` beats every phrase before it in `covering`, and none after it beats it.
+pub spec fn wins(winner: Phrase, covering: [Phrase]) -> Bool {
+  any at, phrase in covering {
+    phrase == winner
+      and (every earlier in 0..at { beats(phrase, covering[earlier], covering) })
+      and every other in covering { not beats(other, phrase, covering) }
+  }
+}
+
+pub spec fn beats(one: Phrase, other: Phrase, covering: [Phrase]) -> Bool {
+  if gives_way(one, covering) != gives_way(other, covering) { return gives_way(other, covering) }
+  if one.is_name() != other.is_name() { return one.is_name() }
+  if one.end - one.start != other.end - other.start {
+    return one.end - one.start > other.end - other.start
+  }
+
+  one.tally.favorite().times > other.tally.favorite().times
+}
+
+pub spec fn gives_way(phrase: Phrase, covering: [Phrase]) -> Bool {
+  any other in covering {
+    other.start <= phrase.start
+      and phrase.end <= other.end
+      and (other.start < phrase.start or phrase.end < other.end)
+  }
 }
 
 // The spelling that this phrase usually gives the text's word number `at`.
@@ -90,6 +174,8 @@ pub fn Phrase.is_name(self) -> Bool {
 
 // Whether a longer one of `others` contains this phrase.
 pub fn Phrase.is_inside(self, others: [Phrase]) -> Bool {
+  claim result == gives_way(self, others)
+
   others.any(
     other => other.start <= @start and @end <= other.end and other.end - other.start > @end - @start
   )
