@@ -1,0 +1,213 @@
+// Compares the package with a slow model of the rules in NOTES.md. The model works on the tokens
+// that a document is made from, keeps no counts, and shares no code with the package.
+
+import random
+import ../capitals { Restorer }
+
+// With so few words, phrases overlap and disagree.
+type Key = new | york | of | dr | zed
+type Casing = lower | title | upper
+
+// What comes before a word. After "dr", a space or a wrapped line is written with a period.
+table Gap   | text: Str | joins: Bool | opens: Bool | starts_line: Bool {
+  space     | " "       | true        | false       | false
+  comma     | ", "      | false       | false       | false
+  bracket   | " ("      | false       | false       | false
+  sentence  | "? "      | false       | true        | false
+  wrap      | "\n"      | true        | false       | true
+  paragraph | ".\n\n"   | false       | true        | true
+  heading   | ".\n\n# " | false       | true        | true
+}
+
+data Token { gap: Gap, key: Key, casing: Casing }
+type Style = prose | heading | all_capitals
+
+// A run of the input's words, with the form that the samples usually give it.
+data Phrase { start: Int, end: Int, form: List<Casing>, times: Int }
+
+fn drawn(edit rng: random.Rng, size: Int, keys: [Key]) -> List<Token> {
+  var tokens = List<Token>(), is_heading = false
+  for at in 0..size {
+    var gap = if rng.below(3) > 0 { Gap.space } else { Gap.all[rng.below(Gap.all.size)] }
+    if at == 0 or (is_heading and gap is :wrap) { gap = :paragraph }
+    if gap.starts_line { is_heading = gap is :heading }
+    casing = [Casing.lower, :lower, :title, :title, :upper][rng.below(5)]
+    tokens.push(Token { gap, key: keys[rng.below(keys.size)], casing })
+  }
+
+  tokens
+}
+
+fn follows_title(tokens: [Token], at: Int) -> Bool {
+  tokens[at].gap.joins and tokens[at - 1].key is :dr
+}
+
+// `marks` is the positions of the words to put in brackets.
+fn written(tokens: [Token], marks: [Int] = []) -> Text {
+  var text = ""
+  for at, token in tokens {
+    name = token.key.name
+    word: Text = match token.casing {
+      :lower => name
+      :title => name[..1].upper_ascii() + name[1..]
+      :upper => name.upper_ascii()
+    }
+
+    if follows_title(tokens, at) { text.add(".") }
+    text.add(token.gap.text)
+    text.add(if marks.has(at) { "[{word}]" } else { word })
+  }
+
+  text + "."
+}
+
+fn style_at(tokens: [Token], at: Int) -> Style {
+  var start = at, end = at + 1
+  while not tokens[start].gap.starts_line { start -= 1 }
+  while end < tokens.size and not tokens[end].gap.starts_line { end += 1 }
+
+  line = tokens[start..end]
+  has_period = end == tokens.size or tokens[end].gap is not :wrap or follows_title(tokens, end)
+  is_title_case = line[0].casing is not :lower
+    and line.all(token => token.casing is not :lower or token.key is :of)
+  if line.all(token => token.casing is :upper) { return :all_capitals }
+  if line[0].gap is :heading or (is_title_case and not has_period) { :heading } else { :prose }
+}
+
+fn is_running(tokens: [Token], at: Int) -> Bool {
+  style_at(tokens, at) is :prose
+    and (tokens[at].casing is :lower or tokens[at].gap is :space | :comma)
+}
+
+// Whether words `at - 1` and `at` belong to one name.
+fn is_in_name(tokens: [Token], at: Int) -> Bool {
+  at < tokens.size
+    and tokens[at].gap.joins
+    and tokens[at].casing is not :lower
+    and tokens[at - 1].casing is not :lower
+    and not tokens[at - 1].gap.opens
+    and style_at(tokens, at - 1) is :prose
+}
+
+fn is_title_before_lowercase(tokens: [Token], at: Int) -> Bool {
+  follows_title(tokens, at + 1)
+    and tokens[at + 1].casing is :lower
+    and style_at(tokens, at) is :prose
+}
+
+fn teaches_phrase(tokens: [Token], start: Int, end: Int) -> Bool {
+  for at in start..end {
+    if at > start and not tokens[at].gap.joins { return false }
+    is_excused = at + 1 < end and is_title_before_lowercase(tokens, at)
+    if not is_running(tokens, at) and not is_excused { return false }
+  }
+
+  // A phrase doesn't begin or end with a single word of a longer name.
+  begins_badly = is_in_name(tokens, start)
+    and not is_in_name(tokens, start + 1)
+    and not is_title_before_lowercase(tokens, start)
+  not begins_badly and not (is_in_name(tokens, end) and not is_in_name(tokens, end - 1))
+}
+
+// The commonest of `forms`. A tie goes to the one with the least capitals, from the left.
+fn commonest(forms: [List<Casing>]) -> List<Casing>? {
+  forms.min_by(form => (-forms.count(other => other == form), form.map(casing => Int(casing))))
+}
+
+// The forms of each run of the sample that has these keys, and whose start passes `counts`.
+fn forms_of(sample: [Token], run: [Token], counts: fn(Int) -> Bool) -> List<List<Casing>> {
+  var forms = List<List<Casing>>()
+  for start in 0..=sample.size - run.size {
+    seen = sample[start..start + run.size]
+    if seen.map(token => token.key) == run.map(token => token.key) and counts(start) {
+      forms.push(seen.map(token => token.casing))
+    }
+  }
+
+  forms
+}
+
+fn phrases_at(sample: [Token], input: [Token], at: Int) -> List<Phrase> {
+  has_running = not forms_of(sample, input[at..at + 1], i => is_running(sample, i)).is_empty()
+  var phrases = List<Phrase>()
+  for start in max(at - 2, 0)..=at {
+    for end in max(start + 2, at + 1)..=min(start + 3, input.size) {
+      if input[start + 1..end].any(token => not token.gap.joins) { continue }
+
+      // Rule 5: once running text has a word, nothing else has a vote on it.
+      forms = forms_of(sample, input[start..end], i => {
+        teaches_phrase(sample, i, i + end - start)
+          and (is_running(sample, i + at - start) or not has_running)
+      })
+
+      form = commonest(forms) else continue
+      phrases.push(Phrase { start, end, form, times: forms.count(other => other == form) })
+    }
+  }
+
+  phrases
+}
+
+fn habit(sample: [Token], word: [Token]) -> Casing {
+  alone = forms_of(sample, word, at => {
+    is_running(sample, at) and not is_in_name(sample, at) and not is_in_name(sample, at + 1)
+  })
+
+  if commonest(alone) is some(form) { return form[0] }
+  if commonest(forms_of(sample, word, at => is_running(sample, at))) is some(form) {
+    return form[0]
+  }
+
+  hints = forms_of(sample, word, at => style_at(sample, at) is not :all_capitals)
+  if commonest(hints) is some([:upper]) { :upper } else { :lower }
+}
+
+fn casing_at(sample: [Token], input: [Token], at: Int) -> Casing {
+  phrases = phrases_at(sample, input, at)
+  longest = phrases.filter(phrase => {
+    not phrases.any(
+      other => other != phrase and other.start <= phrase.start and phrase.end <= other.end
+    )
+  })
+
+  names = longest.filter(phrase => phrase.form.count(casing => casing is not :lower) >= 2)
+  rivals = if names.is_empty() { longest } else { names }
+  casing = match rivals.max_by(phrase => (phrase.end - phrase.start, phrase.times, -phrase.start)) {
+    some(winner) => winner.form[at - winner.start]
+    none => habit(sample, input[at..at + 1])
+  }
+
+  needs_capital =
+    input[at].gap.opens or (follows_title(input, at) and phrases.all(phrase => phrase.start == at))
+  if casing is :lower and needs_capital { :title } else { casing }
+}
+
+test "every word is spelled as the model has it, and marked if it's unknown" (seed: u64) {
+  var rng = random.new(seed), restorer = Restorer.new(), sample = List<Token>()
+  for _ in 0..1 + rng.below(3) {
+    document = drawn(edit rng, 3 + rng.below(40), [:new, :york, :of, :dr])
+    restorer.learn(written(document))
+    sample.extend(document)
+  }
+
+  input = drawn(edit rng, 20, Key.all) + sample[..min(sample.size, 20)]
+  var wanted = copy input, unknown = List<Int>()
+  for at in 0..input.size {
+    wanted[at].casing = casing_at(sample, input, at)
+    if forms_of(sample, input[at..at + 1], i => style_at(sample, i) is not :all_capitals) is [] {
+      unknown.push(at)
+    }
+  }
+
+  restored = restorer.restore(written(input))
+  expect restored.text == written(wanted)
+
+  var marked = restored.text
+  for doubt in reverse restored.doubts {
+    if doubt.reason is not :unknown_word { continue }
+    marked.insert(doubt.end, "]")
+    marked.insert(doubt.start, "[")
+  }
+
+  expect marked == written(wanted, unknown)
+}
