@@ -5,14 +5,14 @@ pub module
 
 import unicode
 import ./choices { Choice }
-import ./counts { Counts }
+import ./counts { Counts, Topic, same_tally, with_sightings }
 import ./folding
 import ./samples
 import ./spelling { has_cased_letter, spell }
 import ./words { Word }
 
 // What has been learned from the samples so far.
-pub type Restorer { counts: Counts }
+pub type Restorer { internal readonly counts: Counts }
 
 // `text` differs from the input only in case. `doubts` is its doubtful words, in order.
 pub type Restored { pub readonly text: Text, pub readonly doubts: List<Doubt> }
@@ -36,7 +36,14 @@ pub Restored is Equal
 pub fn Restorer.new() -> Restorer { Restorer { counts: Counts.new() } }
 
 // Learns from one well-edited document. Documents can come in any order.
-pub fn Restorer.learn(edit self, sample: Str) { samples.count_sample(edit @counts, sample) }
+pub fn Restorer.learn(edit self, sample: Str) {
+  claim every topic: Topic {
+    @counts.seen(topic)
+      == with_sightings((old @counts).seen(topic), topic, samples.sightings_in(sample))
+  }
+
+  samples.count_sample(edit @counts, sample)
+}
 
 // Returns `text` with its case restored. The case that it has now is ignored.
 pub fn Restorer.restore(self, text: Str, lines: Lines = :wrapped) -> Restored {
@@ -191,4 +198,19 @@ pub fn Restored.marked(self, before: Str = "[", after: Str = "?]") -> Text {
   }
 
   marked + @text[done..]
+}
+
+internal proof fn only_tallies_matter(one: Restorer, other: Restorer, text: Str, lines: Lines) {
+  require every topic: Topic { one.counts.seen(topic) == other.counts.seen(topic) }
+  claim if one.restore(text, lines) returns first and other.restore(text, lines) returns second {
+    first == second
+  }
+
+  prove every topic: Topic { one.counts.get(topic) == other.counts.get(topic) } by {
+    same_tally(one.counts, other.counts, topic)
+  }
+
+  if unicode.fold_simple(text) returns flat and words.split(flat, lines) returns found {
+    choices.only_tallies_matter(one.counts, other.counts, found)
+  }
 }

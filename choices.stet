@@ -1,6 +1,8 @@
 // Chooses a spelling for each word of a flattened text, and says which choices are doubtful.
 
-import ./counts { Counts, Tally, topic_after }
+part choosing_order
+
+import ./counts { Counts, Tally, Topic, topic_after }
 import ./phrases { Phrase }
 import ./spelling { Spelling, as_opening, capitalized, lowercase }
 import ./words { Word, is_title }
@@ -25,14 +27,16 @@ pub fn choose_all(counts: Counts, words: [Word]) -> List<Choice> {
   // No known phrase is missed, and none is made up.
   claim result.size == words.size
   claim every at, choice in result {
-    choice == choose_word(counts, words, phrases.covering(counts, words, at), at)
+    choose_word(counts, words, phrases.covering(counts, words, at), at) returns _
+      and choice == choose_word(counts, words, phrases.covering(counts, words, at), at)
   }
 
   var choices = List<Choice>(), covering = List<Phrase>()
   for at in 0..words.size {
     invariant choices.size == at and covering == phrases.covering(counts, words, at - 1)
     invariant every i, choice in choices {
-      choice == choose_word(counts, words, phrases.covering(counts, words, i), i)
+      choose_word(counts, words, phrases.covering(counts, words, i), i) returns _
+        and choice == choose_word(counts, words, phrases.covering(counts, words, i), i)
     }
 
     phrases.move_on(edit covering, counts, words, at)
@@ -111,6 +115,13 @@ fn choose(counts: Counts, key: Str, covering: [Phrase], at: Size) -> Choice {
 
   habit = habit_of(counts, key)
   phrase = phrases.strongest(covering) else return habit
+  choice_from_phrase(phrase, covering, at, habit.spelling)
+}
+
+// `phrase` is the strongest of `covering`, and `habit` is how the word is spelled apart from them.
+fn choice_from_phrase(phrase: Phrase, covering: [Phrase], at: Size, habit: Spelling) -> Choice {
+  claim result.spelling == phrase.spelling_at(at)
+
   times = phrase.tally.favorite().times
   var choice = Choice { spelling: phrase.spelling_at(at) }
   for other in covering {
@@ -126,7 +137,7 @@ fn choose(counts: Counts, key: Str, covering: [Phrase], at: Size) -> Choice {
     choice.weigh_rivals(times, other.tally, at - other.start)
   }
 
-  if times == 1 and not phrase.is_name() { choice.add_rival(habit.spelling, :rare_phrase) }
+  if times == 1 and not phrase.is_name() { choice.add_rival(habit, :rare_phrase) }
   choice
 }
 
@@ -159,7 +170,10 @@ fn habit_from_names(names: Tally) -> Choice {
 fn guess(counts: Counts, key: Str) -> Choice {
   hints = counts.get(:discounted(key))
     else return Choice { spelling: lowercase, doubt: :unknown_word, rivals: [capitalized] }
+  guess_from_hints(hints)
+}
 
+fn guess_from_hints(hints: Tally) -> Choice {
   // An opening or a heading explains one leading capital, but not "NASA" or "iPhone".
   hint = hints.favorite().form[0]
   var choice = Choice { spelling: if hint == capitalized { lowercase } else { hint } }

@@ -3,14 +3,14 @@
 part of counts
 
 // A Count with no limit on its size.
-spec data Seen { form: Form, times: Int }
+pub spec data Seen { form: Form, times: Int }
 
 spec fn Tally.seen(self) -> [Seen] {
   @counts.map(count => Seen { form: count.form, times: count.times })
 }
 
 // All that's known about a topic, in the order in which a reader of its tally finds it.
-spec fn Counts.seen(self, topic: Topic) -> [Seen] {
+pub spec fn Counts.seen(self, topic: Topic) -> [Seen] {
   if @tallies.get(topic) is some(tally) { tally.seen() } else { [] }
 }
 
@@ -20,7 +20,7 @@ spec fn with_form(seen: [Seen], form: Form) -> [Seen] {
   [seen[0]] + with_form(seen[1..], form)
 }
 
-spec fn with_sightings(seen: [Seen], topic: Topic, sightings: [Sighting]) -> [Seen] {
+pub spec fn with_sightings(seen: [Seen], topic: Topic, sightings: [Sighting]) -> [Seen] {
   last = sightings.last() else return seen
   before = with_sightings(seen, topic, sightings[..sightings.size - 1])
   if last.topic == topic { with_form(before, last.form) } else { before }
@@ -44,7 +44,7 @@ pub fn order_leaves_no_trace(
   proof_only(forward.seen(topic) == backward.seen(topic))
 }
 
-proof fn batches_commute(seen: [Seen], topic: Topic, one: [Sighting], other: [Sighting]) {
+pub proof fn batches_commute(seen: [Seen], topic: Topic, one: [Sighting], other: [Sighting]) {
   claim with_sightings(with_sightings(seen, topic, one), topic, other)
     == with_sightings(with_sightings(seen, topic, other), topic, one)
 
@@ -77,4 +77,28 @@ proof fn passes_smaller_forms(seen: [Seen], form: Form, at: Int) {
   claim with_form(seen, form) == seen[..at] + with_form(seen[at..], form)
 
   if at > 0 { passes_smaller_forms(seen[1..], form, at - 1) }
+}
+
+pub proof fn batches_join(seen: [Seen], topic: Topic, one: [Sighting], other: [Sighting]) {
+  claim with_sightings(with_sightings(seen, topic, one), topic, other)
+    == with_sightings(seen, topic, one + other)
+
+  if other.size > 0 {
+    rest = other[..other.size - 1]
+    batches_join(seen, topic, one, rest)
+    prove (one + other)[..(one + other).size - 1] == one + rest
+  }
+}
+
+// A reader can tell no more of a tally than `seen` does.
+pub proof fn same_tally(one: Counts, other: Counts, topic: Topic) {
+  require one.seen(topic) == other.seen(topic)
+  claim one.get(topic) == other.get(topic)
+
+  if one.get(topic) is some(a) and other.get(topic) is some(b) {
+    prove a.seen().size == a.counts.size and b.seen().size == b.counts.size
+    prove every at in 0..a.counts.size { a.counts[at] == b.counts[at] } by {
+      prove a.seen()[at] == b.seen()[at]
+    }
+  }
 }

@@ -32,6 +32,7 @@ pub data Count { form: Form, times: Int }
 pub type Tally { pub readonly counts: List<Count> = [] }
 
 pub type Counts { tallies: Map<Topic, Tally> = Map() }
+  claim every _, tally in @tallies { not tally.counts.is_empty() }
 
 Tally is Equal
 Counts is Equal
@@ -48,6 +49,8 @@ pub fn Counts.add_all(edit self, sightings: [Sighting]) {
       @seen(topic) == with_sightings((old self).seen(topic), topic, sightings[..at])
     }
 
+    invariant every _, tally in @tallies { not tally.counts.is_empty() }
+
     @tallies.get_or_insert(sighting.topic, Tally {}).add(sighting.form)
   }
 }
@@ -60,6 +63,7 @@ pub fn Counts.get(self, topic: Topic) -> read Tally? {
 
 fn Tally.add(edit self, form: Form) {
   claim @seen() == with_form((old self).seen(), form)
+  claim not @counts.is_empty()
 
   at = @counts.find_where(count => count.form >= form) else @counts.size
   proof passes_smaller_forms(@seen(), form, at)

@@ -2,6 +2,8 @@
 
 import unicode
 import ./capitals { Lines, Restorer }
+import ./counts { Seen, Topic, batches_commute, with_sightings }
+import ./samples { sightings_in }
 
 // Two texts that differ only in case get the same text back, with the same doubts.
 pub proof fn input_case_has_no_effect(restorer: Restorer, one: Str, other: Str, lines: Lines) {
@@ -9,5 +11,81 @@ pub proof fn input_case_has_no_effect(restorer: Restorer, one: Str, other: Str, 
   claim if restorer.restore(one, lines) returns first
       and restorer.restore(other, lines) returns second {
     first == second
+  }
+}
+
+// The same documents in any order get the same text back, with the same doubts.
+pub proof fn sample_order_has_no_effect(one: [Text], other: [Text], text: Str, lines: Lines) {
+  require is_permutation(one, other)
+  claim if taught(one).restore(text, lines) returns first
+      and taught(other).restore(text, lines) returns second {
+    first == second
+  }
+
+  if taught(one) returns a and taught(other) returns b {
+    prove every topic: Topic { a.counts.seen(topic) == b.counts.seen(topic) } by {
+      samples_commute(topic, one, other)
+    }
+
+    capitals.only_tallies_matter(a, b, text, lines)
+  }
+}
+
+pub fn taught(documents: [Text]) -> Restorer {
+  claim every topic: Topic { result.counts.seen(topic) == seen_in(documents, topic) }
+
+  var restorer = Restorer.new()
+  for at, document in documents {
+    invariant every topic: Topic {
+      restorer.counts.seen(topic) == seen_in(documents[..at], topic)
+    }
+
+    restorer.learn(document)
+    prove documents[..at + 1][..at] == documents[..at]
+  }
+
+  restorer
+}
+
+spec fn seen_in(documents: [Text], topic: Topic) -> [Seen] {
+  last = documents.last() else return []
+  with_sightings(seen_in(documents[..documents.size - 1], topic), topic, sightings_in(last))
+}
+
+proof fn samples_commute(topic: Topic, one: [Text], other: [Text]) {
+  require is_permutation(one, other)
+  decreases one.size
+  claim seen_in(one, topic) == seen_in(other, topic)
+
+  permutation_size(one, other)
+  if one.last() is some(last) {
+    permutation_has_same_items(one, other)
+    prove other.has(last)
+    if other.find(last) is some(at) {
+      could_come_last(topic, other, at)
+      prove is_permutation(one[..one.size - 1], other.without(at))
+      samples_commute(topic, one[..one.size - 1], other.without(at))
+    }
+  }
+}
+
+proof fn could_come_last(topic: Topic, documents: [Text], at: Int) {
+  require 0 <= at < documents.size
+  claim seen_in(documents, topic)
+    == with_sightings(seen_in(documents.without(at), topic), topic, sightings_in(documents[at]))
+
+  end = documents.size - 1
+  if at < end {
+    could_come_last(topic, documents[..end], at)
+    prove documents.without(at)[..end - 1] == documents[..end].without(at)
+    prove documents.without(at)[end - 1] == documents[end]
+    batches_commute(
+      seen_in(documents[..end].without(at), topic),
+      topic,
+      sightings_in(documents[at]),
+      sightings_in(documents[end]),
+    )
+  } else {
+    prove documents.without(at) == documents[..end]
   }
 }

@@ -1,6 +1,6 @@
 // Turns a well-written sample into sightings, and decides how much each capital in it proves.
 
-import ./counts { Counts, Sighting, Topic, topic_after }
+import ./counts { Counts, Sighting, Topic, batches_join, topic_after, with_sightings }
 import ./headings { Style }
 import ./phrases
 import ./spelling { Spelling, capitalized, has_case, has_cased_letter, lowercase, spelling_of }
@@ -21,11 +21,58 @@ data Use {
   extends_title: Bool,
 }
 
-pub fn count_sample(edit counts: Counts, sample: Str) {
+// All that a sample teaches.
+pub spec fn sightings_in(sample: Str) -> [Sighting] {
+  opaque
   found = words.split(sample)
   uses = read_uses(sample, found)
-  for at in 0..uses.size { counts.add_all(sightings_at(found, uses, at)) }
+  sightings_before(found, uses, uses.size) + stop_sightings(found, uses)
+}
+
+spec fn sightings_before(words: [Word], uses: [Use], end: Int) -> [Sighting] {
+  if not (0 < end <= 1 << 48) { return [] }
+  sightings_before(words, uses, end - 1) + sightings_at(words, uses, end - 1)
+}
+
+pub fn count_sample(edit counts: Counts, sample: Str) {
+  // What a sample adds doesn't depend on what was counted before it.
+  claim every topic: Topic {
+    counts.seen(topic) == with_sightings((old counts).seen(topic), topic, sightings_in(sample))
+  }
+
+  found = words.split(sample)
+  uses = read_uses(sample, found)
+  for at in 0..uses.size {
+    invariant every topic: Topic {
+      counts.seen(topic)
+        == with_sightings((old counts).seen(topic), topic, sightings_before(found, uses, at))
+    }
+
+    counts.add_all(sightings_at(found, uses, at))
+    prove every topic: Topic {
+      counts.seen(topic)
+        == with_sightings((old counts).seen(topic), topic, sightings_before(found, uses, at + 1))
+    } by {
+      batches_join(
+        (old counts).seen(topic),
+        topic,
+        sightings_before(found, uses, at),
+        sightings_at(found, uses, at),
+      )
+    }
+  }
+
   counts.add_all(stop_sightings(found, uses))
+  prove every topic: Topic {
+    counts.seen(topic) == with_sightings((old counts).seen(topic), topic, sightings_in(sample))
+  } by {
+    batches_join(
+      (old counts).seen(topic),
+      topic,
+      sightings_before(found, uses, uses.size),
+      stop_sightings(found, uses),
+    )
+  }
 }
 
 fn read_uses(sample: Str, words: [Word]) -> List<Use> {

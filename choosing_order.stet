@@ -1,0 +1,67 @@
+// The proof that choices depend only on each topic's tally.
+
+part of choices
+
+// Choosing can't tell in which order the topics were first counted.
+pub proof fn only_tallies_matter(one: Counts, other: Counts, words: [Word]) {
+  require every topic: Topic { one.get(topic) == other.get(topic) }
+  claim if choose_all(one, words) returns first and choose_all(other, words) returns second {
+    first == second
+  }
+
+  if choose_all(one, words) returns first and choose_all(other, words) returns second {
+    prove every at in 0..words.size { first[at] == second[at] } by {
+      prove phrases.covering(one, words, at) == phrases.covering(other, words, at)
+      same_word(one, other, words, phrases.covering(one, words, at), at)
+    }
+  }
+}
+
+proof fn same_word(one: Counts, other: Counts, words: [Word], covering: [Phrase], at: Size) {
+  require every topic: Topic { one.get(topic) == other.get(topic) }
+  claim if choose_word(one, words, covering, at) returns first
+      and choose_word(other, words, covering, at) returns second {
+    first == second
+  }
+
+  same_firm(one, other, words, covering, at)
+  same_in_place(one, other, words, covering, at)
+  if phrases.with_firm_title(one, words, covering, at) returns firm {
+    same_in_place(one, other, words, firm, at)
+  }
+}
+
+proof fn same_firm(one: Counts, other: Counts, words: [Word], covering: [Phrase], at: Size) {
+  require every topic: Topic { one.get(topic) == other.get(topic) }
+  claim if phrases.with_firm_title(one, words, covering, at) returns first
+      and phrases.with_firm_title(other, words, covering, at) returns second {
+    first == second
+  }
+}
+
+proof fn same_in_place(one: Counts, other: Counts, words: [Word], covering: [Phrase], at: Size) {
+  require every topic: Topic { one.get(topic) == other.get(topic) }
+  claim if choose_in_place(one, words, covering, at) returns first
+      and choose_in_place(other, words, covering, at) returns second {
+    first == second
+  }
+
+  if at < words.size { same_choice(one, other, words[at].key, covering, at) }
+}
+
+proof fn same_choice(one: Counts, other: Counts, key: Str, covering: [Phrase], at: Size) {
+  require every topic: Topic { one.get(topic) == other.get(topic) }
+  claim if choose(one, key, covering, at) returns first
+      and choose(other, key, covering, at) returns second {
+    first == second
+  }
+
+  same_habit(one, other, key)
+}
+
+proof fn same_habit(one: Counts, other: Counts, key: Str) {
+  require every topic: Topic { one.get(topic) == other.get(topic) }
+  claim if habit_of(one, key) returns first and habit_of(other, key) returns second {
+    first == second
+  }
+}
