@@ -47,6 +47,16 @@ pub fn choose_all(counts: Counts, words: [Word]) -> List<Choice> {
 }
 
 fn choose_word(counts: Counts, words: [Word], covering: [Phrase], at: Size) -> Choice {
+  // A title that running text has is chosen from its firm sightings, and any other word from all.
+  spec is_firm = is_title(words[at].key)
+    and (counts.get(:word(words[at].key)) else counts.get(:name_part(words[at].key))) is not none
+  claim if is_firm {
+    result
+      == choose_in_place(counts, words, phrases.with_firm_title(counts, words, covering, at), at)
+  }
+
+  claim if not is_firm { result == choose_in_place(counts, words, covering, at) }
+
   // An opening "Dr. de Vries" only spells "Dr" where there's no running text for it to outvote.
   if is_title(words[at].key) and is_in_running_text(counts, words[at].key) {
     choose_in_place(counts, words, phrases.with_firm_title(counts, words, covering, at), at)
@@ -73,6 +83,16 @@ fn choose_in_place(counts: Counts, words: [Word], covering: [Phrase], at: Size) 
         and result.spelling == capitalized
         and words[at].gap is :opening | :title | :stop(_)
         and covering.all(phrase => phrase.start >= at))
+  }
+
+  // With no phrase, running text decides, and only the word's position can add a capital.
+  claim if covering.is_empty()
+      and (counts.get(:word(words[at].key)) else counts.get(:name_part(words[at].key)))
+        is some(tally) {
+    result.spelling == tally.favorite().form[0]
+      or (tally.favorite().form[0] == lowercase
+        and result.spelling == capitalized
+        and words[at].gap is :opening | :title | :stop(_))
   }
 
   // Any other word after a title has a capital, unless it's "and" or "or".

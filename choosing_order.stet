@@ -33,9 +33,11 @@ proof fn same_word(one: Counts, other: Counts, words: [Word], covering: [Phrase]
 
 proof fn same_firm(one: Counts, other: Counts, words: [Word], covering: [Phrase], at: Size) {
   require every topic: Topic { one.get(topic) == other.get(topic) }
-  claim if phrases.with_firm_title(one, words, covering, at) returns first
-      and phrases.with_firm_title(other, words, covering, at) returns second {
-    first == second
+  claim phrases.firm_versions(one, words, covering, at)
+    == phrases.firm_versions(other, words, covering, at)
+
+  if covering.size > 0 {
+    same_firm(one, other, words, covering[..covering.size - 1], at)
   }
 }
 

@@ -44,12 +44,21 @@ pub fn Counts.add_all(edit self, sightings: [Sighting]) {
     @seen(topic) == with_sightings((old self).seen(topic), topic, sightings)
   }
 
+  claim every topic: Topic {
+    @get(topic) == (old self).get(topic) or any sighting in sightings { sighting.topic == topic }
+  }
+
   for at, sighting in sightings {
     invariant every topic: Topic {
       @seen(topic) == with_sightings((old self).seen(topic), topic, sightings[..at])
     }
 
     invariant every _, tally in @tallies { not tally.counts.is_empty() }
+
+    invariant every topic: Topic {
+      @tallies.get(topic) == (old @tallies).get(topic)
+        or any earlier in sightings[..at] { earlier.topic == topic }
+    }
 
     @tallies.get_or_insert(sighting.topic, Tally {}).add(sighting.form)
   }

@@ -92,6 +92,32 @@ pub fn starting_at(counts: Counts, words: [Word], start: Size) -> List<Phrase> {
   found
 }
 
+// The phrase with a tally that only counts word number `at` in running text, or else nothing.
+pub spec fn firm_version(counts: Counts, words: [Word], phrase: Phrase, at: Size) -> [Phrase] {
+  if not (phrase.start <= phrase.end <= words.size) { return [] }
+  key = joined_keys(words[phrase.start..phrase.end])
+  if not (is_utf8(key) and key.size <= 1 << 48) { return [] }
+  tally = if at + 1 == phrase.end {
+    counts.get(:phrase(key))
+  } else if phrase.start <= at {
+    counts.get(:firm_title(key, at - phrase.start))
+  } else {
+    none
+  }
+
+  if tally is some(firm) {
+    [Phrase { start: phrase.start, end: phrase.end, tally: firm }]
+  } else {
+    []
+  }
+}
+
+pub spec fn firm_versions(counts: Counts, words: [Word], covering: [Phrase], at: Size) -> [Phrase] {
+  last = covering.last() else return []
+  firm_versions(counts, words, covering[..covering.size - 1], at)
+    + firm_version(counts, words, last, at)
+}
+
 // `covering` is the known phrases that a title, word number `at`, is in. They're returned without
 // the sightings in which that title was discounted, so that those can't outvote running text.
 pub fn with_firm_title(
@@ -101,9 +127,12 @@ pub fn with_firm_title(
   at: Size,
 ) -> List<Phrase> {
   from counts
+  claim result == firm_versions(counts, words, covering, at)
 
   var found = List<Phrase>()
-  for phrase in covering {
+  for done, phrase in covering {
+    invariant found == firm_versions(counts, words, covering[..done], at)
+
     key = key_of(words[phrase.start..phrase.end]) else panic("a phrase's words are neighbors")
 
     // A phrase's last word is never discounted.

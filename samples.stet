@@ -1,5 +1,7 @@
 // Turns a well-written sample into sightings, and decides how much each capital in it proves.
 
+part evidence
+
 import ./counts { Counts, Sighting, Topic, batches_join, topic_after, with_sightings }
 import ./headings { Style }
 import ./phrases
@@ -30,7 +32,7 @@ pub spec fn sightings_in(sample: Str) -> [Sighting] {
 }
 
 spec fn sightings_before(words: [Word], uses: [Use], end: Int) -> [Sighting] {
-  if not (0 < end <= 1 << 48) { return [] }
+  if not (0 < end <= 1 << 48 and is_well_weighed(words, uses)) { return [] }
   sightings_before(words, uses, end - 1) + sightings_at(words, uses, end - 1)
 }
 
@@ -76,9 +78,37 @@ pub fn count_sample(edit counts: Counts, sample: Str) {
 }
 
 fn read_uses(sample: Str, words: [Word]) -> List<Use> {
+  claim is_well_weighed(words, result)
+
+  // Each word has the sample's own spelling, and the style of its line.
+  claim every at, use in result {
+    use.spelling == spelling_of(sample[words[at].start..words[at].end])
+  }
+
+  claim every at, use in result {
+    if words[at].starts_line {
+      use.style == first_line_style(sample, words[at..])
+    } else {
+      at == 0 or use.style == result[at - 1].style
+    }
+  }
+
   var uses = List<Use>(), style = Style.prose
   for at, word in words {
-    if word.starts_line { style = headings.style_of(sample, first_line(words[at..])) }
+    invariant is_well_weighed(words[..at], uses) and (at == 0 or style == uses[at - 1].style)
+    invariant every i, use in uses {
+      use.spelling == spelling_of(sample[words[i].start..words[i].end])
+    }
+
+    invariant every i, use in uses {
+      if words[i].starts_line {
+        use.style == first_line_style(sample, words[i..])
+      } else {
+        i == 0 or use.style == uses[i - 1].style
+      }
+    }
+
+    if word.starts_line { style = first_line_style(sample, words[at..]) }
     spelling = spelling_of(sample[word.start..word.end])
     evidence = weigh(spelling, style, invites_capital(word))
     extends_name = word.gap.joins_neighbors()
@@ -97,6 +127,10 @@ fn read_uses(sample: Str, words: [Word]) -> List<Use> {
 // Any word can open a sentence, but most capitals after a quote or a wrapped line belong to a name.
 fn could_begin_name(word: Word, use: Use) -> Bool {
   use.spelling != lowercase and use.style is :prose and word.gap is not :opening | :stop(:period)
+}
+
+fn first_line_style(sample: Str, words: [Word]) -> Style {
+  headings.style_of(sample, first_line(words))
 }
 
 fn first_line(words: [Word]) -> [Word] {
@@ -119,6 +153,18 @@ fn weigh(spelling: Spelling, style: Style, invites_capital: Bool) -> Evidence {
 
 // The sightings of word number `at`, and of the phrases that begin with it.
 fn sightings_at(words: [Word], uses: [Use], at: Size) -> List<Sighting> {
+  proved require is_well_weighed(words, uses)
+
+  // A capital from an opening or a heading stays out of the counts of running text, apart from a
+  // title's before a lowercase word. That one stays out of `firm_title`.
+  claim every sighting in result { is_fair(sighting, words, uses, at) }
+
+  // A word has one vote at most, and running text always has one.
+  claim every i in 1..result.size { not is_about_one_word(result[i]) }
+  claim if is_running_text(words[at], uses[at]) {
+    result.first()?.topic is some(:word(_) | :name_part(_))
+  }
+
   key = words[at].key
   topic: Topic = match uses[at].evidence {
     :firm if is_inside_name(uses, at) or is_inside_name(uses, at + 1) => :name_part(key)
@@ -127,13 +173,22 @@ fn sightings_at(words: [Word], uses: [Use], at: Size) -> List<Sighting> {
     :worthless => return []
   }
 
+  spec own_topic = topic
   var sightings: List<Sighting> = [Sighting { topic, form: [uses[at].spelling] }]
   for end in at + 2..=min(at + phrases.longest, uses.size) {
+    invariant every sighting in sightings { is_fair(sighting, words, uses, at) }
+    invariant sightings.size > 0 and sightings[0].topic == own_topic
+    invariant every i in 1..sightings.size { not is_about_one_word(sightings[i]) }
+
     phrase = phrases.key_of(words[at..end]) else break
     form = uses[at..end].map(use => copy use.spelling)
     if shows_phrase(uses[at..end]) {
       if strands_name_part(uses, at, end) { continue }
       for place in at..end - 1 {
+        invariant every sighting in sightings { is_fair(sighting, words, uses, at) }
+        invariant sightings.size > 0 and sightings[0].topic == own_topic
+        invariant every i in 1..sightings.size { not is_about_one_word(sightings[i]) }
+
         if is_title(words[place].key) and uses[place].evidence is :firm {
           sightings.push(Sighting { topic: :firm_title(phrase, place - at), form })
         }
@@ -153,6 +208,10 @@ fn sightings_at(words: [Word], uses: [Use], at: Size) -> List<Sighting> {
 // No word of a phrase may be discounted, except a title before a lowercase word: "Dr. de Vries"
 // shows how "de" is written even where it opens a sentence.
 fn shows_phrase(uses: [Use]) -> Bool {
+  claim result == every at, use in uses {
+    use.evidence is :firm or (at + 1 < uses.size and uses[at + 1].extends_title)
+  }
+
   for at, use in uses {
     is_excused = at + 1 < uses.size and uses[at + 1].extends_title
     if use.evidence is not :firm and not is_excused { return false }
@@ -176,6 +235,8 @@ fn strands_name_part(uses: [Use], start: Size, end: Size) -> Bool {
 
 // How the word after each stop was written, which shows whether that stop begins a sentence.
 fn stop_sightings(words: [Word], uses: [Use]) -> List<Sighting> {
+  claim every sighting in result { sighting.topic is :after(_, _) }
+
   var seen_lowercase = Set<Str>(), sightings = List<Sighting>()
   for at, word in words {
     if uses[at].spelling == lowercase { seen_lowercase.add(word.key) }

@@ -31,6 +31,9 @@ const bullets: List<Text> = ["- ", "* ", "+ ", "• "]
 
 pub fn split(text: Str, lines: Lines = :wrapped) -> List<Word> {
   claim every word in result { word.start < word.end }
+  claim every at, word in result {
+    if word.gap is :title { at > 0 and is_title(result[at - 1].key) }
+  }
 
   var words = List<Word>(), at = 0, is_heading = false
   loop {

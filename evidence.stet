@@ -1,0 +1,54 @@
+// The terms in which claims say what a sample may teach. They restate rule 5 of NOTES.md, and
+// don't use the code that weighs the evidence.
+
+part of samples
+
+// Whether neither a heading nor an opening could be the reason for how this word was written.
+spec fn is_running_text(word: Word, use: Use) -> Bool {
+  use.style is :prose
+    and (use.spelling == lowercase
+      or (not word.starts_line and word.gap is :space | :title | :pause))
+}
+
+// Whether word number `at` is a title in prose, with a lowercase word after it.
+spec fn is_title_before_lowercase(words: [Word], uses: [Use], at: Int) -> Bool {
+  0 <= at < min(words.size, uses.size) - 1
+    and uses[at].style is :prose
+    and words[at + 1].gap is :title
+    and uses[at + 1].spelling == lowercase
+}
+
+spec fn is_well_weighed(words: [Word], uses: [Use]) -> Bool {
+  uses.size == words.size and every at, use in uses {
+    (use.evidence is :firm) == is_running_text(words[at], use)
+      and (not use.extends_title or is_title_before_lowercase(words, uses, at - 1))
+  }
+}
+
+// Whether `sighting` is a true report of the words from number `at` on.
+spec fn is_fair(sighting: Sighting, words: [Word], uses: [Use], at: Int) -> Bool {
+  end = at + sighting.form.size
+  if not (0 <= at < end <= min(words.size, uses.size)) { return false }
+  if any i, spelling in sighting.form { spelling != uses[at + i].spelling } { return false }
+  match sighting.topic {
+    :word(key) | :name_part(key) => key == words[at].key and is_running_text(words[at], uses[at])
+    :discounted(key) => key == words[at].key and not is_running_text(words[at], uses[at])
+    :phrase(key) => is_phrase(key, words[at..end]) and every i in at..end {
+      is_running_text(words[i], uses[i])
+        or (i + 1 < end and is_title_before_lowercase(words, uses, i))
+    }
+    :firm_title(key, place) => is_phrase(key, words[at..end])
+      and at + place < end
+      and is_running_text(words[at + place], uses[at + place])
+    :opening_name(key) => is_phrase(key, words[at..end])
+    :after(_, _) => false
+  }
+}
+
+spec fn is_phrase(key: [u8], words: [Word]) -> Bool {
+  2 <= words.size <= 3 and phrases.are_neighbors(words) and key == phrases.joined_keys(words)
+}
+
+spec fn is_about_one_word(sighting: Sighting) -> Bool {
+  sighting.topic is :word(_) | :name_part(_) | :discounted(_)
+}
