@@ -44,7 +44,8 @@ Choices
 - A tie between spellings goes to lowercase, and then to the one whose capitals come first.
 - A spelling is doubtful unless it's at least four times as common as each rival.
 - A doubt is dropped if every alternative would look the same, unless the word is unknown. A word
-  with no letter that has case is never marked.
+  with no letter that has case is never marked. Georgian, whose words never begin with a capital,
+  counts as having none.
 
 Sentences
 - A sentence begins after a blank line, a bullet, a `#` heading, or a `?` or `!` that doesn't close a

@@ -42,6 +42,11 @@ pub fn Restorer.learn(edit self, sample: Str) {
       == with_sightings((old @counts).seen(topic), topic, samples.sightings_in(sample))
   }
 
+  // A word's counts in running text only change if this sample has it in running text.
+  claim every topic: Topic {
+    @counts.get(topic) == (old @counts).get(topic) or samples.could_teach(sample, topic)
+  }
+
   samples.count_sample(edit @counts, sample)
 }
 
@@ -56,8 +61,25 @@ pub fn Restorer.restore(self, text: Str, lines: Lines = :wrapped) -> Restored {
 fn Restorer.restore_flat(self, flat: Str, lines: Lines) -> Restored {
   claim unicode.folded(result.text) == unicode.folded(flat)
 
+  claim every word in words.split(flat, lines) {
+    if @counts.lacks(word.key)
+        and flat.slice(word.start, word.end) is some(letters)
+        and has_cased_letter(letters) {
+      result.marks_as_unknown(flat, word)
+    }
+  }
+
   found = words.split(flat, lines)
   write(flat, found, choices.choose_all(@counts, found))
+}
+
+internal spec fn Restored.marks_as_unknown(self, flat: [u8], word: Word) -> Bool {
+  any doubt in @doubts {
+    doubt.reason is :unknown_word
+      and doubt.start <= @text.size
+      and word.start <= flat.size
+      and unicode.folded(@text.bytes[..doubt.start]) == unicode.folded(flat[..word.start])
+  }
 }
 
 // Whether `word` of the text `flat` comes back in its place as `written`, with a doubt for just
@@ -99,6 +121,14 @@ fn write(flat: Str, found: [Word], chosen: [Choice]) -> Restored {
     )
   }
 
+  claim every at, word in found {
+    if chosen.get(at)?.doubt == :unknown_word
+        and flat.slice(word.start, word.end) is some(letters)
+        and has_cased_letter(letters) {
+      result.marks_as_unknown(flat, word)
+    }
+  }
+
   var text = "", doubts = List<Doubt>(), done = 0
   spec var starts: [Int] = []
   for at, word in found {
@@ -129,6 +159,20 @@ fn write(flat: Str, found: [Word], chosen: [Choice]) -> Restored {
       )
     }
 
+    invariant every i, start in starts {
+      if chosen.get(i)?.doubt == :unknown_word
+          and flat.slice(found[i].start, found[i].end) is some(its_letters)
+          and has_cased_letter(its_letters) {
+        any doubt in doubts { doubt.start == start and doubt.reason is :unknown_word }
+      }
+    }
+
+    invariant every i, start in starts {
+      found[i].start <= flat.size
+        and 0 <= start
+        and unicode.folded(text.bytes[..start]) == unicode.folded(flat.bytes[..found[i].start])
+    }
+
     gap = flat[done..word.start]
     letters = flat[word.start..word.end]
     written = spell(letters, chosen[at].spelling)
@@ -157,6 +201,10 @@ fn reason_to_mark(letters: Str, choice: Choice) -> Reason? {
 // A doubt is dropped if every rival would look the same, as at the start of a sentence.
 fn doubt_about(letters: Str, choice: Choice, start: Size) -> Doubt? {
   claim result?.reason == reason_to_mark(letters, choice)
+  claim if choice.doubt == :unknown_word and has_cased_letter(letters) {
+    result?.reason == :unknown_word
+  }
+
   claim if result is some(doubt) {
     doubt.start == start and doubt.end == start + spell(letters, choice.spelling).size
   }

@@ -24,6 +24,10 @@ data Position { needs_capital: Bool, is_sure: Bool }
 const decisive_lead = 4
 
 pub fn choose_all(counts: Counts, words: [Word]) -> List<Choice> {
+  claim every at, word in words {
+    if counts.lacks(word.key) { result.get(at)?.doubt == :unknown_word }
+  }
+
   // No known phrase is missed, and none is made up.
   claim result.size == words.size
   claim every at, choice in result {
@@ -39,7 +43,12 @@ pub fn choose_all(counts: Counts, words: [Word]) -> List<Choice> {
         and choice == choose_word(counts, words, phrases.covering(counts, words, i), i)
     }
 
+    invariant every i, choice in choices {
+      if counts.lacks(words[i].key) { choice.doubt == :unknown_word }
+    }
+
     phrases.move_on(edit covering, counts, words, at)
+    proof phrases.covers_no_unseen_word(counts, words, at)
     choices.push(choose_word(counts, words, covering, at))
   }
 
@@ -47,6 +56,8 @@ pub fn choose_all(counts: Counts, words: [Word]) -> List<Choice> {
 }
 
 fn choose_word(counts: Counts, words: [Word], covering: [Phrase], at: Size) -> Choice {
+  claim if covering.is_empty() and counts.lacks(words[at].key) { result.doubt == :unknown_word }
+
   // A title that running text has is chosen from its firm sightings, and any other word from all.
   spec is_firm = is_title(words[at].key)
     and (counts.get(:word(words[at].key)) else counts.get(:name_part(words[at].key))) is not none
@@ -84,6 +95,8 @@ fn choose_in_place(counts: Counts, words: [Word], covering: [Phrase], at: Size) 
         and words[at].gap is :opening | :title | :stop(_)
         and covering.all(phrase => phrase.start >= at))
   }
+
+  claim if covering.is_empty() and counts.lacks(words[at].key) { result.doubt == :unknown_word }
 
   // With no phrase, running text decides, and only the word's position can add a capital.
   claim if covering.is_empty()

@@ -52,3 +52,31 @@ spec fn is_phrase(key: [u8], words: [Word]) -> Bool {
 spec fn is_about_one_word(sighting: Sighting) -> Bool {
   sighting.topic is :word(_) | :name_part(_) | :discounted(_)
 }
+
+pub spec fn has_word(sample: Str, key: [u8]) -> Bool {
+  any word in words.split(sample) { word.key == key }
+}
+
+// Whether the sample has what it takes to change this topic's tally.
+pub spec fn could_teach(sample: Str, topic: Topic) -> Bool {
+  found = words.split(sample)
+  uses = read_uses(sample, found)
+  match topic {
+    :word(key) | :name_part(key) => any at, word in found {
+      word.key == key and at < uses.size and is_running_text(word, uses[at])
+    }
+    :discounted(key) => has_word(sample, key)
+    :phrase(key) => every part in key.bytes.parts(' ') { has_word(sample, part) }
+    :firm_title(_, _) | :opening_name(_) | :after(_, _) => true
+  }
+}
+
+proof fn fair_sightings_teach(sample: Str, sighting: Sighting, at: Int) {
+  require words.split(sample) returns _, read_uses(sample, words.split(sample)) returns _
+  require is_fair(sighting, words.split(sample), read_uses(sample, words.split(sample)), at)
+  claim could_teach(sample, sighting.topic)
+
+  if sighting.topic is :phrase(_) {
+    phrases.keys_come_apart(words.split(sample)[at..at + sighting.form.size])
+  }
+}

@@ -17,6 +17,23 @@ pub spec fn are_neighbors(words: [Word]) -> Bool {
 
 pub spec fn joined_keys(words: [Word]) -> [u8] { words.map(word => word.key.bytes).join(" ") }
 
+pub proof fn keys_come_apart(words: [Word]) {
+  require 2 <= words.size <= 3
+  claim joined_keys(words).parts(' ') == words.map(word => word.key.bytes)
+
+  two = words[0].key.bytes + [' '] + words[1].key.bytes
+  parts_join(words[0].key, ' ', words[1].key)
+  if words.size == 2 {
+    prove words.map(word => word.key.bytes) == [words[0].key.bytes, words[1].key.bytes]
+    prove joined_keys(words) == two
+  } else {
+    prove words.map(word => word.key.bytes)
+      == [words[0].key.bytes, words[1].key.bytes, words[2].key.bytes]
+    prove joined_keys(words) == two + [' '] + words[2].key.bytes
+    parts_join(two, ' ', words[2].key)
+  }
+}
+
 // The phrase from `start` up to `end` if the samples know it, and otherwise nothing.
 pub spec fn known(counts: Counts, words: [Word], start: Int, end: Int) -> [Phrase] {
   claim result.all(phrase => phrase.start == start and phrase.end == end)
@@ -37,6 +54,31 @@ pub spec fn covering(counts: Counts, words: [Word], at: Int) -> [Phrase] {
     + known(counts, words, at - 1, at + 2)
     + known(counts, words, at, at + 2)
     + known(counts, words, at, at + 3)
+}
+
+pub proof fn covers_no_unseen_word(counts: Counts, words: [Word], at: Size) {
+  claim if at < words.size and counts.lacks(words[at].key) { covering(counts, words, at) == [] }
+
+  if at < words.size and counts.lacks(words[at].key) {
+    prove every start in at - 2..=at {
+      every end in max(start + 2, at + 1)..=start + 3 { known(counts, words, start, end) == [] }
+    } by {
+      is_unknown(counts, words, start, end, at)
+    }
+  }
+}
+
+proof fn is_unknown(counts: Counts, words: [Word], start: Int, end: Int, at: Int) {
+  require 0 <= at < words.size,
+    start <= at < end,
+    2 <= end - start <= 3,
+    counts.lacks(words[at].key)
+  claim known(counts, words, start, end) == []
+
+  if 0 <= start and end <= words.size {
+    keys_come_apart(words[start..end])
+    prove joined_keys(words[start..end]).parts(' ')[at - start] == words[at].key.bytes
+  }
 }
 
 // Turns the phrases that the word before was in into those that word number `at` is in.

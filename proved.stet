@@ -3,7 +3,9 @@
 import unicode
 import ./capitals { Lines, Restorer }
 import ./counts { Seen, Topic, batches_commute, with_sightings }
-import ./samples { sightings_in }
+import ./samples { could_teach, has_word, sightings_in }
+import ./spelling { has_cased_letter }
+import ./words
 
 // Two texts that differ only in case get the same text back, with the same doubts.
 pub proof fn input_case_has_no_effect(restorer: Restorer, one: Str, other: Str, lines: Lines) {
@@ -31,13 +33,35 @@ pub proof fn sample_order_has_no_effect(one: [Text], other: [Text], text: Str, l
   }
 }
 
+// A word that none of the documents has is marked as unknown, if it has a letter with case.
+pub proof fn unknown_word_is_marked(documents: [Text], text: Str, lines: Lines, word: words.Word) {
+  require every document in documents { not has_word(document, word.key) }
+  claim if taught(documents).restore(text, lines) returns restored
+      and unicode.fold_simple(text) returns flat
+      and words.split(flat, lines).has(word)
+      and flat.slice(word.start, word.end) is some(letters)
+      and has_cased_letter(letters) {
+    restored.marks_as_unknown(flat, word)
+  }
+
+  if taught(documents) returns restorer { prove restorer.counts.lacks(word.key) }
+}
+
 pub fn taught(documents: [Text]) -> Restorer {
   claim every topic: Topic { result.counts.seen(topic) == seen_in(documents, topic) }
+  claim every topic: Topic {
+    result.counts.get(topic) is none or any document in documents { could_teach(document, topic) }
+  }
 
   var restorer = Restorer.new()
   for at, document in documents {
     invariant every topic: Topic {
       restorer.counts.seen(topic) == seen_in(documents[..at], topic)
+    }
+
+    invariant every topic: Topic {
+      restorer.counts.get(topic) is none
+        or any earlier in documents[..at] { could_teach(earlier, topic) }
     }
 
     restorer.learn(document)

@@ -42,6 +42,10 @@ pub fn count_sample(edit counts: Counts, sample: Str) {
     counts.seen(topic) == with_sightings((old counts).seen(topic), topic, sightings_in(sample))
   }
 
+  claim every topic: Topic {
+    counts.get(topic) == (old counts).get(topic) or could_teach(sample, topic)
+  }
+
   found = words.split(sample)
   uses = read_uses(sample, found)
   for at in 0..uses.size {
@@ -50,7 +54,16 @@ pub fn count_sample(edit counts: Counts, sample: Str) {
         == with_sightings((old counts).seen(topic), topic, sightings_before(found, uses, at))
     }
 
-    counts.add_all(sightings_at(found, uses, at))
+    invariant every topic: Topic {
+      counts.get(topic) == (old counts).get(topic) or could_teach(sample, topic)
+    }
+
+    sightings = sightings_at(found, uses, at)
+    prove every sighting in sightings { could_teach(sample, sighting.topic) } by {
+      fair_sightings_teach(sample, sighting, at)
+    }
+
+    counts.add_all(sightings)
     prove every topic: Topic {
       counts.seen(topic)
         == with_sightings((old counts).seen(topic), topic, sightings_before(found, uses, at + 1))

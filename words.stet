@@ -7,6 +7,7 @@ import ./stops { Stop }
 
 // `start` and `end` are byte offsets. `key` is what the word is counted and looked up under.
 pub data Word { start: Size, end: Size, key: Text, gap: Gap, starts_line: Bool }
+  where not key.has(' ')  // A phrase's key has spaces between its words.
 
 pub type Gap =
   | space       // The two words are neighbors, and may be a phrase.
