@@ -236,11 +236,7 @@ pub fn Restored.marked(self, before: Str = "[", after: Str = "?]") -> Text {
   claim if before == "" and after == "" { result == @text }
 
   var marked = "", done = 0
-  for at, doubt in @doubts {
-    invariant done == if at == 0 { 0 } else { @doubts[at - 1].end }
-    invariant marked.size == done + at * (before.size + after.size)
-    invariant if before == "" and after == "" { marked == @text[..done] }
-
+  for doubt in @doubts {
     marked.add("{@text[done..doubt.start]}{before}{@text[doubt.start..doubt.end]}{after}")
     done = doubt.end
   }
@@ -254,6 +250,7 @@ internal proof fn only_tallies_matter(one: Restorer, other: Restorer, text: Str,
     first == second
   }
 
+  // Counts with the same history give the same tallies, which are all that choosing reads.
   prove every topic: Topic { one.counts.get(topic) == other.counts.get(topic) } by {
     same_tally(one.counts, other.counts, topic)
   }

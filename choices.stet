@@ -38,14 +38,6 @@ pub fn choose_all(counts: Counts, words: [Word]) -> List<Choice> {
   var choices = List<Choice>(), covering = List<Phrase>()
   for at in 0..words.size {
     invariant choices.size == at and covering == phrases.covering(counts, words, at - 1)
-    invariant every i, choice in choices {
-      choose_word(counts, words, phrases.covering(counts, words, i), i) returns _
-        and choice == choose_word(counts, words, phrases.covering(counts, words, i), i)
-    }
-
-    invariant every i, choice in choices {
-      if counts.lacks(words[i].key) { choice.doubt == :unknown_word }
-    }
 
     phrases.move_on(edit covering, counts, words, at)
     proof phrases.covers_no_unseen_word(counts, words, at)

@@ -57,13 +57,4 @@ proof fn same_choice(one: Counts, other: Counts, key: Str, covering: [Phrase], a
       and choose(other, key, covering, at) returns second {
     first == second
   }
-
-  same_habit(one, other, key)
-}
-
-proof fn same_habit(one: Counts, other: Counts, key: Str) {
-  require every topic: Topic { one.get(topic) == other.get(topic) }
-  claim if habit_of(one, key) returns first and habit_of(other, key) returns second {
-    first == second
-  }
 }

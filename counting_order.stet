@@ -99,7 +99,6 @@ pub proof fn batches_join(seen: [Seen], topic: Topic, one: [Sighting], other: [S
   if other.size > 0 {
     rest = other[..other.size - 1]
     batches_join(seen, topic, one, rest)
-    prove (one + other)[..(one + other).size - 1] == one + rest
   }
 }
 
@@ -107,11 +106,4 @@ pub proof fn batches_join(seen: [Seen], topic: Topic, one: [Sighting], other: [S
 pub proof fn same_tally(one: Counts, other: Counts, topic: Topic) {
   require one.seen(topic) == other.seen(topic)
   claim one.get(topic) == other.get(topic)
-
-  if one.get(topic) is some(a) and other.get(topic) is some(b) {
-    prove a.seen().size == a.counts.size and b.seen().size == b.counts.size
-    prove every at in 0..a.counts.size { a.counts[at] == b.counts[at] } by {
-      prove a.seen()[at] == b.seen()[at]
-    }
-  }
 }

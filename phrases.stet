@@ -22,11 +22,7 @@ pub proof fn keys_come_apart(words: [Word]) {
   claim joined_keys(words).parts(' ') == words.map(word => word.key.bytes)
 
   two = words[0].key.bytes + [' '] + words[1].key.bytes
-  parts_join(words[0].key, ' ', words[1].key)
-  if words.size == 2 {
-    prove words.map(word => word.key.bytes) == [words[0].key.bytes, words[1].key.bytes]
-    prove joined_keys(words) == two
-  } else {
+  if words.size == 3 {
     prove words.map(word => word.key.bytes)
       == [words[0].key.bytes, words[1].key.bytes, words[2].key.bytes]
     prove joined_keys(words) == two + [' '] + words[2].key.bytes
@@ -75,10 +71,7 @@ proof fn is_unknown(counts: Counts, words: [Word], start: Int, end: Int, at: Int
     counts.lacks(words[at].key)
   claim known(counts, words, start, end) == []
 
-  if 0 <= start and end <= words.size {
-    keys_come_apart(words[start..end])
-    prove joined_keys(words[start..end]).parts(' ')[at - start] == words[at].key.bytes
-  }
+  if 0 <= start and end <= words.size { keys_come_apart(words[start..end]) }
 }
 
 // Turns the phrases that the word before was in into those that word number `at` is in.

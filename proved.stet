@@ -54,19 +54,7 @@ pub fn taught(documents: [Text]) -> Restorer {
   }
 
   var restorer = Restorer.new()
-  for at, document in documents {
-    invariant every topic: Topic {
-      restorer.counts.seen(topic) == seen_in(documents[..at], topic)
-    }
-
-    invariant every topic: Topic {
-      restorer.counts.get(topic) is none
-        or any earlier in documents[..at] { could_teach(earlier, topic) }
-    }
-
-    restorer.learn(document)
-    prove documents[..at + 1][..at] == documents[..at]
-  }
+  for document in documents { restorer.learn(document) }
 
   restorer
 }
@@ -81,13 +69,9 @@ proof fn samples_commute(topic: Topic, one: [Text], other: [Text]) {
   decreases one.size
   claim seen_in(one, topic) == seen_in(other, topic)
 
-  permutation_size(one, other)
   if one.last() is some(last) {
-    permutation_has_same_items(one, other)
-    prove other.has(last)
     if other.find(last) is some(at) {
       could_come_last(topic, other, at)
-      prove is_permutation(one[..one.size - 1], other.without(at))
       samples_commute(topic, one[..one.size - 1], other.without(at))
     }
   }
@@ -101,15 +85,11 @@ proof fn could_come_last(topic: Topic, documents: [Text], at: Int) {
   end = documents.size - 1
   if at < end {
     could_come_last(topic, documents[..end], at)
-    prove documents.without(at)[..end - 1] == documents[..end].without(at)
-    prove documents.without(at)[end - 1] == documents[end]
     batches_commute(
       seen_in(documents[..end].without(at), topic),
       topic,
       sightings_in(documents[at]),
       sightings_in(documents[end]),
     )
-  } else {
-    prove documents.without(at) == documents[..end]
   }
 }

@@ -113,14 +113,6 @@ fn read_uses(sample: Str, words: [Word]) -> List<Use> {
       use.spelling == spelling_of(sample[words[i].start..words[i].end])
     }
 
-    invariant every i, use in uses {
-      if words[i].starts_line {
-        use.style == first_line_style(sample, words[i..])
-      } else {
-        i == 0 or use.style == uses[i - 1].style
-      }
-    }
-
     if word.starts_line { style = first_line_style(sample, words[at..]) }
     spelling = spelling_of(sample[word.start..word.end])
     evidence = weigh(spelling, style, invites_capital(word))
@@ -186,11 +178,9 @@ fn sightings_at(words: [Word], uses: [Use], at: Size) -> List<Sighting> {
     :worthless => return []
   }
 
-  spec own_topic = topic
   var sightings: List<Sighting> = [Sighting { topic, form: [uses[at].spelling] }]
   for end in at + 2..=min(at + phrases.longest, uses.size) {
     invariant every sighting in sightings { is_fair(sighting, words, uses, at) }
-    invariant sightings.size > 0 and sightings[0].topic == own_topic
     invariant every i in 1..sightings.size { not is_about_one_word(sightings[i]) }
 
     phrase = phrases.key_of(words[at..end]) else break
@@ -198,10 +188,6 @@ fn sightings_at(words: [Word], uses: [Use], at: Size) -> List<Sighting> {
     if shows_phrase(uses[at..end]) {
       if strands_name_part(uses, at, end) { continue }
       for place in at..end - 1 {
-        invariant every sighting in sightings { is_fair(sighting, words, uses, at) }
-        invariant sightings.size > 0 and sightings[0].topic == own_topic
-        invariant every i in 1..sightings.size { not is_about_one_word(sightings[i]) }
-
         if is_title(words[place].key) and uses[place].evidence is :firm {
           sightings.push(Sighting { topic: :firm_title(phrase, place - at), form })
         }

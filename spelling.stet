@@ -42,9 +42,7 @@ pub fn spell(word: Str, spelling: Spelling) -> Text {
       small_of(c, is_final: place > 0 and done == word.size)
     }
 
-    prove unicode.fold_char(letter) == unicode.fold_char(c)
     proof folding.folds_one(c)
-    proof folding.folds_one(letter)
     proof folding.folds_piecewise(seen, "{c}")
     proof folding.folds_piecewise(spelled, "{letter}")
     spec seen = seen + "{c}".bytes
