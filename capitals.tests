@@ -112,6 +112,16 @@ test "with no samples, each stop has its usual meaning" {
   expect Restorer.new().recovers(`One: two, e.g. three... four. "Why?" she said, "Five." Six`)
 }
 
+test "a comma or a period after a question decides whether the sentence goes on" {
+  expect Restorer.new().recovers(`We asked "why?", and then we left.`)
+  expect Restorer.new().recovers("We use Yahoo!, which won (at last!); and so on.")
+  expect taught([`"Why?" she said. `.repeat(2)]).recovers("We won (at last!). Then we left.")
+}
+
+test "no sentence begins after a bracketed outcry, or after a ! that's no outcry" {
+  expect Restorer.new().recovers(each("We won [at last!] and left.", "So a != b", "Use !important"))
+}
+
 test "the samples show which periods don't end a sentence" {
   expect taught(["It took approx. five days."]).recovers("Wait approx. ten days. Then go.")
 }
