@@ -180,3 +180,26 @@ test "a word that the samples don't have is marked" (
   marked = taught([written(sample)]).restore("{written(before)}zed {written(after)}").marked()
   expect marked.lower_ascii().contains("[zed?]")
 }
+
+// Every character that has this Unicode property or category.
+fn chars_with(property: Str) -> List<Char> {
+  ranges = unicode.property_ranges(property) else panic("no such property")
+  var chars = List<Char>()
+  for range in ranges.chunks(2) {
+    for code in range[0]..=range[1] { chars.push(Char.of(u32(code)) else panic("a surrogate")) }
+  }
+
+  chars
+}
+
+test "the last mark after a ? or ! decides whether a sentence begins, whatever it closes" {
+  outcry = each("?", "!", "?!")
+  (last, next) = each(("", "then"), (",", "then"), (";", "then"), (".", "Then"))
+  for closer in chars_with("Pe") + chars_with("Pi") + chars_with("Pf") + ['"', '\'', '`'] {
+    text = "So{outcry}{closer}{last} {next}"
+    expect Restorer.new().restore(text).text == text
+  }
+
+  text = "So{outcry}{last} {if last == "" { "Then" } else { next }}"
+  expect Restorer.new().restore(text).text == text
+}
