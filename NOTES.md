@@ -49,7 +49,8 @@ Choices
 
 Sentences
 - A sentence begins after a blank line, a bullet, a `#` heading, or a `?` or `!` that doesn't close a
-  quotation or a bracket.
+  quotation or a bracket. It needs a space after it, and a later comma, semicolon, period or `=` takes
+  over from it, as in `"Why?", she said`.
 - Unless the samples show otherwise, one also begins after a period and in `said, "…`, but not after
   a colon, an ellipsis, `?"` or a dotted abbreviation such as "e.g.".
 - Headings in the input are restored as sentences, and "iPhone" keeps its spelling at an opening.

@@ -114,7 +114,7 @@ test "with no samples, each stop has its usual meaning" {
 
 test "a comma or a period after a question decides whether the sentence goes on" {
   expect Restorer.new().recovers(`We asked "why?", and then we left.`)
-  expect Restorer.new().recovers("We use Yahoo!, which won (at last!); and so on.")
+  expect taught(["So, Yahoo."]).recovers("We use Yahoo!, which won (at last!); and so on.")
   expect taught([`"Why?" she said. `.repeat(2)]).recovers("We won (at last!). Then we left.")
 }
 

@@ -14,35 +14,48 @@ pub table Stop  | usually_opens: Bool {
 
 // Returns the stop in `between`, which is the text that follows the word whose key is `previous`.
 pub fn find(previous: Str, between: Str) -> Stop? {
-  // A mark needs a space after it, or ".NET" would begin a sentence.
-  (marks, quotes) = unicode.split_suffix_where(between, c => not c.is_space())
+  (marks, quotes) = split_at_last_space(between)
   if marks.contains("..") or marks.contains(". .") or marks.contains("…") { return :ellipsis }
   if opens_speech(marks, quotes) { return :quotation }
   if marks.has(',') or marks.has(';') { return none }
   if marks.has(':') { return :colon }
-  if has_outcry(marks) {
-    return if is_closed(marks) { :quoted_outcry } else { none }
+  if after_outcry(marks) is some(rest) {
+    return if rest.chars.any(is_closer) { :quoted_outcry } else { none }
   }
 
   if not marks.has('.') { return none }
   if is_dotted(previous) { :abbreviation } else { :period }
 }
 
-pub fn has_outcry(marks: Str) -> Bool { marks.has('?') or marks.has('!') }
+pub fn ends_in_outcry(between: Str) -> Bool {
+  after_outcry(split_at_last_space(between).0) is not none
+}
 
-fn is_quote(c: Char) -> Bool { c is '"' | '\'' | '“' | '”' | '‘' | '’' | '„' | '«' | '»' }
+// A mark needs a space after it, or ".NET" and "!important" would begin a sentence.
+fn split_at_last_space(between: Str) -> (Str, Str) {
+  unicode.split_suffix_where(between, c => not c.is_space())
+}
+
+// What follows the last ? or !, unless a later mark takes over from it, as in `"Why?", she` or
+// "!=".
+fn after_outcry(marks: Str) -> Str? {
+  (outcry, rest) = unicode.split_suffix_where(marks, c => c is not '?' | '!')
+  if outcry.is_empty() or rest.chars.any(c => c is ',' | ';' | '.' | '=') { none } else { rest }
+}
+
+fn is_quote(c: Char) -> Bool {
+  c is '"' | '\'' | '„' or unicode.category(c) is :initial_punctuation | :final_punctuation
+}
+
+fn is_closer(c: Char) -> Bool {
+  is_quote(c) or c == '`' or unicode.category(c) is :close_punctuation
+}
 
 // A quote on both sides of a comma only separates the items of a list.
 fn opens_speech(marks: Str, quotes: Str) -> Bool {
   (marks.has(',') or marks.has(':'))
     and quotes.chars.any(is_quote)
     and not marks.chars.any(is_quote)
-}
-
-fn is_closed(marks: Str) -> Bool {
-  unicode
-    .split_suffix_where(marks, c => c is not '?' | '!').1.chars
-    .any(c => is_quote(c) or c == ')')
 }
 
 // This accepts "u.s" and "ph.d", but not "example.com".

@@ -115,7 +115,7 @@ fn gap_of(previous: Str, between: Str) -> Gap {
   if starts_block(between) { return :opening }
   if between.trim_end() == "." and is_title(previous) { return :title }
   if stops.find(previous, between) is some(stop) { return :stop(stop) }
-  if stops.has_outcry(between) and between.chars.any(c => c.is_space()) { return :opening }
+  if stops.ends_in_outcry(between) { return :opening }
   if between.chars.all(is_transparent) { return :space }
   if between.chars.all(c => is_transparent(c) or c is ',' | ';' | '/') { :pause } else { :aside }
 }
