@@ -44,6 +44,12 @@ test "openings never outvote running text" {
   expect taught([opening.repeat(100), "It is still here."]).recovers("We still wait.")
 }
 
+test "an emoji doesn't hide the start of a sentence" {
+  warning = "⚠\u{FE0F} Check the oil. "
+  expect Restorer.new().recovers(warning)
+  expect taught([warning.repeat(9), "We check the oil."]).recovers("We check the oil.")
+}
+
 test "capitals that an opening doesn't explain still count there" {
   expect taught(["NASA flew. McDonald ran. iPhone sales rose."]).recovers("A NASA McDonald iPhone")
 }
