@@ -203,3 +203,13 @@ test "the last mark after a ? or ! decides whether a sentence begins, whatever i
   text = "So{outcry}{last} {if last == "" { "Then" } else { next }}"
   expect Restorer.new().restore(text).text == text
 }
+
+test "no emoji or mark between two sentences hides the second one's start" {
+  emoji = chars_with("Emoji").filter(c => not c.is_digit())
+  for sign in emoji.map(c => "{c}\u{FE0F}") + chars_with("M").map(mark => "☺{mark}") {
+    restorer = taught(["So. {sign} New. {sign}New.", "So, new."])
+    expect restorer.restore("so, new").marked() == "So, new"
+    expect restorer.restore("so. {sign} new").marked().ends_with(" New")
+    expect restorer.restore("so. {sign}new").doubts.is_empty()
+  }
+}
