@@ -38,7 +38,7 @@ pub fn split(text: Str, lines: Lines = :wrapped) -> List<Word> {
 
   var words = List<Word>(), at = 0, is_heading = false
   loop {
-    (between, rest) = unicode.split_prefix_where(text[at..], c => not is_word_char(c))
+    (between, rest) = unicode.split_prefix_where(text[at..], c => not begins_word(c))
     if rest.is_empty() { return words }
 
     prove rest.chars.first() is some(c) and is_word_char(c)
@@ -68,8 +68,13 @@ pub fn is_heading_mark(line: Str) -> Bool {
 
 pub fn last_line(text: Str) -> Str { text.cut_last('\n').1 else text }
 
+// An accent on a symbol belongs to the symbol, as an emoji's variation selector does. Greek's
+// subscript iota is an accent that folds to a letter, so it has to be treated like that letter.
+fn begins_word(c: Char) -> Bool { is_word_char(c) and not is_accent(unicode.fold_char(c)) }
+
 fn is_word_char(c: Char) -> Bool {
   if Int(c) < 128 { return c is 'a'..='z' | 'A'..='Z' | '0'..='9' }
+  if c == 'ℹ' { return false }  // Unicode counts this emoji as a letter.
   unicode.is_letter(c) or is_accent(c) or unicode.category(c) is :decimal_number | :letter_number
 }
 

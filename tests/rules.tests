@@ -206,7 +206,8 @@ test "the last mark after a ? or ! decides whether a sentence begins, whatever i
 
 test "no emoji or mark between two sentences hides the second one's start" {
   emoji = chars_with("Emoji").filter(c => not c.is_digit())
-  for sign in emoji.map(c => "{c}\u{FE0F}") + chars_with("M").map(mark => "☺{mark}") {
+  marks = chars_with("M").filter(c => c != '\u{345}')  // By rule 2, this one is the letter iota.
+  for sign in emoji.map(c => "{c}\u{FE0F}") + marks.map(mark => "☺{mark}") {
     restorer = taught(["So. {sign} New. {sign}New.", "So, new."])
     expect restorer.restore("so, new").marked() == "So, new"
     expect restorer.restore("so. {sign} new").marked().ends_with(" New")
