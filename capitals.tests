@@ -50,6 +50,23 @@ test "an emoji doesn't hide the start of a sentence" {
   expect taught([warning.repeat(9), "We check the oil."]).recovers("We check the oil.")
 }
 
+test "the period of a unit or a possessive is no title's" {
+  opening = each("It took 5 ms. However, it ran. ", "At the Dr's. However, it ran. ")
+  expect taught([opening.repeat(9), "It is, however, slow."]).recovers("It is, however, slow.")
+  expect taught(["It takes 5 ms in all."]).recovers("It takes 9 ms. In all, it is slow.")
+}
+
+test "a section's number doesn't hide the start of a sentence" {
+  restorer = taught(["3.1 Each tenant pays the rent.\n\n".repeat(9), "We ask each tenant."])
+  expect restorer.recovers("We ask each tenant. We give 5 each.")
+}
+
+test "Greek questions and Armenian sentences end in their own marks" {
+  greek = taught(["Τι κάνεις; Είμαι καλά. ".repeat(9), "Εγώ είμαι καλά."])
+  expect greek.recovers("Εγώ είμαι καλά. Τι κάνεις; Εγώ είμαι καλά.")
+  expect Restorer.new().recovers("Ես տանն եմ։ Նա տանն է։")
+}
+
 test "capitals that an opening doesn't explain still count there" {
   expect taught(["NASA flew. McDonald ran. iPhone sales rose."]).recovers("A NASA McDonald iPhone")
 }
