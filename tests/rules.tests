@@ -214,3 +214,26 @@ test "no emoji or mark between two sentences hides the second one's start" {
     expect restorer.restore("so. {sign}new").doubts.is_empty()
   }
 }
+
+// Ways to reach the start of a sentence, each with a word in the same alphabet.
+const lead_ins: List<(Text, Text)> = [
+  ("So. ", "they"),
+  ("So 5 ms. ", "they"),
+  ("So 2.5\u{A0}ms.\n", "they"),
+  ("So the prof's. ", "they"),
+  ("So.\n\n3.1 ", "they"),
+  ("So.\n10.2.1\t", "they"),
+  ("Πού; ", "νέα"),
+  ("Πού\u{37E} ", "νέα"),
+  ("Այո։ ", "նոր"),
+]
+
+test "however a sentence starts, its capital is learned for that place and no other" (
+  others: Document,
+) {
+  (lead_in, word) = each(lead_ins)
+  opening = "{lead_in}{cased(word, :title)} ran.\n\n"
+  restorer = taught([opening.repeat(9) + "So, {word} ran.", written(others)])
+  expect restorer.restore("so, {word} ran, 5 {word}").marked() == "So, {word} ran, 5 {word}"
+  expect restorer.restore(opening).text == opening
+}
