@@ -53,6 +53,10 @@ Sentences
   over from it, as in `"Why?", she said`.
 - Unless the samples show otherwise, one also begins after a period and in `said, "…`, but not after
   a colon, an ellipsis, `?"` or a dotted abbreviation such as "e.g.".
+- Nor does one begin after a dotted number that opens a line, such as "3.1", until the samples show
+  it. A capital there is discounted.
+- Armenian's full stop is a period, and a semicolon between Greek words is a question mark, unless it
+  follows a single letter.
 - Headings in the input are restored as sentences, and "iPhone" keeps its spelling at an opening.
 - Lines end in LF or CR LF.
 
@@ -62,5 +66,7 @@ Titles
 - Outside headings, a title and a lowercase word after it are a phrase even if the title's capital is
   discounted, or follows another capital as in "Prof. Dr. van Dyke". A discounted sighting only
   spells the title itself if running text never has that title.
+- "ms" after a number is a unit, even in "On May 5 Ms. Lee came", so its period ends a sentence. So
+  does the period of "the Dr's.".
 - A street's "Dr." is taken for a title, so "Oak Dr. west of town" teaches "Dr. west".
 - "and" and "or" get no capital from a title, but the samples can give them one, as in "Dr. Or".

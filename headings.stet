@@ -1,6 +1,7 @@
 // Recognizes the lines of a sample whose capitals are a matter of style.
 
 import ./spelling { is_capital, is_small }
+import ./stops
 import ./words { Word, is_heading_mark, last_line }
 
 pub type Style = prose | heading | all_capitals
@@ -26,7 +27,7 @@ pub fn style_of(sample: Str, line: [Word]) -> Style {
   if below is some(rest) and is_underline(rest.cut('\n').0.trim()) { return :heading }
 
   // A short sentence can be nothing but names, so a period speaks against a title.
-  if not ending.has('.') and is_title_case(sample, line) { :heading } else { :prose }
+  if not stops.plain(ending).has('.') and is_title_case(sample, line) { :heading } else { :prose }
 }
 
 fn is_underline(line: Str) -> Bool { line.size >= 3 and line.chars.all(c => c is '=' | '-' | '~') }

@@ -68,6 +68,8 @@ pub fn has_case(c: Char) -> Bool { is_small(c) or is_capital(c) }
 
 pub fn has_cased_letter(word: Str) -> Bool { word.chars.any(has_case) }
 
+pub fn is_greek(c: Char) -> Bool { unicode.script(c) is :greek }
+
 pub fn is_accent(c: Char) -> Bool {
   Int(c) >= 128 and unicode.category(c) is :nonspacing_mark | :spacing_mark | :enclosing_mark
 }

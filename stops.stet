@@ -3,13 +3,28 @@
 
 import unicode
 
-pub table Stop  | usually_opens: Bool {
-  period        | true
-  abbreviation  | false  // The last period of "e.g." or "U.S."
-  quoted_outcry | false  // "Why?" she asked.
-  ellipsis      | false
-  colon         | false
-  quotation     | true  // She said, "Why?"
+pub table Stop   | usually_opens: Bool {
+  period         | true
+  abbreviation   | false  // The last period of "e.g." or "U.S."
+  quoted_outcry  | false  // "Why?" she asked.
+  ellipsis       | false
+  colon          | false
+  quotation      | true   // She said, "Why?"
+  section_number | false  // "3.1 The tenant" begins a line as "3.1 million" does.
+}
+
+// Writes each mark in the form that the rules look for.
+pub fn plain(marks: Str) -> Text {
+  var text = ""
+  for c in marks.chars {
+    match c {
+      '\u{589}' => text.push('.')  // Armenian's full stop
+      '\u{37E}' => text.push(';')  // Greek's question mark
+      else => text.push_char(c)
+    }
+  }
+
+  text
 }
 
 // Returns the stop in `between`, which is the text that follows the word whose key is `previous`.

@@ -2,7 +2,7 @@
 // depends on case, so a sample and its flattened copy are split alike.
 
 import unicode
-import ./spelling { is_accent }
+import ./spelling { is_accent, is_greek }
 import ./stops { Stop }
 
 // `start` and `end` are byte offsets. `key` is what the word is counted and looked up under.
@@ -23,10 +23,16 @@ pub type Lines =
   | wrapped   // A single line break is like a space.
   | separate  // Each line begins a sentence, as in a file of records.
 
+// What a word means for the gap after it.
+type Role = ordinary | title | section_number
+
 const titles: List<Text> = ["mr", "mrs", "ms", "dr", "prof"]
 
 // These endings are left off a word, so that "Alice's" and "I'm" follow "Alice" and "I".
 const contractions: List<Text> = ["s", "m", "d", "ll", "re", "ve"]
+
+// All numbers share a key, so that "May 5" also teaches "May 12".
+const number_key = "0"
 
 const bullets: List<Text> = ["- ", "* ", "+ ", "• "]
 
@@ -44,17 +50,19 @@ pub fn split(text: Str, lines: Lines = :wrapped) -> List<Word> {
     prove rest.chars.first() is some(c) and is_word_char(c)
     starts_line = words.is_empty() or between.has('\n')
     starts_afresh = starts_line and (is_heading or lines is :separate)
-    gap: Gap = match words.last() {
-      some(previous) if not starts_afresh => gap_of(previous.key, between)
-      else => :opening
-    }
-
     if starts_line { is_heading = is_heading_mark(last_line(between)) }
 
     written = first_word(rest)
     stem = without_contraction(written)
+    key = key_of(stem)
+    gap: Gap = match words.last() {
+      some(previous) if not starts_afresh =>
+        gap_of(previous.key, role_of_last(text[..at], words), between, key)
+      else => :opening
+    }
+
     start = at + between.size
-    words.push(Word { start, end: start + stem.size, key: key_of(stem), gap, starts_line })
+    words.push(Word { start, end: start + stem.size, key, gap, starts_line })
     at = start + written.size
   }
 }
@@ -107,22 +115,50 @@ fn without_contraction(word: Str) -> Str {
   if contractions.any(known => ending.equals_no_case_ascii(known)) { stem } else { word }
 }
 
-// All numbers share a key, so that "May 5" also teaches "May 12".
 fn key_of(word: Str) -> Text {
-  if word.bytes.all(byte => byte.is_digit() or byte == '.') { return "0" }
+  if word.bytes.all(byte => byte.is_digit() or byte == '.') { return number_key }
   if word.is_ascii() { return word.lower_ascii() }
   unicode.nfc(unicode.fold_full(word)).replace("’", "'")
 }
 
-// `previous` is the key of the word before the gap.
-fn gap_of(previous: Str, between: Str) -> Gap {
-  if between == " " or between == "-" { return :space }
-  if starts_block(between) { return :opening }
-  if between.trim_end() == "." and is_title(previous) { return :title }
-  if stops.find(previous, between) is some(stop) { return :stop(stop) }
-  if stops.ends_in_outcry(between) { return :opening }
-  if between.chars.all(is_transparent) { return :space }
-  if between.chars.all(c => is_transparent(c) or c is ',' | ';' | '/') { :pause } else { :aside }
+// `text` ends with the last of `words`, and any contraction on it.
+fn role_of_last(text: Str, words: [Word]) -> Role {
+  require not words.is_empty()
+  claim if result is :title { is_title(words[words.size - 1].key) }
+
+  word = words[words.size - 1]
+  if word.end < text.size { return :ordinary }  // The period of "the Dr's." ends a sentence.
+  if word.key == number_key {
+    leads_line = word.starts_line and word.gap is :opening | :stop(_)
+    return if leads_line and text[word.start..].has('.') { :section_number } else { :ordinary }
+  }
+
+  is_unit = word.key == "ms" and word.gap is :space and words[words.size - 2].key == number_key
+  if is_title(word.key) and not is_unit { :title } else { :ordinary }
+}
+
+// `previous` and `next` are the keys of the words around the gap, and `role` is the first one's.
+fn gap_of(previous: Str, role: Role, between: Str, next: Str) -> Gap {
+  claim if result is :title { role is :title }
+
+  if role is :ordinary and (between == " " or between == "-") { return :space }
+  var marks = stops.plain(between)
+  if is_greek_question(previous, marks, next) { marks = marks.replace(";", "?") }
+  if starts_block(marks) { return :opening }
+  if role is :title and marks.trim_end() == "." { return :title }
+  if role is :section_number and marks.is_blank() { return :stop(:section_number) }
+  if stops.find(previous, marks) is some(stop) { return :stop(stop) }
+  if stops.ends_in_outcry(marks) { return :opening }
+  if marks == "-" or marks.chars.all(is_transparent) { return :space }
+  if marks.chars.all(c => is_transparent(c) or c is ',' | ';' | '/') { :pause } else { :aside }
+}
+
+// Greek writes its question mark as a semicolon. A single letter is likelier to be in a formula.
+fn is_greek_question(previous: Str, marks: Str, next: Str) -> Bool {
+  marks.has(';')
+    and previous.char_count() > 1
+    and previous.chars.any(is_greek)
+    and next.chars.any(is_greek)
 }
 
 // Stars and underscores only add emphasis, and "&" joins names.
