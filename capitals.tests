@@ -131,6 +131,18 @@ test "a phrase spans a hyphen or a wrapped line, but not punctuation" {
   expect restorer.recovers("It is new, York is not. All new. York is old.")
 }
 
+test "a typesetter's spaces, hyphens and apostrophes count as the plain ones do" {
+  expect taught(["We met Dr. van Dyke."]).recovers("We met Dr.\u{A0}van Dyke.")
+  expect taught(["We met Dr.\u{A0}Okafor."]).recovers("We met Okafor.")
+  expect taught(["It is new, in New York."]).recovers("A New\u{2011}York cab")
+  expect taught(["We met O'Brien."]).recovers("We met O\u{2BC}Brien\u{2BC}s son.")
+  expect Restorer.new().recovers("Bring these\n•\tA map")
+}
+
+test "a byte order mark doesn't hide a heading" {
+  expect taught(["\u{FEFF}# Our Annual Report is out"]).recovers("See the annual report.")
+}
+
 test "with no samples, each stop has its usual meaning" {
   expect Restorer.new().recovers(`One: two, e.g. three... four. "Why?" she said, "Five." Six`)
 }
