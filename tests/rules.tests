@@ -237,3 +237,32 @@ test "however a sentence starts, its capital is learned for that place and no ot
   expect restorer.restore("so, {word} ran, 5 {word}").marked() == "So, {word} ran, 5 {word}"
   expect restorer.restore(opening).text == opening
 }
+
+table Typesetting   | plain: Str | typeset: Str {
+  no_break_space    | " "        | "\u{A0}"
+  narrow_space      | " "        | "\u{202F}"
+  tab               | " "        | "\t"
+  hyphen            | "-"        | "\u{2010}"
+  no_break_hyphen   | "-"        | "\u{2011}"
+  curly_apostrophe  | "'"        | "’"
+  letter_apostrophe | "'"        | "\u{2BC}"
+  windows_line_ends | "\n"       | "\r\n"
+}
+
+test "how punctuation is encoded has no effect, in the samples or in the input" (
+  sample: Document,
+  input: Document,
+  lines: Lines,
+) {
+  // These lines put each mark where it matters: in a heading, a bullet, a title and a name.
+  extra = "# New York of\nof York-of New\n\nNew York-new\n- Dr. of York-New, O'York's."
+  taught_text = "{extra}\n{written(sample)}"
+  text = "{extra}\n{written(input)}"
+  wanted = taught([taught_text]).restore(text, lines).marked()
+  way = each(Typesetting.all)
+  bom = each("", "\u{FEFF}")
+  expect taught([bom + taught_text.replace(way.plain, way.typeset)]).restore(text, lines).marked()
+    == wanted
+  expect taught([taught_text]).restore(bom + text.replace(way.plain, way.typeset), lines).marked()
+    == bom + wanted.replace(way.plain, way.typeset)
+}
