@@ -58,7 +58,8 @@ Sentences
 - Armenian's full stop is a period, and a semicolon between Greek words is a question mark, unless it
   follows a single letter.
 - Headings in the input are restored as sentences, and "iPhone" keeps its spelling at an opening.
-- Lines end in LF or CR LF.
+- Lines end in LF or CR LF. Any other white space is a space, Unicode's two hyphens are hyphens, and a
+  byte order mark is ignored.
 
 Titles
 - If a known phrase holds both a title and the next word, all of that word's phrases are ranked as

@@ -39,7 +39,8 @@ fn is_title_case(sample: Str, line: [Word]) -> Bool {
 
     // A title may have "3rd" or the second half of "Follow-up" in lowercase.
     is_excused = written[0].is_digit()
-      or (at > 0 and (minor_words.has(word.key) or sample[word.start - 1] == '-'))
+      or (at > 0 and minor_words.has(word.key))
+      or (at > 0 and stops.plain(sample[line[at - 1].end..word.start]).ends_with("-"))
     if is_lowercase and not is_excused { return false }
   }
 

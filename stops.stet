@@ -20,7 +20,10 @@ pub fn plain(marks: Str) -> Text {
     match c {
       '\u{589}' => text.push('.')  // Armenian's full stop
       '\u{37E}' => text.push(';')  // Greek's question mark
-      else => text.push_char(c)
+      '\u{2010}' | '\u{2011}' => text.push('-')
+      '\u{2BC}' => text.push('\'')
+      '\u{FEFF}' => {}  // A byte order mark
+      else => text.push_char(if c.is_space() and c != '\n' { ' ' } else { c })
     }
   }
 

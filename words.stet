@@ -71,7 +71,8 @@ pub fn is_title(key: Str) -> Bool { titles.any(title => title == key) }
 
 // Whether a line that begins this way is a heading in Markdown.
 pub fn is_heading_mark(line: Str) -> Bool {
-  line.trim_start().starts_with("#") and line.trim_start().trim_chars("#").starts_with(" ")
+  marks = stops.plain(line)
+  marks.trim_start().starts_with("#") and marks.trim_start().trim_chars("#").starts_with(" ")
 }
 
 pub fn last_line(text: Str) -> Str { text.cut_last('\n').1 else text }
@@ -82,7 +83,7 @@ fn begins_word(c: Char) -> Bool { is_word_char(c) and not is_accent(unicode.fold
 
 fn is_word_char(c: Char) -> Bool {
   if Int(c) < 128 { return c is 'a'..='z' | 'A'..='Z' | '0'..='9' }
-  if c == 'ℹ' { return false }  // Unicode counts this emoji as a letter.
+  if c == 'ℹ' or is_apostrophe(c) { return false }  // Unicode counts ℹ and ʼ as letters.
   unicode.is_letter(c) or is_accent(c) or unicode.category(c) is :decimal_number | :letter_number
 }
 
@@ -95,30 +96,30 @@ fn first_word(text: Str) -> Str {
     end += unicode.split_prefix_where(text[end..], is_word_char).0.size
     (mark, size) = text.bytes.decode_char(end) else break
     (next, _) = text.bytes.decode_char(end + size) else break
-    if mark is not '\'' | '’' | '.' | '&' | '@' | '_' or not is_word_char(next) { break }
+    is_joiner = is_apostrophe(mark) or mark is '.' | '&' | '@' | '_'
+    if not is_joiner or not is_word_char(next) { break }
     end += size
   }
 
   text[..end]
 }
 
-// The build works this out, since a proof can't search Unicode's tables.
-const can_apostrophe_begin_word: Bool = is_word_char('’')
+fn is_apostrophe(c: Char) -> Bool { c is '\'' | '’' | 'ʼ' }
 
 fn without_contraction(word: Str) -> Str {
   claim if word.chars.first() is some(c) and is_word_char(c) { not result.is_empty() }
 
   (rest, ending) = unicode.split_suffix_where(word, is_word_char)
-  stem = rest.strip_suffix("'") else rest.strip_suffix("’") else return word
-  prove if stem.is_empty() { word.chars.first() == '\'' or word.chars.first() == '’' }
-  prove not is_word_char('’') by { prove not can_apostrophe_begin_word }
+  stem =
+    rest.strip_suffix("'") else rest.strip_suffix("’") else rest.strip_suffix("ʼ") else return word
+  prove if stem.is_empty() { word.chars.first() is some(c) and is_apostrophe(c) }
   if contractions.any(known => ending.equals_no_case_ascii(known)) { stem } else { word }
 }
 
 fn key_of(word: Str) -> Text {
   if word.bytes.all(byte => byte.is_digit() or byte == '.') { return number_key }
   if word.is_ascii() { return word.lower_ascii() }
-  unicode.nfc(unicode.fold_full(word)).replace("’", "'")
+  unicode.nfc(unicode.fold_full(word)).replace("’", "'").replace("ʼ", "'")
 }
 
 // `text` ends with the last of `words`, and any contraction on it.
