@@ -39,6 +39,12 @@ test "case is simple folding" {
   expect restorer.restore("SO, \u{B5}M").text == "So, \u{3BC}m"
 }
 
+test "a capital stays on its letter when a ligature or an ß is written out" {
+  expect taught(["So, OﬃceMax, GießenPark, GROßE."]).recovers("So, OfficeMax, GiessenPark, GROSSE")
+  restorer = taught(["So, OfficeMax, GiessenPark, GROSSE."])
+  expect restorer.restore("so, oﬃcemax, gießenpark, große").text == "So, OﬃceMax, GießenPark, GROßE"
+}
+
 test "openings never outvote running text" {
   opening = each("Still it rains. ", "Still it rains\n", "- Still it rains\n", "a: \"STILL on\" ")
   expect taught([opening.repeat(100), "It is still here."]).recovers("We still wait.")
