@@ -266,3 +266,27 @@ test "how punctuation is encoded has no effect, in the samples or in the input" 
   expect taught([taught_text]).restore(bom + text.replace(way.plain, way.typeset), lines).marked()
     == bom + wanted.replace(way.plain, way.typeset)
 }
+
+// Each small letter that Unicode also writes as several characters, with those characters.
+fn spelled_out_letters() -> List<(Text, Text)> {
+  var pairs = List<(Text, Text)>()
+  for c in chars_with("L") {
+    if unicode.fold_char(c) != c or unicode.lower_char(c) != c { continue }
+    for long in [unicode.fold_full("{c}"), unicode.nfd("{c}")] {
+      if long.char_count() > 1 and unicode.fold_simple(long) == long { pairs.push(("{c}", long)) }
+    }
+  }
+
+  pairs
+}
+
+test "each capital stays on its letter, however the letters before it are encoded" {
+  pairs = spelled_out_letters()
+  expect pairs.size > 11_000
+  for (short, long) in pairs {
+    for (seen, given) in [(short, long), (long, short)] {
+      wanted = "So, A{given}bC{given}dE"
+      expect taught(["So, A{seen}bC{seen}dE."]).restore(wanted).marked() == wanted
+    }
+  }
+}
