@@ -26,7 +26,8 @@ Words
 - An apostrophe, period, `&`, `@` or `_` between letters or digits is part of a word. A hyphen parts
   two words, which can still be a phrase. An emoji is punctuation, apart from a digit's keycap.
 - The endings 's, 'm, 'd, 'll, 're and 've are left off a word, and come back in lowercase.
-- Words are looked up without regard to how an accent or an apostrophe is encoded, or to ß and ss.
+- Words are looked up without regard to how an accent or an apostrophe is encoded, or to ß and ss,
+  or to ligatures.
 - All numbers count as one word, so "May 5" teaches "May 12".
 
 Samples

@@ -6,22 +6,35 @@
 import unicode
 import ./folding
 
-// The places of a word's capitals, in rising order: [0, 2] for "McDonald". Combining accents take
-// no place, so "é" counts once however it's encoded.
+// The places of a word's capitals, in rising order: [0, 2] for "McDonald".
 pub type Spelling = List<Size>
 
 pub const lowercase: Spelling = []
 pub const capitalized: Spelling = [0]
 
 pub fn spelling_of(word: Str) -> Spelling {
+  // ß has no capital of its own, so in "GROßE" it stands for two.
+  is_all_capitals = not word.chars.any(is_small) and word.char_list().count(is_capital) > 1
   var capitals = lowercase, place = 0
   for c in word.chars {
-    if is_accent(c) { continue }
-    if is_capital(c) { capitals.push(place) }
-    place += 1
+    end = place + places_of(c)
+    if is_all_capitals and end > place + 1 and has_cased_letter(unicode.fold_full("{c}")) {
+      for part in place..end { capitals.push(part) }
+    } else if is_capital(c) {
+      capitals.push(place)
+    }
+
+    place = end
   }
 
   capitals
+}
+
+// Words that share a key have to agree on their places. So a combining accent takes none, and ß or
+// a ligature takes one for each letter that it stands for.
+fn places_of(c: Char) -> Size {
+  if Int(c) < 128 { return 1 }
+  unicode.nfd(unicode.fold_full("{c}")).char_list().count(part => not is_accent(part))
 }
 
 // Writes a word that has been through `unicode.fold_simple` with the given capitals.
@@ -47,8 +60,8 @@ pub fn spell(word: Str, spelling: Spelling) -> Text {
     proof folding.folds_piecewise(spelled, "{letter}")
     spec seen = seen + "{c}".bytes
     spelled.push_char(letter)
-    if gets_capital { next += 1 }
-    if not is_accent(c) { place += 1 }
+    place += places_of(c)
+    while spelling.get(next) is some(passed) and passed < place { next += 1 }
   }
 
   spelled
