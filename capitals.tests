@@ -32,6 +32,10 @@ test "Cherokee, which folds to its capitals, comes back in small letters too" {
   expect restorer.restore("SO, ᎦᏬ").marked() == "So, [ꭶꮼ?]"
 }
 
+test "a sigma that ends no Greek word keeps its form" {
+  expect taught(["It is within 3σ, or kσ."]).recovers("It is within 3σ, or kσ.")
+}
+
 test "case is simple folding" {
   restorer = taught(["So, Straße, İzmir, ırmak, \u{B5}m."])
   expect restorer.restore("SO, STRASSE, STRAẞE").text == "So, Strasse, Straße"
