@@ -290,3 +290,14 @@ test "each capital stays on its letter, however the letters before it are encode
     }
   }
 }
+
+test "a last sigma takes its final form after a Greek letter, and after nothing else" {
+  greek = Set.of(chars_with("Greek"))
+  for c in chars_with("LC") + chars_with("Nd") {
+    // The micro sign and the ohm sign are Greek letters by rule 2.
+    sigma = if greek.has(unicode.fold_char(c)) { "ς" } else { "σ" }
+    for accent in ["", "\u{301}"] {
+      expect Restorer.new().restore("{c}{accent}Σ").text.ends_with(sigma)
+    }
+  }
+}
