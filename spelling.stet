@@ -41,7 +41,7 @@ fn places_of(c: Char) -> Size {
 pub fn spell(word: Str, spelling: Spelling) -> Text {
   claim unicode.folded(result) == unicode.folded(word)
 
-  var spelled = "", place = 0, next = 0, done = 0
+  var spelled = "", place = 0, next = 0, done = 0, follows_greek = false
   spec var seen: [u8] = []
   for c in word.chars {
     invariant is_utf8(seen) and seen + _rest.bytes == word.bytes
@@ -52,7 +52,7 @@ pub fn spell(word: Str, spelling: Spelling) -> Text {
     letter = if gets_capital {
       capital_of(c)
     } else {
-      small_of(c, is_final: place > 0 and done == word.size)
+      small_of(c, is_final: follows_greek and done == word.size)
     }
 
     proof folding.folds_one(c)
@@ -60,6 +60,7 @@ pub fn spell(word: Str, spelling: Spelling) -> Text {
     proof folding.folds_piecewise(spelled, "{letter}")
     spec seen = seen + "{c}".bytes
     spelled.push_char(letter)
+    if not is_accent(c) { follows_greek = is_greek(c) }
     place += places_of(c)
     while spelling.get(next) is some(passed) and passed < place { next += 1 }
   }

@@ -297,7 +297,7 @@ test "a last sigma takes its final form after a Greek letter, and after nothing 
     // The micro sign and the ohm sign are Greek letters by rule 2.
     sigma = if greek.has(unicode.fold_char(c)) { "ς" } else { "σ" }
     for accent in ["", "\u{301}"] {
-      expect Restorer.new().restore("{c}{accent}Σ").text.ends_with(sigma)
+      expect Restorer.new().restore("so {c}{accent}Σ").text.ends_with(sigma)
     }
   }
 }
