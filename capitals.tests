@@ -295,6 +295,12 @@ test doubts {
   "So, ca. ten, ca. ten.", "ca. ten"                 => []
 }
 
+test "a word that names spell in two ways is marked" {
+  names = "We met Ann DeVito, Bo Devito"
+  expect doubts("{names}.", "devito") == ["Devito mixed_usage DeVito"]
+  expect doubts("{names}, Al DeVito, Di Devito, Devito.", "devito") == ["Devito mixed_usage DeVito"]
+}
+
 test "phrases with a title tie and raise doubts as others do" {
   tie = "So, Dr. van Dyke, Dr. Van Dyke"
   expect doubts("{tie}.", "dr. van dyke") == ["van mixed_usage Van"]
