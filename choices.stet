@@ -17,6 +17,11 @@ pub type Reason =
 // `rivals` is the other spellings that could be right.
 pub data Choice { spelling: Spelling, doubt: Reason? = none, rivals: List<Spelling> = [] }
 
+// Whether this is the chosen spelling, or else a rival that raises a doubt.
+spec fn Choice.allows(self, spelling: Spelling) -> Bool {
+  spelling == @spelling or (@doubt is not none and @rivals.has(spelling))
+}
+
 // Whether a word needs a capital because of what comes before it.
 data Position { needs_capital: Bool, is_sure: Bool }
 
@@ -128,6 +133,16 @@ fn choose(counts: Counts, key: Str, covering: [Phrase], at: Size) -> Choice {
   claim if covering.is_empty()
       and (counts.get(:word(key)) else counts.get(:name_part(key))) is some(tally) {
     result.spelling == tally.favorite().form[0]
+  }
+
+  // Each other spelling there is a rival, unless the chosen one is four times as common.
+  claim if covering.is_empty()
+      and (counts.get(:word(key)) else counts.get(:name_part(key))) is some(tally) {
+    every count in tally.counts {
+      if 0 <= tally.favorite().times < 4 * count.times and count.form is [other] {
+        result.allows(other)
+      }
+    }
   }
 
   // A word that was never seen is always in doubt.
@@ -255,7 +270,25 @@ fn Choice.place(edit self, position: Position) {
 
 // Adds each spelling of word number `place` in `tally` that isn't far rarer than `times`.
 fn Choice.weigh_rivals(edit self, times: Int, tally: Tally, place: Int) {
-  for count in tally.counts {
+  claim @spelling == old @spelling
+  claim every count in tally.counts {
+    if 0 <= times < 4 * count.times { @allows(count.form[place]) }
+  }
+
+  claim every spelling: Spelling {
+    if (old self).allows(spelling) { @allows(spelling) }
+  }
+
+  for at, count in tally.counts {
+    invariant @spelling == old @spelling
+    invariant every earlier in tally.counts[..at] {
+      if 0 <= times < 4 * earlier.times { @allows(earlier.form[place]) }
+    }
+
+    invariant every spelling: Spelling {
+      if (old self).allows(spelling) { @allows(spelling) }
+    }
+
     if not is_decisive(times, count.times) { @add_rival(count.form[place], :mixed_usage) }
   }
 }
