@@ -43,7 +43,8 @@ Choices
 - A phrase gives way to a longer one that contains it. Among overlapping ones a name (two or more
   words with capitals) wins, then the longer, the commoner and the earlier.
 - A tie between spellings goes to lowercase, and then to the one whose capitals come first.
-- A spelling is doubtful unless it's at least four times as common as each rival.
+- A spelling is doubtful unless it's at least four times as common as each rival. A word's spellings
+  inside names are only rivals of its habit if one of them is commoner than the habit.
 - A doubt is dropped if every alternative would look the same, unless the word is unknown. A word
   with no letter that has case is never marked. Georgian, whose words never begin with a capital,
   counts as having none.

@@ -193,7 +193,7 @@ fn habit_of(counts: Counts, key: Str) -> Choice {
 
   // "smith" is doubtful if it's mostly seen in "John Smith".
   if in_names is some(names) and names.favorite().times > favorite.times {
-    choice.add_rival(names.favorite().form[0], :mixed_usage)
+    choice.weigh_rivals(names.favorite().times, names, 0)
   }
 
   choice
@@ -202,6 +202,7 @@ fn habit_of(counts: Counts, key: Str) -> Choice {
 // Nothing tells "York" from "New" when both were only seen in "New York".
 fn habit_from_names(names: Tally) -> Choice {
   var choice = Choice { spelling: names.favorite().form[0] }
+  choice.weigh_rivals(names.favorite().times, names, 0)
   choice.add_rival(lowercase, :weak_evidence)
   choice
 }
