@@ -87,6 +87,11 @@ test "headings never outvote running text" {
   expect restorer.recovers("See the annual report.")
 }
 
+test "a heading may have a long preposition in lowercase" {
+  headings = "What Happens during the Annual Review\n\n".repeat(9)
+  expect taught([headings, "We read the annual review."]).recovers("See the annual review.")
+}
+
 test "a word that's only in headings keeps just the capitals that a heading doesn't explain" {
   expect taught(["Working With NASA\n\nANNUAL REPORT"]).recovers("An annual report, with NASA")
 }
