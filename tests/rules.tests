@@ -301,3 +301,19 @@ test "a last sigma takes its final form after a Greek letter, and after nothing 
     }
   }
 }
+
+// Publishers' styles leave any of English's common prepositions in lowercase.
+const prepositions = """
+  aboard about above across after against along alongside amid among around as at atop before behind
+  below beneath beside besides between beyond by concerning despite down during except for from in
+  inside into like near of off on onto opposite out outside over past per regarding since through
+  throughout till to toward towards under underneath unlike until up upon versus via with within
+  without
+  """
+
+test "no preposition turns a heading into running text, or running text into a heading" {
+  for word in prepositions.words() {
+    restorer = taught(["Life {word} the New Moon\n\n".repeat(9), "So, new, {word} Mars\n"])
+    expect restorer.restore("so, the new moon, mars").text == "So, the new moon, Mars"
+  }
+}
