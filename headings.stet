@@ -7,12 +7,15 @@ import ./words { Word, is_heading_mark, last_line }
 pub type Style = prose | heading | all_capitals
 
 // The words that an English title may leave in lowercase.
-const minor_words = Set.of(
-  (
-    "a about after against among an and as at before between but by for from in into nor of off on "
-      + "onto or over per so than the through to under up upon via vs with within without yet"
-  ).words().map(word => copy word)
-)
+const minor_word_list = """
+  a aboard about above across after against along alongside amid among an and around as at atop
+  before behind below beneath beside besides between beyond but by concerning despite down during
+  except for from in inside into like near nor of off on onto opposite or out outside over past
+  per regarding since so than the through throughout till to toward towards under underneath
+  unlike until up upon versus via vs with within without yet
+  """
+
+const minor_words = Set.of(minor_word_list.words().map(word => copy word))
 
 // `line` is all the words on one line of `sample`.
 pub fn style_of(sample: Str, line: [Word]) -> Style {
