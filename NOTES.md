@@ -69,7 +69,7 @@ Titles
 - Outside headings, a title and a lowercase word after it are a phrase even if the title's capital is
   discounted, or follows another capital as in "Prof. Dr. van Dyke". A discounted sighting only
   spells the title itself if running text never has that title.
-- "ms" after a number is a unit, even in "On May 5 Ms. Lee came", so its period ends a sentence. So
-  does the period of "the Dr's.".
+- In a sample, a lowercase "ms" after a number is a unit. It begins no phrase, and its period ends a
+  sentence. So does the period of "the Dr's.", in any text.
 - A street's "Dr." is taken for a title, so "Oak Dr. west of town" teaches "Dr. west".
 - "and" and "or" get no capital from a title, but the samples can give them one, as in "Dr. Or".

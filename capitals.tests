@@ -66,6 +66,11 @@ test "the period of a unit or a possessive is no title's" {
   expect taught(["It takes 5 ms in all."]).recovers("It takes 9 ms. In all, it is slow.")
 }
 
+test "a title after a record's number is still a title" {
+  sample = each("We met Ms. van Dyke.", "On May 5 Ms. van Dyke came.")
+  expect taught([sample]).recovers("1042 Ms. van Dyke")
+}
+
 test "a section's number doesn't hide the start of a sentence" {
   restorer = taught(["3.1 Each tenant pays the rent.\n\n".repeat(9), "We ask each tenant."])
   expect restorer.recovers("We ask each tenant. We give 5 each.")

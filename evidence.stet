@@ -54,12 +54,12 @@ spec fn is_about_one_word(sighting: Sighting) -> Bool {
 }
 
 pub spec fn has_word(sample: Str, key: [u8]) -> Bool {
-  any word in words.split(sample) { word.key == key }
+  any word in words.split_sample(sample) { word.key == key }
 }
 
 // Whether the sample has what it takes to change this topic's tally.
 pub spec fn could_teach(sample: Str, topic: Topic) -> Bool {
-  found = words.split(sample)
+  found = words.split_sample(sample)
   uses = read_uses(sample, found)
   match topic {
     :word(key) | :name_part(key) => any at, word in found {
@@ -72,11 +72,17 @@ pub spec fn could_teach(sample: Str, topic: Topic) -> Bool {
 }
 
 proof fn fair_sightings_teach(sample: Str, sighting: Sighting, at: Int) {
-  require words.split(sample) returns _, read_uses(sample, words.split(sample)) returns _
-  require is_fair(sighting, words.split(sample), read_uses(sample, words.split(sample)), at)
+  require words.split_sample(sample) returns _,
+    read_uses(sample, words.split_sample(sample)) returns _
+  require is_fair(
+    sighting,
+    words.split_sample(sample),
+    read_uses(sample, words.split_sample(sample)),
+    at,
+  )
   claim could_teach(sample, sighting.topic)
 
   if sighting.topic is :phrase(_) {
-    phrases.keys_come_apart(words.split(sample)[at..at + sighting.form.size])
+    phrases.keys_come_apart(words.split_sample(sample)[at..at + sighting.form.size])
   }
 }

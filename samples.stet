@@ -26,7 +26,7 @@ data Use {
 // All that a sample teaches.
 pub spec fn sightings_in(sample: Str) -> [Sighting] {
   opaque
-  found = words.split(sample)
+  found = words.split_sample(sample)
   uses = read_uses(sample, found)
   sightings_before(found, uses, uses.size) + stop_sightings(found, uses)
 }
@@ -46,7 +46,7 @@ pub fn count_sample(edit counts: Counts, sample: Str) {
     counts.get(topic) == (old counts).get(topic) or could_teach(sample, topic)
   }
 
-  found = words.split(sample)
+  found = words.split_sample(sample)
   uses = read_uses(sample, found)
   for at in 0..uses.size {
     invariant every topic: Topic {

@@ -1,5 +1,5 @@
-// Splits text into words, and says what lies between each and the one before it. Nothing here
-// depends on case, so a sample and its flattened copy are split alike.
+// Splits text into words, and says what lies between each and the one before it. Only
+// `split_sample` looks at case, so a sample and its flattened copy have the same words.
 
 import unicode
 import ./spelling { is_accent, is_greek }
@@ -65,6 +65,24 @@ pub fn split(text: Str, lines: Lines = :wrapped) -> List<Word> {
     words.push(Word { start, end: start + stem.size, key, gap, starts_line })
     at = start + written.size
   }
+}
+
+// A sample's case tells the unit in "5 ms" from the title. The unit's period ends a sentence, and
+// it begins no phrase, since a flattened text would take that for a title's.
+pub fn split_sample(sample: Str) -> List<Word> {
+  claim every at, word in result {
+    if word.gap is :title { at > 0 and is_title(result[at - 1].key) }
+  }
+
+  var words = split(sample)
+  for at in 2..words.size {
+    is_after_unit =
+      words[at - 2].key == number_key and sample[words[at - 1].start..words[at - 1].end] == "ms"
+    if is_after_unit and words[at].gap is :title { words[at].gap = :stop(:period) }
+    if is_after_unit and words[at].gap is :space { words[at].gap = :pause }
+  }
+
+  words
 }
 
 pub fn is_title(key: Str) -> Bool { titles.any(title => title == key) }
@@ -134,8 +152,7 @@ fn role_of_last(text: Str, words: [Word]) -> Role {
     return if leads_line and text[word.start..].has('.') { :section_number } else { :ordinary }
   }
 
-  is_unit = word.key == "ms" and word.gap is :space and words[words.size - 2].key == number_key
-  if is_title(word.key) and not is_unit { :title } else { :ordinary }
+  if is_title(word.key) { :title } else { :ordinary }
 }
 
 // `previous` and `next` are the keys of the words around the gap, and `role` is the first one's.
