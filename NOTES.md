@@ -4,6 +4,14 @@
 - **Should a capitalized word after an opening title make a phrase too?** Only a lowercase one does.
   So if sentences open with "Dr. De Vries" nine times and with "Dr. de Vries" twice, and running text
   has neither, "de" wins and isn't marked.
+- **Should a sentence begin after a label such as "1)", "(a)", "12", "00:15" or a footnote's "[1]"?**
+  None does, so "b) You must" comes back as "B) you must", unmarked. In a sample, the capital after a
+  bare number or a time counts as running text, as it should in "5 May". Dotted numbers are handled.
+- **Should a street's "Dr." be told from the title?** It isn't, so after "Oak Dr. west of town" in a
+  sample, "Dr. West" comes back as "Dr. west", unmarked.
+- **Is a line in title case that ends in an abbreviation a heading?** Its period makes it prose, so
+  "Sales of the New Model in the U.S." can outvote "the new model". Otherwise "Visit the U.S." would
+  teach little.
 
 ## Rules that must always hold
 1. I get my own text back. Only the case of its letters changes.
@@ -55,8 +63,8 @@ Sentences
   over from it, as in `"Why?", she said`.
 - Unless the samples show otherwise, one also begins after a period and in `said, "…`, but not after
   a colon, an ellipsis, `?"` or a dotted abbreviation such as "e.g.".
-- Nor does one begin after a dotted number that opens a line, such as "3.1", until the samples show
-  it. A capital there is discounted.
+- After a dotted number that opens a line, such as "3.1", a sample's capital is discounted. A sentence
+  only begins there if the samples show that, and the word is marked until they show either way.
 - Armenian's full stop is a period, and a semicolon between Greek words is a question mark, unless it
   follows a single letter.
 - Headings in the input are restored as sentences, and "iPhone" keeps its spelling at an opening.
@@ -71,5 +79,5 @@ Titles
   spells the title itself if running text never has that title.
 - In a sample, a lowercase "ms" after a number is a unit. It begins no phrase, and its period ends a
   sentence. So does the period of "the Dr's.", in any text.
-- A street's "Dr." is taken for a title, so "Oak Dr. west of town" teaches "Dr. west".
+- A street's "Dr." is taken for a title.
 - "and" and "or" get no capital from a title, but the samples can give them one, as in "Dr. Or".
