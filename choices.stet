@@ -281,13 +281,8 @@ fn Choice.weigh_rivals(edit self, times: Int, tally: Tally, place: Int) {
   }
 
   for at, count in tally.counts {
-    invariant @spelling == old @spelling
     invariant every earlier in tally.counts[..at] {
       if 0 <= times < 4 * earlier.times { @allows(earlier.form[place]) }
-    }
-
-    invariant every spelling: Spelling {
-      if (old self).allows(spelling) { @allows(spelling) }
     }
 
     if not is_decisive(times, count.times) { @add_rival(count.form[place], :mixed_usage) }

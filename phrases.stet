@@ -21,12 +21,9 @@ pub proof fn keys_come_apart(words: [Word]) {
   require 2 <= words.size <= 3
   claim joined_keys(words).parts(' ') == words.map(word => word.key.bytes)
 
-  two = words[0].key.bytes + [' '] + words[1].key.bytes
   if words.size == 3 {
     prove words.map(word => word.key.bytes)
       == [words[0].key.bytes, words[1].key.bytes, words[2].key.bytes]
-    prove joined_keys(words) == two + [' '] + words[2].key.bytes
-    parts_join(two, ' ', words[2].key)
   }
 }
 

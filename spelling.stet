@@ -56,7 +56,6 @@ pub fn spell(word: Str, spelling: Spelling) -> Text {
     }
 
     proof folding.folds_one(c)
-    proof folding.folds_piecewise(seen, "{c}")
     proof folding.folds_piecewise(spelled, "{letter}")
     spec seen = seen + "{c}".bytes
     spelled.push_char(letter)
