@@ -320,6 +320,21 @@ test "phrases with a title tie and raise doubts as others do" {
   expect doubts("So, Mr. Fox, Dr. van Dyke.", "mr. van dyke") == []
 }
 
+test "after a dotted number, no sentence begins and the word is marked, until the samples show" {
+  sample = "So we pay, and we go."
+  expect taught([sample]).recovers("3.1 we go.")
+  expect doubts(sample, "3.1 WE GO.") == ["we unclear_opening We"]
+}
+
+test "a bare number or a time of day that opens a line can begin a known phrase" {
+  restorer = taught([
+    "We met at 9:30 AM, and I am glad. ".repeat(2),
+    "We met on 5 May, and we may go. ".repeat(2),
+  ])
+
+  expect restorer.restore("5 MAY\n10:30 AM", lines: :separate).marked() == "5 May\n10:30 AM"
+}
+
 test "doubts are marked in a copy of the text" {
   restored = taught(["We saw Émile."]).restore("ÉMILE SAW ÆSOP'S, ÉMILE")
   expect restored.text == "Émile saw æsop's, Émile"

@@ -224,6 +224,15 @@ fn guess_from_hints(hints: Tally) -> Choice {
 }
 
 fn position_of(counts: Counts, words: [Word], at: Size) -> Position {
+  // After a dotted number, only the samples can begin a sentence, or put the matter beyond doubt.
+  claim if words[at].gap is :stop(kind) and kind is :section_number {
+    if counts.get(:after(kind, "")) is some(seen) {
+      result.needs_capital == (seen.times([capitalized]) > seen.times([lowercase]))
+    } else {
+      not result.needs_capital and not result.is_sure
+    }
+  }
+
   stop = match words[at].gap {
     :space | :pause | :aside => return Position { needs_capital: false, is_sure: true }
     :opening => return Position { needs_capital: true, is_sure: true }
