@@ -97,6 +97,12 @@ test "a heading may have a long preposition in lowercase" {
   expect taught([headings, "We read the annual review."]).recovers("See the annual review.")
 }
 
+test "a heading may end in a dotted abbreviation" {
+  heading = "Sales of the New Model in the U.S."
+  restorer = taught([heading, heading, heading, heading, "We like the new model."])
+  expect restorer.restore("WE LIKE THE NEW MODEL.").marked() == "We like the new model."
+}
+
 test "a word that's only in headings keeps just the capitals that a heading doesn't explain" {
   expect taught(["Working With NASA\n\nANNUAL REPORT"]).recovers("An annual report, with NASA")
 }
