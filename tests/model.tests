@@ -5,7 +5,15 @@ import random
 import ../capitals { Restorer }
 
 // With so few words, phrases overlap and disagree.
-type Key = new | york | of | dr | zed
+table Key | text: Str {
+  new     | "new"
+  york    | "york"
+  of      | "of"
+  dr      | "dr"
+  us      | "u.s"
+  zed     | "zed"
+}
+
 type Casing = lower | title | upper
 
 // What comes before a word. After "dr", a space or a wrapped line is written with a period.
@@ -46,7 +54,7 @@ fn follows_title(tokens: [Token], at: Int) -> Bool {
 fn written(tokens: [Token], marks: [Int] = []) -> Text {
   var text = ""
   for at, token in tokens {
-    name = token.key.name
+    name = token.key.text
     word: Text = match token.casing {
       :lower => name
       :title => name[..1].upper_ascii() + name[1..]
@@ -67,7 +75,8 @@ fn style_at(tokens: [Token], at: Int) -> Style {
   while end < tokens.size and not tokens[end].gap.starts_line { end += 1 }
 
   line = tokens[start..end]
-  has_period = end == tokens.size or tokens[end].gap is not :wrap or follows_title(tokens, end)
+  has_period = tokens[end - 1].key is not :us
+    and (end == tokens.size or tokens[end].gap is not :wrap or follows_title(tokens, end))
   is_title_case = line[0].casing is not :lower
     and line.all(token => token.casing is not :lower or token.key is :of)
   if line.all(token => token.casing is :upper) { return :all_capitals }
@@ -184,8 +193,9 @@ fn casing_at(sample: [Token], input: [Token], at: Int) -> Casing {
 
 test "every word is spelled as the model has it, and marked if it's unknown" (seed: u64) {
   var rng = random.new(seed), restorer = Restorer.new(), sample = List<Token>()
+  known = [Key.new, :york, :of, :dr, :us][..each(4, 5)]
   for _ in 0..1 + rng.below(3) {
-    document = drawn(edit rng, 3 + rng.below(40), [:new, :york, :of, :dr])
+    document = drawn(edit rng, 3 + rng.below(40), known)
     restorer.learn(written(document))
     sample.extend(document)
   }

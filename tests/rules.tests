@@ -317,3 +317,22 @@ test "no preposition turns a heading into running text, or running text into a h
     expect restorer.restore("so, the new moon, mars").text == "So, the new moon, Mars"
   }
 }
+
+test "a line in title case is prose just if its last period is no dotted abbreviation's" {
+  (last, is_dotted) = each(
+    ("U.S", true),
+    ("U.S.A", true),
+    ("Ph.D", true),
+    ("É.U", true),
+    ("U.S's", false),
+    ("Inc", false),
+    ("Example.com", false),
+    ("3.1", false),
+  )
+
+  (ending, has_later_period) =
+    each((".", false), (".)", false), (".”\r", false), (".?", false), (".).", true), ("...", true))
+  restorer = taught(["The New Moon in {last}{ending}\n".repeat(9), "So, new."])
+  wanted = if is_dotted and not has_later_period { "So, new moon" } else { "So, New Moon" }
+  expect restorer.restore("so, new moon").text == wanted
+}
