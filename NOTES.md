@@ -9,9 +9,6 @@
   bare number or a time counts as running text, as it should in "5 May". Dotted numbers are handled.
 - **Should a street's "Dr." be told from the title?** It isn't, so after "Oak Dr. west of town" in a
   sample, "Dr. West" comes back as "Dr. west", unmarked.
-- **Is a line in title case that ends in an abbreviation a heading?** Its period makes it prose, so
-  "Sales of the New Model in the U.S." can outvote "the new model". Otherwise "Visit the U.S." would
-  teach little.
 
 ## Rules that must always hold
 1. I get my own text back. Only the case of its letters changes.
@@ -42,7 +39,8 @@ Samples
 - Capitals are discounted at the start of a sentence or a line, and after any punctuation but a
   comma, a semicolon, a slash or the period of a title (Mr, Mrs, Ms, Dr, Prof).
 - A heading is a line that begins with `#` and a space, is underlined, or is in title case with no
-  final period. So a bare list of names teaches little: put them in sentences.
+  final period but a dotted abbreviation's. So a bare list of names teaches little, and so does
+  "Visit the U.S.": put them in longer sentences.
 - A line with no lowercase letter teaches nothing.
 - A phrase is only known if none of its words was discounted, apart from a title (see Titles). A name
   that only ever opened a sentence leaves its first word in lowercase, and marked.

@@ -30,7 +30,14 @@ pub fn style_of(sample: Str, line: [Word]) -> Style {
   if below is some(rest) and is_underline(rest.cut('\n').0.trim()) { return :heading }
 
   // A short sentence can be nothing but names, so a period speaks against a title.
-  if not stops.plain(ending).has('.') and is_title_case(sample, line) { :heading } else { :prose }
+  is_sentence = has_final_period(line[line.size - 1], ending)
+  if not is_sentence and is_title_case(sample, line) { :heading } else { :prose }
+}
+
+// `ending` is the rest of the line after its last word. The period of "U.S." is that word's own.
+fn has_final_period(last: Word, ending: Str) -> Bool {
+  marks = stops.plain(ending)
+  if stops.is_dotted(last.key) { marks.trim_prefix(".").has('.') } else { marks.has('.') }
 }
 
 fn is_underline(line: Str) -> Bool { line.size >= 3 and line.chars.all(c => c is '=' | '-' | '~') }

@@ -77,6 +77,6 @@ fn opens_speech(marks: Str, quotes: Str) -> Bool {
 }
 
 // This accepts "u.s" and "ph.d", but not "example.com".
-fn is_dotted(key: Str) -> Bool {
+pub fn is_dotted(key: Str) -> Bool {
   key.has('.') and key.split('.').all(part => part.char_count() <= 2)
 }
