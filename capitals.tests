@@ -326,6 +326,13 @@ test "phrases with a title tie and raise doubts as others do" {
   expect doubts("So, Mr. Fox, Dr. van Dyke.", "mr. van dyke") == []
 }
 
+test "after an opening title, a capital counts as much as a small letter" {
+  (times, mixed) = each((9, ""), (3, "De mixed_usage de, "))
+  sample = "Dr. De Vries came.\n".repeat(times) + "Dr. de Vries came.\n".repeat(2)
+  expect taught([sample]).recovers("Dr. De Vries left.")
+  expect doubts(sample, "DR. DE VRIES LEFT.").join(", ") == "{mixed}left unknown_word Left"
+}
+
 test "after a dotted number, no sentence begins and the word is marked, until the samples show" {
   sample = "So we pay, and we go."
   expect taught([sample]).recovers("3.1 we go.")
