@@ -98,24 +98,34 @@ fn is_in_name(tokens: [Token], at: Int) -> Bool {
     and style_at(tokens, at - 1) is :prose
 }
 
-fn is_title_before_lowercase(tokens: [Token], at: Int) -> Bool {
+// Outside headings, a title and the word after it are a phrase, however that word is spelled.
+fn is_title_pair(tokens: [Token], at: Int) -> Bool {
   follows_title(tokens, at + 1)
-    and tokens[at + 1].casing is :lower
     and style_at(tokens, at) is :prose
+    and style_at(tokens, at + 1) is :prose
+}
+
+// Whether word `at` has a vote on its own spelling, in a phrase that begins at `start`.
+fn has_vote(tokens: [Token], start: Int, at: Int) -> Bool {
+  is_running(tokens, at)
+    or (at > start and is_title_pair(tokens, at - 1) and tokens[at].key is not :dr)
 }
 
 fn teaches_phrase(tokens: [Token], start: Int, end: Int) -> Bool {
   for at in start..end {
     if at > start and not tokens[at].gap.joins { return false }
-    is_excused = at + 1 < end and is_title_before_lowercase(tokens, at)
-    if not is_running(tokens, at) and not is_excused { return false }
+    is_excused = at + 1 < end and is_title_pair(tokens, at)
+    if not has_vote(tokens, start, at) and not is_excused { return false }
   }
 
   // A phrase doesn't begin or end with a single word of a longer name.
   begins_badly = is_in_name(tokens, start)
     and not is_in_name(tokens, start + 1)
-    and not is_title_before_lowercase(tokens, start)
-  not begins_badly and not (is_in_name(tokens, end) and not is_in_name(tokens, end - 1))
+    and not is_title_pair(tokens, start)
+  ends_badly = is_in_name(tokens, end)
+    and not is_in_name(tokens, end - 1)
+    and not is_title_pair(tokens, end - 2)
+  not begins_badly and not ends_badly
 }
 
 // The commonest of `forms`. A tie goes to the one with the least capitals, from the left.
@@ -146,7 +156,7 @@ fn phrases_at(sample: [Token], input: [Token], at: Int) -> List<Phrase> {
       // Rule 5: once running text has a word, nothing else has a vote on it.
       forms = forms_of(sample, input[start..end], i => {
         teaches_phrase(sample, i, i + end - start)
-          and (is_running(sample, i + at - start) or not has_running)
+          and (has_vote(sample, i, i + at - start) or not has_running)
       })
 
       form = commonest(forms) else continue

@@ -167,9 +167,24 @@ test "openings and headings never outvote running text" (noise: Document, casing
 test "an opening title teaches the next word, and never outvotes running text" {
   title = each(Title.all).name
   usual = cased(title, each(Casing.all))
-  opening = "so{each(". ", "\n", ": ")}{cased(title, each(:title, :upper))}. of York ran. "
-  restorer = taught([opening.repeat(9), "so, {usual}{each("", ". of York")}, so."])
-  expect restorer.restore("so {title}. of york ran.").text == "So {usual}. of York ran."
+  name = "{cased("of", each(Casing.all))} York"
+  opening = "so{each(". ", "\n", ": ")}{cased(title, each(:title, :upper))}. {name} ran. "
+  restorer = taught([opening.repeat(9), "so, {usual}{each("", ". {name}")}, so."])
+  expect restorer.restore("so {title}. of york ran.").text == "So {usual}. {name} ran."
+}
+
+test "the commoner spelling after a title wins, wherever the title stands" {
+  before = each("", "So. ", "So\n", "So: ", "So (", "So, ", "So, Prof. ")
+  title = before + each("Dr. ", "dr. ", "MRS. ", "Ms.\n")
+  (common, rare) = each(("De", "de"), ("de", "De"), ("DE", "de"), ("De", "DE"))
+  (times, mark) = each((8, ""), (7, "?"))
+  restorer = taught([
+    "{title}{common} Vries ran.\n\n".repeat(times),
+    "{title}{rare} Vries ran.\n\n".repeat(2),
+  ])
+  for next in ["Vries", "ran"] {
+    expect restorer.restore("{title}de {next}").marked("", "?").contains("{common}{mark} {next}")
+  }
 }
 
 test "a word that the samples don't have is marked" (
