@@ -1,9 +1,6 @@
 # Notes
 
 ## Open questions
-- **Should a capitalized word after an opening title make a phrase too?** Only a lowercase one does.
-  So if sentences open with "Dr. De Vries" nine times and with "Dr. de Vries" twice, and running text
-  has neither, "de" wins and isn't marked.
 - **Should a sentence begin after a label such as "1)", "(a)", "12", "00:15" or a footnote's "[1]"?**
   None does, so "b) You must" comes back as "B) you must", unmarked. In a sample, the capital after a
   bare number or a time counts as running text, as it should in "5 May". Dotted numbers are handled.
@@ -42,8 +39,8 @@ Samples
   final period but a dotted abbreviation's. So a bare list of names teaches little, and so does
   "Visit the U.S.": put them in longer sentences.
 - A line with no lowercase letter teaches nothing.
-- A phrase is only known if none of its words was discounted, apart from a title (see Titles). A name
-  that only ever opened a sentence leaves its first word in lowercase, and marked.
+- A phrase is only known if none of its words was discounted, apart from a title and the word after it
+  (see Titles). A name that only ever opened a sentence leaves its first word in lowercase, and marked.
 
 Choices
 - A phrase gives way to a longer one that contains it. Among overlapping ones a name (two or more
@@ -72,9 +69,10 @@ Sentences
 Titles
 - If a known phrase holds both a title and the next word, all of that word's phrases are ranked as
   usual, and the title adds no capital to the winner or to a doubt's alternatives.
-- Outside headings, a title and a lowercase word after it are a phrase even if the title's capital is
-  discounted, or follows another capital as in "Prof. Dr. van Dyke". A discounted sighting only
-  spells the title itself if running text never has that title.
+- Outside headings, a title and the word after it are a phrase, and that word's spellings count alike.
+  That holds even if the title's capital is discounted, if it follows another capital as in
+  "Prof. Dr. van Dyke", or if a line ends between the two. A title's discounted capital only spells
+  the title itself if running text never has that title.
 - In a sample, a lowercase "ms" after a number is a unit. It begins no phrase, and its period ends a
   sentence. So does the period of "the Dr's.", in any text.
 - A street's "Dr." is taken for a title.

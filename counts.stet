@@ -11,7 +11,7 @@ pub type Topic =
   | word(Text)              // The word in running text, outside any name of several words.
   | name_part(Text)         // The word in such a name, as "New" is in "New York".
   | discounted(Text)        // The word where its capitals prove little.
-  | phrase(Text)            // Neighboring words in running text. A title may be discounted.
+  | phrase(Text)            // Neighbors in running text, or a title and the word after it.
   | firm_title(Text, Size)  // The same, counted only if the title at that place wasn't discounted.
   | opening_name(Text)      // Two neighbors with capitals, of which the first opened a sentence.
   | after(Stop, Text)       // Whichever word follows a stop. Only a period has a key.

@@ -10,18 +10,18 @@ spec fn is_running_text(word: Word, use: Use) -> Bool {
       or (not word.starts_line and word.gap is :space | :title | :pause))
 }
 
-// Whether word number `at` is a title in prose, with a lowercase word after it.
-spec fn is_title_before_lowercase(words: [Word], uses: [Use], at: Int) -> Bool {
+// Whether word number `at` is a title, and both it and the word after it are in prose.
+spec fn is_title_pair(words: [Word], uses: [Use], at: Int) -> Bool {
   0 <= at < min(words.size, uses.size) - 1
     and uses[at].style is :prose
     and words[at + 1].gap is :title
-    and uses[at + 1].spelling == lowercase
+    and uses[at + 1].style is :prose
 }
 
 spec fn is_well_weighed(words: [Word], uses: [Use]) -> Bool {
   uses.size == words.size and every at, use in uses {
     (use.evidence is :firm) == is_running_text(words[at], use)
-      and (not use.extends_title or is_title_before_lowercase(words, uses, at - 1))
+      and (not use.extends_title or is_title_pair(words, uses, at - 1))
   }
 }
 
@@ -35,7 +35,8 @@ spec fn is_fair(sighting: Sighting, words: [Word], uses: [Use], at: Int) -> Bool
     :discounted(key) => key == words[at].key and not is_running_text(words[at], uses[at])
     :phrase(key) => is_phrase(key, words[at..end]) and every i in at..end {
       is_running_text(words[i], uses[i])
-        or (i + 1 < end and is_title_before_lowercase(words, uses, i))
+        or (i + 1 < end and is_title_pair(words, uses, i))
+        or (i > at and is_title_pair(words, uses, i - 1) and not is_title(words[i].key))
     }
     :firm_title(key, place) => is_phrase(key, words[at..end])
       and at + place < end

@@ -167,7 +167,7 @@ pub fn with_firm_title(
 
     key = key_of(words[phrase.start..phrase.end]) else panic("a phrase's words are neighbors")
 
-    // A phrase's last word is never discounted.
+    // A title that ends a phrase is never discounted.
     topic: Topic = if at + 1 == phrase.end {
       :phrase(key)
     } else {

@@ -14,7 +14,7 @@ type Evidence =
   | worthless  // Every letter around it is a capital too.
 
 // How the sample wrote one word. `extends_name` says that it and the word before it are neighbors,
-// and that both have capitals. `extends_title` says that it's in lowercase after a title in prose.
+// and that both have capitals. `extends_title` says that it follows a title, and both are in prose.
 data Use {
   spelling: Spelling,
   style: Style,
@@ -120,8 +120,8 @@ fn read_uses(sample: Str, words: [Word]) -> List<Use> {
       and spelling != lowercase
       and could_begin_name(words[at - 1], uses[at - 1])
     extends_title = word.gap is :title
-      and spelling == lowercase
       and has_cased_letter(word.key)
+      and style is :prose
       and uses[at - 1].style is :prose
     uses.push(Use { spelling, style, evidence, extends_name, extends_title })
   }
@@ -160,8 +160,8 @@ fn weigh(spelling: Spelling, style: Style, invites_capital: Bool) -> Evidence {
 fn sightings_at(words: [Word], uses: [Use], at: Size) -> List<Sighting> {
   proved require is_well_weighed(words, uses)
 
-  // A capital from an opening or a heading stays out of the counts of running text, apart from a
-  // title's before a lowercase word. That one stays out of `firm_title`.
+  // A discounted capital stays out of the counts of running text, except in a phrase that holds a
+  // title and the word after it. The title's own stays out of `firm_title`.
   claim every sighting in result { is_fair(sighting, words, uses, at) }
 
   // A word has one vote at most, and running text always has one.
@@ -185,7 +185,7 @@ fn sightings_at(words: [Word], uses: [Use], at: Size) -> List<Sighting> {
 
     phrase = phrases.key_of(words[at..end]) else break
     form = uses[at..end].map(use => copy use.spelling)
-    if shows_phrase(uses[at..end]) {
+    if shows_phrase(words[at..end], uses[at..end]) {
       if strands_name_part(uses, at, end) { continue }
       for place in at..end - 1 {
         if is_title(words[place].key) and uses[place].evidence is :firm {
@@ -204,32 +204,37 @@ fn sightings_at(words: [Word], uses: [Use], at: Size) -> List<Sighting> {
   sightings
 }
 
-// No word of a phrase may be discounted, except a title before a lowercase word: "Dr. de Vries"
-// shows how "de" is written even where it opens a sentence.
-fn shows_phrase(uses: [Use]) -> Bool {
-  claim result == every at, use in uses {
-    use.evidence is :firm or (at + 1 < uses.size and uses[at + 1].extends_title)
-  }
+// No word of a phrase may be discounted, except a title and the word after it: "Dr. De Vries" shows
+// how "De" is written even where it opens a sentence, or where a line ends after the title.
+fn shows_phrase(words: [Word], uses: [Use]) -> Bool {
+  claim result == every at, use in uses { use.evidence is :firm or is_excused(words, uses, at) }
 
   for at, use in uses {
-    is_excused = at + 1 < uses.size and uses[at + 1].extends_title
-    if use.evidence is not :firm and not is_excused { return false }
+    if use.evidence is not :firm and not is_excused(words, uses, at) { return false }
   }
 
   true
+}
+
+// A second title is only excused by the word after it, since its own capital mustn't get a vote.
+fn is_excused(words: [Word], uses: [Use], at: Size) -> Bool {
+  (at + 1 < uses.size and uses[at + 1].extends_title)
+    or (at > 0 and uses[at].extends_title and not is_title(words[at].key))
 }
 
 // Whether the gap before word number `at` lies between two words of a name.
 fn is_inside_name(uses: [Use], at: Size) -> Bool { at < uses.size and uses[at].extends_name }
 
 // "the New York office" mustn't teach "the New" or "York office", which hold one word of a name
-// without the neighbor that explains its capital. A title needs no such neighbor, so
-// "Prof. Dr. van Dyke" does teach "Dr. van".
+// without the neighbor that explains its capital. A title and the word after it need no other, so
+// "Prof. Dr. van Dyke" does teach "Dr. van", and an opening "Dr. De Vries" teaches "Dr. De".
 fn strands_name_part(uses: [Use], start: Size, end: Size) -> Bool {
   (is_inside_name(uses, start)
       and not is_inside_name(uses, start + 1)
       and not uses[start + 1].extends_title)
-    or (is_inside_name(uses, end) and not is_inside_name(uses, end - 1))
+    or (is_inside_name(uses, end)
+      and not is_inside_name(uses, end - 1)
+      and not uses[end - 1].extends_title)
 }
 
 // How the word after each stop was written, which shows whether that stop begins a sentence.
