@@ -339,6 +339,17 @@ test "after a dotted number, no sentence begins and the word is marked, until th
   expect doubts(sample, "3.1 WE GO.") == ["we unclear_opening We"]
 }
 
+test "a timestamp doesn't hide the start of a sentence" {
+  restorer =
+    taught(["00:15 We pay.\n00:20 We go.\n00:25 We stay.\n00:30 We pay.\n\nAnd so, we go."])
+  expect restorer.restore("00:40 AND SO, WE PAY.").marked() == "00:40 And so, we pay."
+}
+
+test "nor does a list's number" {
+  restorer = taught(["1) You must pay.\n2) You must go.\n\nSo you must, and you do."])
+  expect restorer.restore("3) YOU MUST GO.").marked() == "3) You must go."
+}
+
 test "a bare number or a time of day that opens a line can begin a known phrase" {
   restorer = taught([
     "We met at 9:30 AM, and I am glad. ".repeat(2),
