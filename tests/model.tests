@@ -17,15 +17,20 @@ table Key | text: Str {
 type Casing = lower | title | upper
 
 // What comes before a word. After "dr", a space or a wrapped line is written with a period.
-table Gap   | text: Str | joins: Bool | opens: Bool | starts_line: Bool {
-  space     | " "       | true        | false       | false
-  comma     | ", "      | false       | false       | false
-  bracket   | " ("      | false       | false       | false
-  sentence  | "? "      | false       | true        | false
-  wrap      | "\n"      | true        | false       | true
-  paragraph | ".\n\n"   | false       | true        | true
-  heading   | ".\n\n# " | false       | true        | true
+table Gap   | text: Str  | joins: Bool | opens: Bool | starts_line: Bool {
+  space     | " "        | true        | false       | false
+  comma     | ", "       | false       | false       | false
+  bracket   | " ("       | false       | false       | false
+  sentence  | "? "       | false       | true        | false
+  wrap      | "\n"       | true        | false       | true
+  paragraph | ".\n\n"    | false       | true        | true
+  heading   | ".\n\n# "  | false       | true        | true
+  item      | "?\n(1) "  | false       | false       | true
+  time      | "?\n0:15 " | false       | false       | true
+  section   | "?\n3.1 "  | false       | false       | true
 }
+
+fn Gap.has_label(self) -> Bool { self is :item | :time | :section }
 
 data Token { gap: Gap, key: Key, casing: Casing }
 type Style = prose | heading | all_capitals
@@ -76,8 +81,8 @@ fn style_at(tokens: [Token], at: Int) -> Style {
 
   line = tokens[start..end]
   has_period = tokens[end - 1].key is not :us
-    and (end == tokens.size or tokens[end].gap is not :wrap or follows_title(tokens, end))
-  is_title_case = line[0].casing is not :lower
+    and (end == tokens.size or tokens[end].gap.text.starts_with(".") or follows_title(tokens, end))
+  is_title_case = (line[0].casing is not :lower or line[0].gap.has_label())
     and line.all(token => token.casing is not :lower or token.key is :of)
   if line.all(token => token.casing is :upper) { return :all_capitals }
   if line[0].gap is :heading or (is_title_case and not has_period) { :heading } else { :prose }
@@ -181,7 +186,24 @@ fn habit(sample: [Token], word: [Token]) -> Casing {
   if commonest(hints) is some([:upper]) { :upper } else { :lower }
 }
 
-fn casing_at(sample: [Token], input: [Token], at: Int) -> Casing {
+// Whether the documents begin a sentence after this kind of label more often than not. A capital
+// only shows that if its document has the word in lowercase too.
+fn opens_after(documents: [List<Token>], label: Gap) -> Bool {
+  var lead = 0
+  for document in documents {
+    for at, token in document {
+      if token.gap != label or style_at(document, at) is not :prose { continue }
+      has_lowercase = document.any(other => other.key == token.key and other.casing is :lower)
+      if token.casing is :title and has_lowercase { lead += 1 }
+      if token.casing is :lower { lead -= 1 }
+    }
+  }
+
+  lead > 0
+}
+
+fn casing_at(documents: [List<Token>], input: [Token], at: Int) -> Casing {
+  sample = documents.join([])
   phrases = phrases_at(sample, input, at)
   longest = phrases.filter(phrase => {
     not phrases.any(
@@ -196,24 +218,26 @@ fn casing_at(sample: [Token], input: [Token], at: Int) -> Casing {
     none => habit(sample, input[at..at + 1])
   }
 
-  needs_capital =
-    input[at].gap.opens or (follows_title(input, at) and phrases.all(phrase => phrase.start == at))
+  needs_capital = input[at].gap.opens
+    or (input[at].gap.has_label() and opens_after(documents, input[at].gap))
+    or (follows_title(input, at) and phrases.all(phrase => phrase.start == at))
   if casing is :lower and needs_capital { :title } else { casing }
 }
 
 test "every word is spelled as the model has it, and marked if it's unknown" (seed: u64) {
-  var rng = random.new(seed), restorer = Restorer.new(), sample = List<Token>()
+  var rng = random.new(seed), restorer = Restorer.new(), documents = List<List<Token>>()
   known = [Key.new, :york, :of, :dr, :us][..each(4, 5)]
   for _ in 0..1 + rng.below(3) {
     document = drawn(edit rng, 3 + rng.below(40), known)
     restorer.learn(written(document))
-    sample.extend(document)
+    documents.push(document)
   }
 
+  sample = documents.join([])
   input = drawn(edit rng, 20, Key.all) + sample[..min(sample.size, 20)]
   var wanted = copy input, unknown = List<Int>()
   for at in 0..input.size {
-    wanted[at].casing = casing_at(sample, input, at)
+    wanted[at].casing = casing_at(documents, input, at)
     if forms_of(sample, input[at..at + 1], i => style_at(sample, i) is not :all_capitals) is [] {
       unknown.push(at)
     }

@@ -21,6 +21,9 @@ table Separator | text: Str {
   line          | "\n"
   paragraph     | "\n\n"
   heading       | "\n# "
+  bracket       | ") "
+  item          | "\n(1) "
+  time          | "\n0:15 "
 }
 
 type WordNumber = Int where 0 <= it < 8

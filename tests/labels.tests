@@ -1,0 +1,119 @@
+// The rules for labels, tried on each form of label through the public interface.
+
+import unicode
+import ../capitals { Lines, Restorer }
+
+fn taught(samples: [Text]) -> Restorer {
+  var restorer = Restorer.new()
+  for sample in samples { restorer.learn(sample) }
+  restorer
+}
+
+// This has every label's letters in running text, so that none is unknown.
+const plain_text =
+  "So, we pay, am, a, q, é, ß, ω, i, iv, viii, xix, xxx, ab, vix, pm, a.m, p.m, so."
+
+fn list_labels() -> List<Text> {
+  items: List<Text> = [
+    "1",
+    "104",
+    "٣",
+    "a",
+    "q",
+    "é",
+    "e\u{301}",
+    "ß",
+    "ω",
+    "i",
+    "iv",
+    "viii",
+    "xix",
+    "xxx",
+  ]
+  items.flat_map(item => ["{item})", "({item})", "[{item}]"])
+}
+
+fn times() -> List<Text> {
+  clocks: List<Text> = ["00:15", "9:30", "1:02:03", "120:00"]
+  clocks.flat_map(clock => ["{clock}", "({clock})", "[{clock}]"])
+}
+
+// The last word of `text` as it's restored, with a ? if it's marked.
+fn Restorer.last_word(self, text: Str, lines: Lines = :wrapped) -> Text {
+  marked = @restore(unicode.upper(text), lines).marked("", "?")
+  unicode.split_suffix_where(marked, c => unicode.is_letter(c) or c == '?').1
+}
+
+test "after a label, the samples decide whether a sentence begins, and until then it's marked" {
+  (ups, downs, wanted) = each(
+    (0, 0, "we?"),
+    (1, 0, "We?"),
+    (2, 0, "We"),
+    (0, 1, "we"),
+    (2, 2, "we?"),
+    (7, 2, "We?"),
+    (8, 2, "We"),
+  )
+
+  for label in list_labels() + times() + ["3.1"] {
+    sample = "{label} We pay.\n".repeat(ups) + "{label} we pay.\n".repeat(downs) + plain_text
+    expect taught([sample]).last_word("{label} we") == wanted
+  }
+}
+
+test "a label may open any line, and its next word's capital never outvotes running text" {
+  before = each("", "\u{FEFF}", "So.\n\n", "So.\r\n  ", "So we\n\t", "So:\n\u{A0}", "# So\n")
+  space = each(" ", "\t", "\u{A0} ", " **")
+  for label in list_labels() + times() {
+    line = "{before}{label}{space}"
+    restorer = taught(List.filled(9, "{line}We pay, so we pay.") + [plain_text])
+    expect restorer.restore("so, we, 5 we").marked() == "So, we, 5 we"
+    expect restorer.last_word("{line}we", :wrapped) == "We"
+    expect restorer.last_word("{line}we", :separate) == "We"
+  }
+}
+
+test "whatever stands between a label and a capital, that never outvotes running text" {
+  opening =
+    each("1)", "(a)", "00:15", "[00:15]") + each(" ", " *", " \"", " - ", " / ", " (", " \n")
+  (word, capitalized) = each(("we", "We"), ("am", "Am"))
+  restorer = taught(["{opening}{capitalized} so.\n".repeat(9), plain_text])
+  expect restorer.restore("so, {word}, 5 {word}").marked() == "So, {word}, 5 {word}"
+}
+
+test "nor does it after a dotted number, with emphasis" {
+  restorer = taught(["3.1 {each("*", "**", "_")}We pay.\n".repeat(9), plain_text])
+  expect restorer.restore("so, we, 5 we").marked() == "So, we, 5 we"
+}
+
+test "list labels, times and dotted numbers are counted apart, and each kind's forms together" {
+  kinds: List<List<Text>> = [list_labels(), times(), ["3.1", "10.2.1"]]
+  shown = each(0..3)
+  restorer = taught(["{kinds[shown][0]} We pay.\n".repeat(2) + plain_text])
+  for kind, labels in kinds {
+    for label in labels {
+      expect restorer.last_word("{label} we") == if kind == shown { "We" } else { "we?" }
+    }
+  }
+}
+
+test "nothing else is a label" {
+  restorer = taught(["1) We pay.\n00:15 We pay.\n".repeat(2) + plain_text])
+  for start in [
+    "12 ", "a ", "iv ", "ab) ", "(vix) ", "1,000) ", "(3.1) ", "a] ", "(a] ", "[a) ", "(a ",
+    "((a) ", "( a) ", "a's) ", "a)", "a)\n", "a)\r\n", "so [1] ", "so a) ", "so\n- a) ", "# 1) ",
+    "\"a) ", "1:2 ", "1:234 ", "1:02:03:04 ", "00:15) ", "(00:15 ", "00:15\n", "00:15\r\n",
+    "so 00:15 ", "10:30 am ", "[10:30 pm] ",
+  ] {
+    expect restorer.last_word("{start}we") == "we"
+  }
+}
+
+test "a time is no label before AM or PM" {
+  half = each("AM", "PM", "A.M", "P.M", "am", "pm", "a.m", "p.m")
+  time = each("9:30 ", "1:02:03\u{A0}")
+  restorer = taught(["00:15 We pay, so we pay.\n{time}{half}. So.\n".repeat(2)])
+  expect restorer.restore("{time}{half}. So, {half}").marked() == "{time}{half}. So, {half}"
+  expect restorer.restore("[9:30] {half}").marked() == "[9:30] {half}"
+  expect restorer.last_word("{time}amy") == "Amy?"
+}
