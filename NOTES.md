@@ -1,11 +1,9 @@
 # Notes
 
 ## Open questions
-- **Should a sentence begin after a label such as "1)", "(a)", "12", "00:15" or a footnote's "[1]"?**
-  None does, so "b) You must" comes back as "B) you must", unmarked. In a sample, the capital after a
-  bare number or a time counts as running text, as it should in "5 May". Dotted numbers are handled.
-- **Should a street's "Dr." be told from the title?** It isn't, so after "Oak Dr. west of town" in a
-  sample, "Dr. West" comes back as "Dr. west", unmarked.
+- **Should a quote, a bracket or a dash after a label begin a sentence as the label alone does?** It
+  doesn't, since it never has after "3.1". So `(a) "We pay"` comes back as `(a) "we pay"`, unmarked.
+- **Is "00:00:15.500" a time?** It isn't, so a sample's capital after it counts as running text.
 
 ## Rules that must always hold
 1. I get my own text back. Only the case of its letters changes.
@@ -13,8 +11,8 @@
 3. A phrase that my samples know is spelled their way, whatever its words do elsewhere, and also
    when it has a title in it.
 4. The order in which I supply my samples makes no difference.
-5. However often a word has capitals in a heading or at the start of a sentence, that never outvotes
-   how it's written in running text.
+5. However often a word has capitals in a heading or at the start of a sentence, also after a label,
+   that never outvotes how it's written in running text.
 6. A guess is never passed off as knowledge: a word that my samples don't have is marked.
 
 ## Other rules
@@ -58,13 +56,19 @@ Sentences
   over from it, as in `"Why?", she said`.
 - Unless the samples show otherwise, one also begins after a period and in `said, "…`, but not after
   a colon, an ellipsis, `?"` or a dotted abbreviation such as "e.g.".
-- After a dotted number that opens a line, such as "3.1", a sample's capital is discounted. A sentence
-  only begins there if the samples show that, and the word is marked until they show either way.
+- A dotted number such as "3.1" only counts as a label on a line that may begin a sentence. A list
+  label or a time counts on any line.
 - Armenian's full stop is a period, and a semicolon between Greek words is a question mark, unless it
   follows a single letter.
 - Headings in the input are restored as sentences, and "iPhone" keeps its spelling at an opening.
 - Lines end in LF or CR LF. Any other white space is a space, Unicode's two hyphens are hyphens, and a
   byte order mark is ignored.
+
+Labels
+- A time has two or three parts, and each after the first has two digits. A Roman numeral is well
+  formed, so "(vix)" is no label. A line's end is not the space that a label needs.
+- Stars and underscores before the next word change nothing, as in "1) **We pay**".
+- In a sample, "Am" after a time is a word that may open a sentence, and not AM.
 
 Titles
 - If a known phrase holds both a title and the next word, all of that word's phrases are ranked as
@@ -75,5 +79,4 @@ Titles
   the title itself if running text never has that title.
 - In a sample, a lowercase "ms" after a number is a unit. It begins no phrase, and its period ends a
   sentence. So does the period of "the Dr's.", in any text.
-- A street's "Dr." is taken for a title.
 - "and" and "or" get no capital from a title, but the samples can give them one, as in "Dr. Or".

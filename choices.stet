@@ -224,8 +224,8 @@ fn guess_from_hints(hints: Tally) -> Choice {
 }
 
 fn position_of(counts: Counts, words: [Word], at: Size) -> Position {
-  // After a dotted number, only the samples can begin a sentence, or put the matter beyond doubt.
-  claim if words[at].gap is :stop(kind) and kind is :section_number {
+  // After a label or a dotted number, only the samples can begin a sentence, or settle the doubt.
+  claim if words[at].gap is :stop(kind) and kind is :section_number | :list_label | :time {
     if counts.get(:after(kind, "")) is some(seen) {
       result.needs_capital == (seen.times([capitalized]) > seen.times([lowercase]))
     } else {

@@ -11,6 +11,8 @@ pub table Stop   | usually_opens: Bool {
   colon          | false
   quotation      | true   // She said, "Why?"
   section_number | false  // "3.1 The tenant" begins a line as "3.1 million" does.
+  list_label     | false  // "1)", "(a)" or "[iv]" begins a line.
+  time           | false  // "00:15" begins a line.
 }
 
 // Writes each mark in the form that the rules look for.

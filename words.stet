@@ -2,11 +2,13 @@
 // `split_sample` looks at case, so a sample and its flattened copy have the same words.
 
 import unicode
+import ./labels { Label }
 import ./spelling { is_accent, is_greek }
 import ./stops { Stop }
 
 // `start` and `end` are byte offsets. `key` is what the word is counted and looked up under.
-pub data Word { start: Size, end: Size, key: Text, gap: Gap, starts_line: Bool }
+// `label` is the kind of label that the word ends, if it ends one.
+pub data Word { start: Size, end: Size, key: Text, gap: Gap, starts_line: Bool, label: Stop? }
   where not key.has(' ')  // A phrase's key has spaces between its words.
 
 pub type Gap =
@@ -24,7 +26,7 @@ pub type Lines =
   | separate  // Each line begins a sentence, as in a file of records.
 
 // What a word means for the gap after it.
-type Role = ordinary | title | section_number
+type Role = ordinary | title | section_number | label(Stop)
 
 const titles: List<Text> = ["mr", "mrs", "ms", "dr", "prof"]
 
@@ -42,15 +44,19 @@ pub fn split(text: Str, lines: Lines = :wrapped) -> List<Word> {
     if word.gap is :title { at > 0 and is_title(result[at - 1].key) }
   }
 
-  var words = List<Word>(), at = 0, is_heading = false
+  var words = List<Word>(), at = 0, is_heading = false, line_label: Label? = none
   loop {
     (between, rest) = unicode.split_prefix_where(text[at..], c => not begins_word(c))
     if rest.is_empty() { return words }
 
     prove rest.chars.first() is some(c) and is_word_char(c)
+    start = at + between.size
     starts_line = words.is_empty() or between.has('\n')
     starts_afresh = starts_line and (is_heading or lines is :separate)
-    if starts_line { is_heading = is_heading_mark(last_line(between)) }
+    if starts_line {
+      is_heading = is_heading_mark(last_line(between))
+      line_label = labels.find(last_line(between), text, start)
+    }
 
     written = first_word(rest)
     stem = without_contraction(written)
@@ -61,14 +67,16 @@ pub fn split(text: Str, lines: Lines = :wrapped) -> List<Word> {
       else => :opening
     }
 
-    start = at + between.size
-    words.push(Word { start, end: start + stem.size, key, gap, starts_line })
+    end = start + stem.size
+    label = if line_label?.end == end { line_label?.stop } else { none }
+    words.push(Word { start, end, key, gap, starts_line, label })
     at = start + written.size
   }
 }
 
 // A sample's case tells the unit in "5 ms" from the title. The unit's period ends a sentence, and
-// it begins no phrase, since a flattened text would take that for a title's.
+// it begins no phrase, since a flattened text would take that for a title's. Its case also
+// tells "00:15 Am I late?" from a time of day.
 pub fn split_sample(sample: Str) -> List<Word> {
   claim every at, word in result {
     if word.gap is :title { at > 0 and is_title(result[at - 1].key) }
@@ -80,6 +88,11 @@ pub fn split_sample(sample: Str) -> List<Word> {
       words[at - 2].key == number_key and sample[words[at - 1].start..words[at - 1].end] == "ms"
     if is_after_unit and words[at].gap is :title { words[at].gap = :stop(:period) }
     if is_after_unit and words[at].gap is :space { words[at].gap = :pause }
+    if words[at - 1].label == :time
+        and words[at].gap is :space | :pause
+        and sample[words[at].start..words[at].end] == "Am" {
+      words[at].gap = :stop(:time)
+    }
   }
 
   words
@@ -147,6 +160,7 @@ fn role_of_last(text: Str, words: [Word]) -> Role {
 
   word = words[words.size - 1]
   if word.end < text.size { return :ordinary }  // The period of "the Dr's." ends a sentence.
+  if word.label is some(stop) { return :label(stop) }
   if word.key == number_key {
     leads_line = word.starts_line and word.gap is :opening | :stop(_)
     return if leads_line and text[word.start..].has('.') { :section_number } else { :ordinary }
@@ -164,11 +178,22 @@ fn gap_of(previous: Str, role: Role, between: Str, next: Str) -> Gap {
   if is_greek_question(previous, marks, next) { marks = marks.replace(";", "?") }
   if starts_block(marks) { return :opening }
   if role is :title and marks.trim_end() == "." { return :title }
-  if role is :section_number and marks.is_blank() { return :stop(:section_number) }
+  if role is :section_number and marks.chars.all(is_transparent) { return :stop(:section_number) }
+  if role is :label(stop) and follows_label(stop, marks, next) { return :stop(stop) }
   if stops.find(previous, marks) is some(stop) { return :stop(stop) }
   if stops.ends_in_outcry(marks) { return :opening }
   if marks == "-" or marks.chars.all(is_transparent) { return :space }
-  if marks.chars.all(c => is_transparent(c) or c is ',' | ';' | '/') { :pause } else { :aside }
+  if is_pause(marks) { :pause } else { :aside }
+}
+
+// A label's stop gives way to punctuation with a meaning of its own, as a dotted number's does.
+fn follows_label(stop: Stop, marks: Str, next: Str) -> Bool {
+  is_pause(marks.trim_prefix(")").trim_prefix("]"))
+    and not (stop is :time and labels.is_am_or_pm(next))
+}
+
+fn is_pause(marks: Str) -> Bool {
+  marks.chars.all(c => is_transparent(c) or c is ',' | ';' | '/')
 }
 
 // Greek writes its question mark as a semicolon. A single letter is likelier to be in a formula.

@@ -29,6 +29,8 @@ fn list_labels() -> List<Text> {
     "viii",
     "xix",
     "xxx",
+    "Q",
+    "XIX",
   ]
   items.flat_map(item => ["{item})", "({item})", "[{item}]"])
 }
@@ -40,7 +42,7 @@ fn times() -> List<Text> {
 
 // The last word of `text` as it's restored, with a ? if it's marked.
 fn Restorer.last_word(self, text: Str, lines: Lines = :wrapped) -> Text {
-  marked = @restore(unicode.upper(text), lines).marked("", "?")
+  marked = @restore(text, lines).marked("", "?")
   unicode.split_suffix_where(marked, c => unicode.is_letter(c) or c == '?').1
 }
 
