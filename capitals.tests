@@ -350,6 +350,18 @@ test "nor does a list's number" {
   expect restorer.restore("3) YOU MUST GO.").marked() == "3) You must go."
 }
 
+test "a list's letters stay small, and its sentences get the samples' capitals" {
+  restorer = taught(["a) You must pay.\nb) You must go.\n\nSo you must, and you do."])
+  expect restorer.restore("A) YOU MUST GO.\nB) YOU MUST PAY.").marked()
+    == "a) You must go.\nb) You must pay."
+}
+
+test "a label's letter doesn't follow the word that it looks like" {
+  sample = "So you must pay, and I do."
+  expect taught([sample]).recovers("(i) you must pay.")
+  expect doubts(sample, "(I) YOU MUST PAY.") == ["you unclear_opening You"]
+}
+
 test "a bare number or a time of day that opens a line can begin a known phrase" {
   restorer = taught([
     "We met at 9:30 AM, and I am glad. ".repeat(2),
