@@ -95,6 +95,11 @@ fn choose_in_place(counts: Counts, words: [Word], covering: [Phrase], at: Size) 
 
   claim if covering.is_empty() and counts.lacks(words[at].key) { result.doubt == :unknown_word }
 
+  // With no phrase, a label is in lowercase wherever it stands, and only in doubt if it's unknown.
+  claim if covering.is_empty() and words[at].label is not none {
+    result.spelling == lowercase and result.doubt is none | some(:unknown_word)
+  }
+
   // With no phrase, running text decides, and only the word's position can add a capital.
   claim if covering.is_empty()
       and (counts.get(:word(words[at].key)) else counts.get(:name_part(words[at].key)))

@@ -119,3 +119,25 @@ test "a time is no label before AM or PM" {
   expect restorer.restore("[9:30] {half}").marked() == "[9:30] {half}"
   expect restorer.last_word("{time}amy") == "Amy?"
 }
+
+test "a label's letters come back small wherever it stands, and are only marked if they're unknown" {
+  before = each("", "So.\n\n", "So.\n", "So:\n", "So\n", "So Dr.\n")
+  lines = each(Lines.all)
+  for label in list_labels().map(label => unicode.fold_simple(label)) {
+    item = label.trim_prefix("(").trim_prefix("[").trim_suffix(")").trim_suffix("]")
+    capital = unicode.upper(item)
+    text = "{before}{label} "
+    for sample in ["So, {capital}, so.", "{capital} so.", "So, {item}, {capital}, so."] {
+      expect taught([sample, "So, Dr, so."]).restore(text, lines).marked() == text
+    }
+
+    unknown = if capital == item { label } else { label.replace(item, "{item}?") }
+    expect taught(["So, Dr, so."]).restore(text, lines).marked("", "?") == "{before}{unknown} "
+  }
+}
+
+test "a known phrase still spells a label's letters" {
+  restorer = taught(["So, vitamin C, so, Henry VIII, so. ".repeat(2)])
+  text = each("So (vitamin\nC) ", "So (Henry\nVIII) ")
+  expect restorer.restore(text).marked() == text
+}
