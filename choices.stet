@@ -100,8 +100,9 @@ fn choose_in_place(counts: Counts, words: [Word], covering: [Phrase], at: Size) 
     result.spelling == lowercase and result.doubt is none | some(:unknown_word)
   }
 
-  // With no phrase, running text decides, and only the word's position can add a capital.
+  // For any other word with no phrase, running text decides, and only its position adds a capital.
   claim if covering.is_empty()
+      and words[at].label is none
       and (counts.get(:word(words[at].key)) else counts.get(:name_part(words[at].key)))
         is some(tally) {
     result.spelling == tally.favorite().form[0]
@@ -110,11 +111,16 @@ fn choose_in_place(counts: Counts, words: [Word], covering: [Phrase], at: Size) 
         and words[at].gap is :opening | :title | :stop(_))
   }
 
-  // Any other word after a title has a capital, unless it's "and" or "or".
+  // Any other word after a title has a capital, unless it's "and", "or" or a label.
   claim if words[at].gap is :title
+      and words[at].label is none
       and words[at].key is not "and" | "or"
       and covering.all(phrase => phrase.start >= at) {
     result.spelling != lowercase
+  }
+
+  if covering.is_empty() and words[at].label is not none {
+    return choose_label(counts, words[at].key)
   }
 
   var choice = choose(counts, words[at].key, covering, at)
@@ -126,6 +132,12 @@ fn choose_in_place(counts: Counts, words: [Word], covering: [Phrase], at: Size) 
   if covering.any(phrase => phrase.start < at) { return choice }
   choice.place(position_of(counts, words, at))
   choice
+}
+
+// The "i" of "(i)" isn't the word "I", so that word's habit raises no doubt about it.
+fn choose_label(counts: Counts, key: Str) -> Choice {
+  habit = habit_of(counts, key)
+  if habit.doubt == :unknown_word { habit } else { Choice { spelling: lowercase } }
 }
 
 // `covering` is the known phrases that the text's word number `at` is in.

@@ -131,7 +131,8 @@ test "a label's letters come back small wherever it stands, and are only marked 
       expect taught([sample, "So, Dr, so."]).restore(text, lines).marked() == text
     }
 
-    unknown = if capital == item { label } else { label.replace(item, "{item}?") }
+    has_case = item.chars.any(c => unicode.upper_char(c) != c)  // ß has no capital of its own.
+    unknown = if has_case { label.replace(item, "{item}?") } else { label }
     expect taught(["So, Dr, so."]).restore(text, lines).marked("", "?") == "{before}{unknown} "
   }
 }
