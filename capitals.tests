@@ -362,6 +362,16 @@ test "a label's letter doesn't follow the word that it looks like" {
   expect doubts(sample, "(I) YOU MUST PAY.") == ["you unclear_opening You"]
 }
 
+test "a small label after a period doesn't teach that the sentence goes on" {
+  restorer = taught(["a) You must pay.\nb) You must go.\nc) You must pay.\nd) So you go."])
+  expect restorer.restore("YOU MUST PAY. YOU GO.").marked() == "You must pay. You go."
+}
+
+test "a small label doesn't turn a heading into running text" {
+  restorer = taught(["(a) Sales of the New Model\n".repeat(4), "We like the new model."])
+  expect restorer.restore("WE LIKE THE NEW MODEL.").marked() == "We like the new model."
+}
+
 test "a bare number or a time of day that opens a line can begin a known phrase" {
   restorer = taught([
     "We met at 9:30 AM, and I am glad. ".repeat(2),
