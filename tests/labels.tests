@@ -142,3 +142,17 @@ test "a known phrase still spells a label's letters" {
   text = each("So (vitamin\nC) ", "So (Henry\nVIII) ")
   expect restorer.restore(text).marked() == text
 }
+
+test "a list teaches the same about other words, whether it has letters or numbers" {
+  before = each("We pay.\n", "We pay:\n", "We pay...\n", "We pay, e.g.\n", "We pay.\n\n")
+  item = each("The New Moon", "THE NEW MOON", "THE NEW MOON.", "I go.", "the New Moon.", "We go.")
+  text = "we pay. we pay: we pay... we pay, e.g. the new moon\n1) we go"
+  wanted = taught(["{before}(1) {item}\n".repeat(9), "So, new, we go."]).restore(text)
+  for label in list_labels() {
+    expect taught(["{before}{label} {item}\n".repeat(9), "So, new, we go."]).restore(text) == wanted
+  }
+}
+
+test "a small label is known, even if no other word on its line has case" {
+  expect taught(["a) 50\nb) 東京"]).restore("A) 7\nB) 8").marked() == "a) 7\nb) 8"
+}
