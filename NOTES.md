@@ -3,6 +3,8 @@
 ## Open questions
 - **Should a quote, a bracket or a dash after a label begin a sentence as the label alone does?** It
   doesn't, since it never has after "3.1". So `(a) "We pay"` comes back as `(a) "we pay"`, unmarked.
+- **Should a sample's small label count toward the habit of the word that it looks like?** It does,
+  so samples with more "(i)" than "I" give "so i do".
 - **Is "00:00:15.500" a time?** It isn't, so a sample's capital after it counts as running text.
 
 ## Rules that must always hold
@@ -69,6 +71,8 @@ Labels
   formed, so "(vix)" is no label. A line's end is not the space that a label needs.
 - Stars and underscores before the next word change nothing, as in "1) **We pay**".
 - In a sample, "Am" after a time is a word that may open a sentence, and not AM.
+- In a sample, a label's letters don't show whether a sentence began before them. Small ones don't
+  keep their line from being a heading, or from being all capitals.
 
 Titles
 - If a known phrase holds both a title and the next word, all of that word's phrases are ranked as

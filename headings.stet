@@ -1,6 +1,6 @@
 // Recognizes the lines of a sample whose capitals are a matter of style.
 
-import ./spelling { is_capital, is_small }
+import ./spelling { has_cased_letter, is_capital, is_small }
 import ./stops
 import ./words { Word, is_heading_mark, last_line }
 
@@ -22,7 +22,8 @@ pub fn style_of(sample: Str, line: [Word]) -> Style {
   require not line.is_empty()
   require line.all(word => word.start < word.end and sample.slice(word.start, word.end) is not none)
 
-  start = line[0].start
+  body = if has_small_label(sample, line) { line[1..] } else { line }
+  start = body[0].start
   end = line[line.size - 1].end
   (ending, below) = sample[end..].cut('\n')
   if not sample[start..end].chars.any(is_small) { return :all_capitals }
@@ -31,7 +32,14 @@ pub fn style_of(sample: Str, line: [Word]) -> Style {
 
   // A short sentence can be nothing but names, so a period speaks against a title.
   is_sentence = has_final_period(line[line.size - 1], ending)
-  if not is_sentence and is_title_case(sample, line) { :heading } else { :prose }
+  if not is_sentence and is_title_case(sample, body) { :heading } else { :prose }
+}
+
+// The "a" of "(a) Payment Terms" is small in any style, so the other words have to decide.
+fn has_small_label(sample: Str, line: [Word]) -> Bool {
+  line[0].label is not none
+    and sample[line[0].start..line[0].end].chars.any(is_small)
+    and line[1..].any(word => has_cased_letter(word.key))
 }
 
 // `ending` is the rest of the line after its last word. The period of "U.S." is that word's own.

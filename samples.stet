@@ -238,17 +238,18 @@ fn strands_name_part(uses: [Use], start: Size, end: Size) -> Bool {
 }
 
 // How the word after each stop was written, which shows whether that stop begins a sentence.
+// A label shows nothing, since "b)" is small even where one does.
 fn stop_sightings(words: [Word], uses: [Use]) -> List<Sighting> {
   claim every sighting in result { sighting.topic is :after(_, _) }
 
   var seen_lowercase = Set<Str>(), sightings = List<Sighting>()
   for at, word in words {
-    if uses[at].spelling == lowercase { seen_lowercase.add(word.key) }
+    if uses[at].spelling == lowercase and word.label is none { seen_lowercase.add(word.key) }
   }
 
   for at, word in words {
     :stop(stop) = word.gap else continue
-    if uses[at].style is not :prose { continue }
+    if uses[at].style is not :prose or word.label is not none { continue }
 
     // "U.S. Army" mustn't teach that "U.S." ends a sentence, so a capital only counts against a
     // stop's usual meaning if this sample has the same word in lowercase.
