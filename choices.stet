@@ -95,7 +95,8 @@ fn choose_in_place(counts: Counts, words: [Word], covering: [Phrase], at: Size) 
 
   claim if covering.is_empty() and counts.lacks(words[at].key) { result.doubt == :unknown_word }
 
-  // With no phrase, a label is in lowercase wherever it stands, and only in doubt if it's unknown.
+  // With no phrase, a label is in lowercase wherever it stands, and has no doubt but
+  // `:unknown_word`.
   claim if covering.is_empty() and words[at].label is not none {
     result.spelling == lowercase and result.doubt is none | some(:unknown_word)
   }
@@ -136,8 +137,8 @@ fn choose_in_place(counts: Counts, words: [Word], covering: [Phrase], at: Size) 
 
 // The "i" of "(i)" isn't the word "I", so that word's habit raises no doubt about it.
 fn choose_label(counts: Counts, key: Str) -> Choice {
-  habit = habit_of(counts, key)
-  if habit.doubt == :unknown_word { habit } else { Choice { spelling: lowercase } }
+  is_known = is_in_running_text(counts, key) or counts.get(:discounted(key)) is not none
+  if is_known { Choice { spelling: lowercase } } else { guess(counts, key) }
 }
 
 // `covering` is the known phrases that the text's word number `at` is in.
