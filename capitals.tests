@@ -381,6 +381,17 @@ test "a bare number or a time of day that opens a line can begin a known phrase"
   expect restorer.restore("5 MAY\n10:30 AM", lines: :separate).marked() == "5 May\n10:30 AM"
 }
 
+test "the limits in README.md" {
+  expect taught(["1) We go.\n2) We go, we do."]).recovers("12 we go, [1] we go")
+  expect taught(["(A) We go.\n(B) We go, we do."]).recovers("(a) We go")
+  expect taught(["It is on Oak Dr. west of town."]).recovers("Ask Dr. west")
+
+  heading = "The New Model at Acme Inc."
+  expect taught(["{heading}\n".repeat(9), "So, new."]).recovers("So, the New Model")
+  set_apart = each("# {heading}\n", "{heading}\n---\n")
+  expect taught([set_apart.repeat(9), "So, new."]).recovers("So, the new model")
+}
+
 test "doubts are marked in a copy of the text" {
   restored = taught(["We saw Émile."]).restore("ÉMILE SAW ÆSOP'S, ÉMILE")
   expect restored.text == "Émile saw æsop's, Émile"
