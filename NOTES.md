@@ -1,21 +1,27 @@
 # Notes
 
 ## Open questions
-- **Should a quote, a bracket or a dash after a label begin a sentence as the label alone does?** It
-  doesn't, since it never has after "3.1". So `(a) "We pay"` comes back as `(a) "we pay"`, unmarked.
-- **Should a sample's small label count toward the habit of the word that it looks like?** It does,
-  so samples with more "(i)" than "I" give "so i do".
-- **Is "00:00:15.500" a time?** It isn't, so a sample's capital after it counts as running text.
+- **How would a one-word entry have written a word that a known phrase ties to a title?** The ticket
+  can be read with the title's capital or without it, so neither is marked: not "Mr. Brown" for the
+  entry "brown", nor "Dr. van" for "van". The same goes for a label that a known phrase spells.
+- **Does a label get a sentence's capital when it's the first word of a longer entry?** It doesn't,
+  since no label does. So "(c) Acme" stays as it is at the start of a paragraph.
+- **Should a sample's lettered label still be part of a phrase?** It isn't, though the ticket only
+  names habits. Otherwise "and" before a line that begins "i)" would outvote "and I".
 
 ## Rules that must always hold
 1. I get my own text back. Only the case of its letters changes.
 2. The case that my text arrived in makes no difference to the result, or to what is marked.
 3. A phrase that my samples know is spelled their way, whatever its words do elsewhere, and also
-   when it has a title in it.
-4. The order in which I supply my samples makes no difference.
+   when it has a title in it. Only an entry of two or more words outranks it.
+4. The order in which I supply my samples, glossaries and entries makes no difference.
 5. However often a word has capitals in a heading or at the start of a sentence, also after a label,
    that never outvotes how it's written in running text.
-6. A guess is never passed off as knowledge: a word that my samples don't have is marked.
+6. A guess is never passed off as knowledge: a word that my samples don't have is marked, unless an
+   entry matches it.
+7. My glossary is never overruled silently. A matched word is written as its entry would have it
+   there, or is marked with that spelling as an alternative.
+8. A word that no entry matches comes back as it would with no glossary, with the same doubt.
 
 ## Other rules
 Output
@@ -73,6 +79,8 @@ Labels
 - In a sample, "Am" after a time is a word that may open a sentence, and not AM.
 - In a sample, a label's letters don't show whether a sentence began before them. Small ones don't
   keep their line from being a heading, or from being all capitals.
+- A sample's label doesn't count toward a word's habit. A word that's only seen as a label is known
+  as a label, and is marked as unknown anywhere else.
 
 Titles
 - If a known phrase holds both a title and the next word, all of that word's phrases are ranked as
@@ -84,3 +92,24 @@ Titles
 - In a sample, a lowercase "ms" after a number is a unit. It begins no phrase, and its period ends a
   sentence. So does the period of "the Dr's.", in any text.
 - "and" and "or" get no capital from a title, but the samples can give them one, as in "Dr. Or".
+
+Glossaries
+- A glossary has one entry on each line, spelled as in mid-sentence. White space around an entry,
+  lines with no word and repeated entries are ignored.
+- An entry matches whole words, but a number only matches itself. Its neighbors match any neighbors.
+  Its other punctuation, even at its ends, must be in the text too, with white space in the same
+  places.
+- No match crosses a blank line or joins two separate lines. One that lies inside a match with more
+  words is ignored.
+- An entry of two or more words decides them. Only its first word gets a sentence's capital, and none
+  gets a title's. A one-word entry takes the place of the word's habit.
+- Among overlapping matches the one with more words wins, then the earlier, and then the spelling
+  that wins a tie.
+- A matched word is marked as a `:glossary_conflict` if any of its matches would have written it
+  differently there, and otherwise only for an unclear opening.
+- An entry's endings are left off too, so "Macy's" also matches "MACY".
+- "&", stars, underscores and a title's period leave two words neighbors, in an entry as in a phrase.
+  So does the space after a time or a dotted number that opens a line: "9:30 Club" matches there.
+- Between two words that aren't neighbors, the text may have no more punctuation than the entry. At
+  an entry's ends it may. Any run of white space is one space, and how an apostrophe or a hyphen is
+  encoded makes no difference.
