@@ -362,6 +362,12 @@ test "a label's letter doesn't follow the word that it looks like" {
   expect doubts(sample, "(I) YOU MUST PAY.") == ["you unclear_opening You"]
 }
 
+test "a sample's label never outvotes the word that it looks like" {
+  list = "(i) we pay.\n(ii) we go."
+  restorer = taught([list, list, list, list, list, "So I do, and we go."])
+  expect restorer.restore("WE GO, I PAY.").marked() == "We go, I pay."
+}
+
 test "a small label after a period doesn't teach that the sentence goes on" {
   restorer = taught(["a) You must pay.\nb) You must go.\nc) You must pay.\nd) So you go."])
   expect restorer.restore("YOU MUST PAY. YOU GO.").marked() == "You must pay. You go."

@@ -8,7 +8,7 @@ import ./spelling { Spelling, as_opening, capitalized, lowercase }
 import ./words { Word, is_title }
 
 pub type Reason =
-  | unknown_word     // The samples don't have the word, or only on lines that are all capitals.
+  | unknown_word     // The samples don't have the word, or only as a label or in all capitals.
   | weak_evidence    // They only have it in openings, in headings or as part of other names.
   | mixed_usage      // They often spell it another way too.
   | rare_phrase      // A phrase that they have just once went against the word's habit.
@@ -137,7 +137,9 @@ fn choose_in_place(counts: Counts, words: [Word], covering: [Phrase], at: Size) 
 
 // The "i" of "(i)" isn't the word "I", so that word's habit raises no doubt about it.
 fn choose_label(counts: Counts, key: Str) -> Choice {
-  is_known = is_in_running_text(counts, key) or counts.get(:discounted(key)) is not none
+  is_known = is_in_running_text(counts, key)
+    or counts.get(:discounted(key)) is not none
+    or counts.get(:label(key)) is not none
   if is_known { Choice { spelling: lowercase } } else { guess(counts, key) }
 }
 

@@ -11,6 +11,7 @@ pub type Topic =
   | word(Text)              // The word in running text, outside any name of several words.
   | name_part(Text)         // The word in such a name, as "New" is in "New York".
   | discounted(Text)        // The word where its capitals prove little.
+  | label(Text)             // The word as a list's label, which is no use of the word itself.
   | phrase(Text)            // Neighbors in running text, or a title and the word after it.
   | firm_title(Text, Size)  // The same, counted only if the title at that place wasn't discounted.
   | opening_name(Text)      // Two neighbors with capitals, of which the first opened a sentence.

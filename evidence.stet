@@ -3,9 +3,14 @@
 
 part of samples
 
-// Whether neither a heading nor an opening could be the reason for how this word was written.
+spec fn is_lettered_label(word: Word) -> Bool {
+  word.label is not none and has_cased_letter(word.key)
+}
+
+// Whether no heading, opening or label could be the reason for how this word was written.
 spec fn is_running_text(word: Word, use: Use) -> Bool {
   use.style is :prose
+    and not is_lettered_label(word)
     and (use.spelling == lowercase
       or (not word.starts_line and word.gap is :space | :title | :pause))
 }
@@ -15,12 +20,14 @@ spec fn is_title_pair(words: [Word], uses: [Use], at: Int) -> Bool {
   0 <= at < min(words.size, uses.size) - 1
     and uses[at].style is :prose
     and words[at + 1].gap is :title
+    and words[at + 1].label is none
     and uses[at + 1].style is :prose
 }
 
 spec fn is_well_weighed(words: [Word], uses: [Use]) -> Bool {
   uses.size == words.size and every at, use in uses {
     (use.evidence is :firm) == is_running_text(words[at], use)
+      and (use.evidence is :worthless or (use.evidence is :label) == is_lettered_label(words[at]))
       and (not use.extends_title or is_title_pair(words, uses, at - 1))
   }
 }
@@ -32,7 +39,10 @@ spec fn is_fair(sighting: Sighting, words: [Word], uses: [Use], at: Int) -> Bool
   if any i, spelling in sighting.form { spelling != uses[at + i].spelling } { return false }
   match sighting.topic {
     :word(key) | :name_part(key) => key == words[at].key and is_running_text(words[at], uses[at])
-    :discounted(key) => key == words[at].key and not is_running_text(words[at], uses[at])
+    :discounted(key) => key == words[at].key
+      and not is_running_text(words[at], uses[at])
+      and not is_lettered_label(words[at])
+    :label(key) => key == words[at].key and is_lettered_label(words[at])
     :phrase(key) => is_phrase(key, words[at..end]) and every i in at..end {
       is_running_text(words[i], uses[i])
         or (i + 1 < end and is_title_pair(words, uses, i))
@@ -51,7 +61,7 @@ spec fn is_phrase(key: [u8], words: [Word]) -> Bool {
 }
 
 spec fn is_about_one_word(sighting: Sighting) -> Bool {
-  sighting.topic is :word(_) | :name_part(_) | :discounted(_)
+  sighting.topic is :word(_) | :name_part(_) | :discounted(_) | :label(_)
 }
 
 pub spec fn has_word(sample: Str, key: [u8]) -> Bool {
@@ -66,7 +76,7 @@ pub spec fn could_teach(sample: Str, topic: Topic) -> Bool {
     :word(key) | :name_part(key) => any at, word in found {
       word.key == key and at < uses.size and is_running_text(word, uses[at])
     }
-    :discounted(key) => has_word(sample, key)
+    :discounted(key) | :label(key) => has_word(sample, key)
     :phrase(key) => every part in key.bytes.parts(' ') { has_word(sample, part) }
     :firm_title(_, _) | :opening_name(_) | :after(_, _) => true
   }

@@ -11,6 +11,7 @@ import ./words { Word, is_title }
 type Evidence =
   | firm       // The writer chose this spelling for the word itself.
   | weak       // The word's position may be the reason for its capitals.
+  | label      // It's a list's letter, as in "(i)", and not the word that it looks like.
   | worthless  // Every letter around it is a capital too.
 
 // How the sample wrote one word. `extends_name` says that it and the word before it are neighbors,
@@ -115,12 +116,13 @@ fn read_uses(sample: Str, words: [Word]) -> List<Use> {
 
     if word.starts_line { style = first_line_style(sample, words[at..]) }
     spelling = spelling_of(sample[word.start..word.end])
-    evidence = weigh(spelling, style, invites_capital(word))
+    evidence = weigh(word, spelling, style)
     extends_name = word.gap.joins_neighbors()
       and spelling != lowercase
       and could_begin_name(words[at - 1], uses[at - 1])
     extends_title = word.gap is :title
       and has_cased_letter(word.key)
+      and word.label is none
       and style is :prose
       and uses[at - 1].style is :prose
     uses.push(Use { spelling, style, evidence, extends_name, extends_title })
@@ -148,11 +150,12 @@ fn invites_capital(word: Word) -> Bool {
   word.starts_line or word.gap is not :space | :title | :pause
 }
 
-fn weigh(spelling: Spelling, style: Style, invites_capital: Bool) -> Evidence {
+fn weigh(word: Word, spelling: Spelling, style: Style) -> Evidence {
   match style {
     :all_capitals => :worthless
+    _ if word.label is not none and has_cased_letter(word.key) => :label
     :heading => :weak
-    :prose => if invites_capital and spelling != lowercase { :weak } else { :firm }
+    :prose => if invites_capital(word) and spelling != lowercase { :weak } else { :firm }
   }
 }
 
@@ -175,6 +178,7 @@ fn sightings_at(words: [Word], uses: [Use], at: Size) -> List<Sighting> {
     :firm if is_inside_name(uses, at) or is_inside_name(uses, at + 1) => :name_part(key)
     :firm => :word(key)
     :weak => :discounted(key)
+    :label => :label(key)
     :worthless => return []
   }
 

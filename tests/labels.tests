@@ -156,3 +156,24 @@ test "a list teaches the same about other words, whether it has letters or numbe
 test "a small label is known, even if no other word on its line has case" {
   expect taught(["a) 50\nb) 東京"]).restore("A) 7\nB) 8").marked() == "a) 7\nb) 8"
 }
+
+test "no label outvotes running text, even as the neighbor of the line before" {
+  before = each("So.\n\n", "So, and\n", "So, Dr.\n")
+  line = each("i) we pay.", "(i) we pay.", "[i] We Pay")
+  restorer = taught(["{before}{line}\n".repeat(9), "So, I, and, Dr, so."])
+  expect restorer.restore("so, i, and i, dr. i").marked() == "So, I, and I, Dr. I"
+}
+
+test "a word that's only seen as a label is known as one, and unknown anywhere else" {
+  before = each("So.\n\n", "So, and\n", "So, Dr.\n")
+  label = each("iv)", "(iv)", "IV)", "[IV]")
+  restorer = taught(["{before}{label} we pay.\n".repeat(9), "So, and, Dr, so."])
+  restored = restorer.restore("(IV) WE PAY, IV, AND IV, DR. IV. IV")
+  expect restored.marked() == "(iv) we pay, [iv?], and [iv?], Dr. [Iv?]. [Iv?]"
+  expect restored.doubts.all(doubt => doubt.reason is :unknown_word)
+}
+
+test "a number that looks like a label is still part of a phrase" {
+  restorer = taught(["We may, we may (on May\n5) go.\n9:30 AM is when I am, I am.\n".repeat(2)])
+  expect restorer.restore("go, may 7, 8 am").marked() == "Go, May 7, 8 AM"
+}

@@ -11,6 +11,7 @@ table Key | text: Str {
   of      | "of"
   dr      | "dr"
   us      | "u.s"
+  ii      | "ii"
   zed     | "zed"
 }
 
@@ -28,9 +29,14 @@ table Gap   | text: Str  | joins: Bool | opens: Bool | starts_line: Bool {
   item      | "?\n(1) "  | false       | false       | true
   time      | "?\n0:15 " | false       | false       | true
   section   | "?\n3.1 "  | false       | false       | true
+  letter    | ") "       | false       | false       | false  // Only after an "ii" that opens a line
 }
 
-fn Gap.has_label(self) -> Bool { self is :item | :time | :section }
+fn Gap.has_label(self) -> Bool { self is :item | :time | :section | :letter }
+
+fn Gap.label_kind(self) -> Gap {
+  if self is :letter { :item } else { self }
+}
 
 data Token { gap: Gap, key: Key, casing: Casing }
 type Style = prose | heading | all_capitals
@@ -44,12 +50,20 @@ fn drawn(edit rng: random.Rng, size: Int, keys: [Key]) -> List<Token> {
     var gap = if rng.below(3) > 0 { Gap.space } else { Gap.all[rng.below(Gap.all.size)] }
     if at == 0 or (is_heading and gap is :wrap) { gap = :paragraph }
     if gap.starts_line { is_heading = gap is :heading }
+    if gap is :letter { gap = :space }
     casing = [Casing.lower, :lower, :title, :title, :upper][rng.below(5)]
+    if gap is :wrap | :paragraph and keys.has(:ii) and rng.below(2) == 0 {
+      tokens.push(Token { gap, key: :ii, casing: Casing.all[rng.below(3)] })
+      gap = :letter
+    }
+
     tokens.push(Token { gap, key: keys[rng.below(keys.size)], casing })
   }
 
   tokens
 }
+
+fn is_label(tokens: [Token], at: Int) -> Bool { tokens.get(at + 1)?.gap == :letter }
 
 fn follows_title(tokens: [Token], at: Int) -> Bool {
   tokens[at].gap.joins and tokens[at - 1].key is :dr
@@ -79,10 +93,13 @@ fn style_at(tokens: [Token], at: Int) -> Style {
   while not tokens[start].gap.starts_line { start -= 1 }
   while end < tokens.size and not tokens[end].gap.starts_line { end += 1 }
 
+  // A label with a small letter has no say in its line's style.
+  if is_label(tokens, start) and tokens[start].casing is not :upper { start += 1 }
+
   line = tokens[start..end]
   has_period = tokens[end - 1].key is not :us
     and (end == tokens.size or tokens[end].gap.text.starts_with(".") or follows_title(tokens, end))
-  is_title_case = (line[0].casing is not :lower or line[0].gap.has_label())
+  is_title_case = (line[0].casing is not :lower or line[0].gap is :item | :time | :section)
     and line.all(token => token.casing is not :lower or token.key is :of)
   if line.all(token => token.casing is :upper) { return :all_capitals }
   if line[0].gap is :heading or (is_title_case and not has_period) { :heading } else { :prose }
@@ -90,6 +107,7 @@ fn style_at(tokens: [Token], at: Int) -> Style {
 
 fn is_running(tokens: [Token], at: Int) -> Bool {
   style_at(tokens, at) is :prose
+    and not is_label(tokens, at)
     and (tokens[at].casing is :lower or tokens[at].gap is :space | :comma)
 }
 
@@ -106,6 +124,7 @@ fn is_in_name(tokens: [Token], at: Int) -> Bool {
 // Outside headings, a title and the word after it are a phrase, however that word is spelled.
 fn is_title_pair(tokens: [Token], at: Int) -> Bool {
   follows_title(tokens, at + 1)
+    and not is_label(tokens, at + 1)
     and style_at(tokens, at) is :prose
     and style_at(tokens, at + 1) is :prose
 }
@@ -172,6 +191,16 @@ fn phrases_at(sample: [Token], input: [Token], at: Int) -> List<Phrase> {
   phrases
 }
 
+fn is_seen(sample: [Token], at: Int) -> Bool { style_at(sample, at) is not :all_capitals }
+
+fn is_known(sample: [Token], input: [Token], at: Int) -> Bool {
+  counts = forms_of(sample, input[at..at + 1], i => {
+    is_seen(sample, i) and (is_label(input, at) or not is_label(sample, i))
+  })
+
+  not counts.is_empty()
+}
+
 fn habit(sample: [Token], word: [Token]) -> Casing {
   alone = forms_of(sample, word, at => {
     is_running(sample, at) and not is_in_name(sample, at) and not is_in_name(sample, at + 1)
@@ -182,7 +211,7 @@ fn habit(sample: [Token], word: [Token]) -> Casing {
     return form[0]
   }
 
-  hints = forms_of(sample, word, at => style_at(sample, at) is not :all_capitals)
+  hints = forms_of(sample, word, at => is_seen(sample, at) and not is_label(sample, at))
   if commonest(hints) is some([:upper]) { :upper } else { :lower }
 }
 
@@ -192,8 +221,9 @@ fn opens_after(documents: [List<Token>], label: Gap) -> Bool {
   var lead = 0
   for document in documents {
     for at, token in document {
-      if token.gap != label or style_at(document, at) is not :prose { continue }
-      has_lowercase = document.any(other => other.key == token.key and other.casing is :lower)
+      if token.gap.label_kind() != label.label_kind() { continue }
+      if style_at(document, at) is not :prose { continue }
+      has_lowercase = forms_of(document, [token], i => not is_label(document, i)).has([:lower])
       if token.casing is :title and has_lowercase { lead += 1 }
       if token.casing is :lower { lead -= 1 }
     }
@@ -215,6 +245,7 @@ fn casing_at(documents: [List<Token>], input: [Token], at: Int) -> Casing {
   rivals = if names.is_empty() { longest } else { names }
   casing = match rivals.max_by(phrase => (phrase.end - phrase.start, phrase.times, -phrase.start)) {
     some(winner) => winner.form[at - winner.start]
+    none if is_label(input, at) => return :lower
     none => habit(sample, input[at..at + 1])
   }
 
@@ -226,7 +257,7 @@ fn casing_at(documents: [List<Token>], input: [Token], at: Int) -> Casing {
 
 test "every word is spelled as the model has it, and marked if it's unknown" (seed: u64) {
   var rng = random.new(seed), restorer = Restorer.new(), documents = List<List<Token>>()
-  known = [Key.new, :york, :of, :dr, :us][..each(4, 5)]
+  known = [Key.new, :york, :of, :dr, :us, :ii][..each(4, 5, 6)]
   for _ in 0..1 + rng.below(3) {
     document = drawn(edit rng, 3 + rng.below(40), known)
     restorer.learn(written(document))
@@ -238,9 +269,7 @@ test "every word is spelled as the model has it, and marked if it's unknown" (se
   var wanted = copy input, unknown = List<Int>()
   for at in 0..input.size {
     wanted[at].casing = casing_at(documents, input, at)
-    if forms_of(sample, input[at..at + 1], i => style_at(sample, i) is not :all_capitals) is [] {
-      unknown.push(at)
-    }
+    if not is_known(sample, input, at) { unknown.push(at) }
   }
 
   restored = restorer.restore(written(input))
