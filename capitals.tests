@@ -389,6 +389,9 @@ test "a bare number or a time of day that opens a line can begin a known phrase"
 
 test "the limits in README.md" {
   expect taught(["1) We go.\n2) We go, we do."]).recovers("12 we go, [1] we go")
+  after_label = "1) {each("\"", "(", "- ")}we go"
+  expect taught(["1) We go.\n2) We go, we do."]).restore(after_label).marked() == after_label
+  expect taught(["00:00:15.500 We go.\n".repeat(9), "So, we do."]).recovers("So, We go")
   expect taught(["(A) We go.\n(B) We go, we do."]).recovers("(a) We go")
   expect taught(["It is on Oak Dr. west of town."]).recovers("Ask Dr. west")
 
