@@ -98,6 +98,22 @@ pub fn split_sample(sample: Str) -> List<Word> {
   words
 }
 
+// The word's key, except that a number keeps its own digits. `text` is what the word is from.
+pub fn Word.exact_key(self, text: Str) -> Str {
+  if @key == number_key { text[@start..@end] } else { @key }
+}
+
+// What lies between word number `at` and the one before it, apart from that one's contraction. The
+// text's ends stand in for a word that isn't there.
+pub fn between(text: Str, words: [Word], at: Size) -> Str {
+  from text
+
+  end = if at < words.size { words[at].start } else { text.size }
+  if at == 0 { return text[..end] }
+  previous = words[at - 1].start
+  text[previous + first_word(text[previous..]).size..end]
+}
+
 pub fn is_title(key: Str) -> Bool { titles.any(title => title == key) }
 
 // Whether a line that begins this way is a heading in Markdown.
@@ -205,7 +221,7 @@ fn is_greek_question(previous: Str, marks: Str, next: Str) -> Bool {
 }
 
 // Stars and underscores only add emphasis, and "&" joins names.
-fn is_transparent(c: Char) -> Bool { c.is_space() or c is '*' | '_' | '&' }
+pub fn is_transparent(c: Char) -> Bool { c.is_space() or c is '*' | '_' | '&' }
 
 // A block begins after a line with no words, or with a bullet or a heading's mark.
 fn starts_block(between: Str) -> Bool {

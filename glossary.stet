@@ -1,0 +1,130 @@
+// Keeps the user's names and terms, and finds them in a flattened text.
+
+import unicode
+import ./counts { Form }
+import ./spelling { spelling_of }
+import ./stops
+import ./words { Lines, Word }
+
+// The entries are kept in a tree with a step for each word, so a search only visits those that
+// agree with the text so far. `steps` gives the node that each leads to.
+pub type Glossary { steps: Map<Step, Size> = Map(), entries: Map<Size, Set<Entry>> = Map() }
+
+// From a node to the next word. `marks` is what lies before that word, unless it's an entry's first
+// or a neighbor of the one before.
+data Step { node: Size, marks: Text?, key: Text }
+
+// What the tree doesn't hold of an entry: the punctuation at its ends, and its spelling.
+data Entry { before: Text, after: Text, form: Form }
+
+// The words from `start` up to `end`, and the form that one entry gives them.
+pub data Match { start: Size, end: Size, form: read Form }
+
+// A text with its words.
+data Passage { text: Str, words: [Word], lines: Lines }
+
+const root = 0
+
+pub fn Glossary.new() -> Glossary { Glossary {} }
+
+// Adds the entry on each line of `text`.
+pub fn Glossary.add(edit self, text: Str) {
+  for line in text.lines() {
+    found = words.split(line)
+    if not found.is_empty() {
+      @add_entry(Passage { text: line, words: found, lines: :wrapped })
+    }
+  }
+}
+
+fn Glossary.add_entry(edit self, line: Passage) {
+  var node: Size = root
+  for at in 0..line.words.size {
+    unused = @steps.size + 1
+    node = @steps.get_or_insert(line.step(node, at), unused)
+  }
+
+  @entries.get_or_insert(node, Set()).put(Entry {
+    before: line.marks_before(0).trim_start(),
+    after: line.marks_before(line.words.size).trim_end(),
+    form: line.words.map(word => spelling_of(line.text[word.start..word.end])),
+  })
+}
+
+// Every match in `text` that doesn't lie inside one with more words. They're in the text's order,
+// and those of the very same words are sorted by form, so the entries' own order leaves no trace.
+pub fn Glossary.matches(self, text: Str, words: [Word], lines: Lines) -> List<Match> {
+  from self
+
+  passage = Passage { text, words, lines }
+  var found = List<Match>()
+  for start in 0..words.size {
+    (end, forms) = @longest_at(passage, start) else continue
+    if found.last() is some(last) and end <= last.end { continue }
+    for form in forms { found.push(Match { start, end, form }) }
+  }
+
+  found
+}
+
+// Where the longest matches that begin at word number `start` end, and their forms in order.
+fn Glossary.longest_at(self, passage: Passage, start: Size) -> (Size, List<read Form>)? {
+  from self
+
+  var node: Size = root, longest: (Size, List<read Form>)? = none
+  for at in start..passage.words.size {
+    node = @steps.get(passage.step(node, at)) else break
+    entries = @entries.get(node) else continue
+    var forms = List<read Form>()
+    for entry in entries {
+      if passage.has_ends_of(entry, start, at + 1) { forms.push(entry.form) }
+    }
+
+    forms.sort()
+    if not forms.is_empty() { longest = (at + 1, forms) }
+  }
+
+  longest
+}
+
+fn Passage.step(self, node: Size, at: Size) -> Step {
+  is_plain = node == root or @follows_neighbor(at)
+  Step {
+    node,
+    marks: if is_plain { none } else { @marks_before(at) },
+    key: @words[at].exact_key(@text),
+  }
+}
+
+// An entry is written as in mid-sentence, so "9:30 Club" is the same where "9:30" may be a label.
+fn Passage.follows_neighbor(self, at: Size) -> Bool {
+  gap = @words[at].gap
+  gap.joins_neighbors()
+    or (gap is :stop(:time | :section_number) and @marks_before(at).chars.all(words.is_transparent))
+}
+
+fn Passage.has_ends_of(self, entry: Entry, start: Size, end: Size) -> Bool {
+  (entry.before.is_empty() or @marks_before(start).ends_with(entry.before))
+    and (entry.after.is_empty() or @marks_before(end).starts_with(entry.after))
+}
+
+// What lies before word number `at`, or after the last word, in the form in which it's compared.
+// Each run of white space becomes a space, or else a line break if no match may cross it. No entry
+// has one of those.
+fn Passage.marks_before(self, at: Size) -> Text {
+  plain = stops.plain(unicode.fold_simple(words.between(@text, @words, at))).replace("’", "'")
+  most_breaks = if @lines is :separate { 0 } else { 1 }
+  var marks = "", rest = plain[..]
+  while not rest.is_empty() {
+    (signs, after_signs) = unicode.split_prefix_where(rest, c => not c.is_space())
+    (space, after_space) = unicode.split_prefix_where(after_signs, c => c.is_space())
+    marks.add(signs)
+    if not space.is_empty() {
+      marks.add(if space.count("\n") > most_breaks { "\n" } else { " " })
+    }
+
+    rest = after_space
+  }
+
+  marks
+}
