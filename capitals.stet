@@ -7,12 +7,13 @@ import unicode
 import ./choices { Choice }
 import ./counts { Counts, Topic, same_tally, with_sightings }
 import ./folding
+import ./glossary { Glossary }
 import ./samples
 import ./spelling { has_cased_letter, spell }
 import ./words { Word }
 
-// What has been learned from the samples so far.
-pub type Restorer { internal readonly counts: Counts }
+// What has been learned from the samples so far, and the entries of the glossaries.
+pub type Restorer { internal readonly counts: Counts, internal readonly glossary: Glossary }
 
 // `text` differs from the input only in case. `doubts` is its doubtful words, in order.
 pub type Restored { pub readonly text: Text, pub readonly doubts: List<Doubt> }
@@ -33,7 +34,7 @@ pub type Lines = words.Lines
 
 pub Restored is Equal
 
-pub fn Restorer.new() -> Restorer { Restorer { counts: Counts.new() } }
+pub fn Restorer.new() -> Restorer { Restorer { counts: Counts.new(), glossary: Glossary.new() } }
 
 // Learns from one well-edited document. Documents can come in any order.
 pub fn Restorer.learn(edit self, sample: Str) {
@@ -50,6 +51,10 @@ pub fn Restorer.learn(edit self, sample: Str) {
   samples.count_sample(edit @counts, sample)
 }
 
+// Adds names and terms, one on each line, spelled as in mid-sentence. Glossaries can come in any
+// order, before or after the samples.
+pub fn Restorer.add_glossary(edit self, entries: Str) { @glossary.add(entries) }
+
 // Returns `text` with its case restored. The case that it has now is ignored.
 pub fn Restorer.restore(self, text: Str, lines: Lines = :wrapped) -> Restored {
   claim unicode.equals_no_case(result.text, text)
@@ -61,8 +66,10 @@ pub fn Restorer.restore(self, text: Str, lines: Lines = :wrapped) -> Restored {
 fn Restorer.restore_flat(self, flat: Str, lines: Lines) -> Restored {
   claim unicode.folded(result.text) == unicode.folded(flat)
 
-  claim every word in words.split(flat, lines) {
+  claim every at, word in words.split(flat, lines) {
     if @counts.lacks(word.key)
+        and glossary.covering(@glossary.matches(flat, words.split(flat, lines), lines), at)
+          .is_empty()
         and flat.slice(word.start, word.end) is some(letters)
         and has_cased_letter(letters) {
       result.marks_as_unknown(flat, word)
@@ -70,7 +77,7 @@ fn Restorer.restore_flat(self, flat: Str, lines: Lines) -> Restored {
   }
 
   found = words.split(flat, lines)
-  write(flat, found, choices.choose_all(@counts, found))
+  write(flat, found, choices.choose_all(@counts, found, @glossary.matches(flat, found, lines)))
 }
 
 internal spec fn Restored.marks_as_unknown(self, flat: [u8], word: Word) -> Bool {
@@ -246,6 +253,7 @@ pub fn Restored.marked(self, before: Str = "[", after: Str = "?]") -> Text {
 
 internal proof fn only_tallies_matter(one: Restorer, other: Restorer, text: Str, lines: Lines) {
   require every topic: Topic { one.counts.seen(topic) == other.counts.seen(topic) }
+  require identical(one.glossary, other.glossary)
   claim if one.restore(text, lines) returns first and other.restore(text, lines) returns second {
     first == second
   }
@@ -255,7 +263,9 @@ internal proof fn only_tallies_matter(one: Restorer, other: Restorer, text: Str,
     same_tally(one.counts, other.counts, topic)
   }
 
-  if unicode.fold_simple(text) returns flat and words.split(flat, lines) returns found {
-    choices.only_tallies_matter(one.counts, other.counts, found)
+  if unicode.fold_simple(text) returns flat
+      and words.split(flat, lines) returns found
+      and one.glossary.matches(flat, found, lines) returns matches {
+    choices.only_tallies_matter(one.counts, other.counts, found, matches)
   }
 }

@@ -1,8 +1,9 @@
 // Chooses a spelling for each word of a flattened text, and says which choices are doubtful.
 
-part choosing_order
+part choosing_order, entries
 
 import ./counts { Counts, Tally, Topic, topic_after }
+import ./glossary { Match }
 import ./phrases { Phrase }
 import ./spelling { Spelling, as_opening, capitalized, lowercase }
 import ./words { Word, is_title }
@@ -28,16 +29,21 @@ data Position { needs_capital: Bool, is_sure: Bool }
 // A spelling is beyond doubt once it's this many times as common as each of its rivals.
 const decisive_lead = 4
 
-pub fn choose_all(counts: Counts, words: [Word]) -> List<Choice> {
+// `matches` is all that the glossary found among `words`.
+pub fn choose_all(counts: Counts, words: [Word], matches: [Match]) -> List<Choice> {
   claim every at, word in words {
-    if counts.lacks(word.key) { result.get(at)?.doubt == :unknown_word }
+    if counts.lacks(word.key) and glossary.covering(matches, at).is_empty() {
+      result.get(at)?.doubt == :unknown_word
+    }
   }
 
   // No known phrase is missed, and none is made up.
   claim result.size == words.size
   claim every at, choice in result {
-    choose_word(counts, words, phrases.covering(counts, words, at), at) returns _
-      and choice == choose_word(counts, words, phrases.covering(counts, words, at), at)
+    known = phrases.covering(counts, words, at)
+    matched = glossary.covering(matches, at)
+    choose_word(counts, words, known, matched, at) returns _
+      and choice == choose_word(counts, words, known, matched, at)
   }
 
   var choices = List<Choice>(), covering = List<Phrase>()
@@ -46,30 +52,57 @@ pub fn choose_all(counts: Counts, words: [Word]) -> List<Choice> {
 
     phrases.move_on(edit covering, counts, words, at)
     proof phrases.covers_no_unseen_word(counts, words, at)
-    choices.push(choose_word(counts, words, covering, at))
+    choices.push(choose_word(counts, words, covering, glossary.covering(matches, at), at))
   }
 
   choices
 }
 
-fn choose_word(counts: Counts, words: [Word], covering: [Phrase], at: Size) -> Choice {
-  claim if covering.is_empty() and counts.lacks(words[at].key) { result.doubt == :unknown_word }
+fn choose_word(
+  counts: Counts,
+  words: [Word],
+  covering: [Phrase],
+  matches: [Match],
+  at: Size,
+) -> Choice {
+  claim if covering.is_empty() and matches.is_empty() and counts.lacks(words[at].key) {
+    result.doubt == :unknown_word
+  }
 
   // A title that running text has is chosen from its firm sightings, and any other word from all.
   spec is_firm = is_title(words[at].key)
     and (counts.get(:word(words[at].key)) else counts.get(:name_part(words[at].key))) is not none
   claim if is_firm {
-    result
-      == choose_in_place(counts, words, phrases.with_firm_title(counts, words, covering, at), at)
+    result == choose_among(
+      counts,
+      words,
+      phrases.with_firm_title(counts, words, covering, at),
+      matches,
+      at,
+    )
   }
 
-  claim if not is_firm { result == choose_in_place(counts, words, covering, at) }
+  claim if not is_firm { result == choose_among(counts, words, covering, matches, at) }
 
   // An opening "Dr. de Vries" only spells "Dr" where there's no running text for it to outvote.
   if is_title(words[at].key) and is_in_running_text(counts, words[at].key) {
-    choose_in_place(counts, words, phrases.with_firm_title(counts, words, covering, at), at)
+    choose_among(counts, words, phrases.with_firm_title(counts, words, covering, at), matches, at)
   } else {
+    choose_among(counts, words, covering, matches, at)
+  }
+}
+
+fn choose_among(
+  counts: Counts,
+  words: [Word],
+  covering: [Phrase],
+  matches: [Match],
+  at: Size,
+) -> Choice {
+  if matches.is_empty() {
     choose_in_place(counts, words, covering, at)
+  } else {
+    choose_matched(counts, words, covering, matches, at)
   }
 }
 
@@ -77,7 +110,7 @@ fn is_in_running_text(counts: Counts, key: Str) -> Bool {
   counts.get(:word(key)) is not none or counts.get(:name_part(key)) is not none
 }
 
-// The final choice for word number `at`, with any capital that its position calls for.
+// The final choice for a word that no entry matches, with any capital that its position calls for.
 fn choose_in_place(counts: Counts, words: [Word], covering: [Phrase], at: Size) -> Choice {
   // Whatever lies between two words of a known phrase, the second is spelled as a phrase has it.
   claim if covering.any(phrase => phrase.start < at) {
@@ -129,10 +162,13 @@ fn choose_in_place(counts: Counts, words: [Word], covering: [Phrase], at: Size) 
     choice.add_rival(capitalized, :weak_evidence)
   }
 
-  // A phrase that holds the word before this one already shows what follows that word.
-  if covering.any(phrase => phrase.start < at) { return choice }
-  choice.place(position_of(counts, words, at))
+  if not is_tied_to_previous(covering, at) { choice.place(position_of(counts, words, at)) }
   choice
+}
+
+// A phrase that holds the word before this one already shows what follows that word.
+fn is_tied_to_previous(covering: [Phrase], at: Size) -> Bool {
+  covering.any(phrase => phrase.start < at)
 }
 
 // The "i" of "(i)" isn't the word "I", so that word's habit raises no doubt about it.

@@ -3,24 +3,40 @@
 part of choices
 
 // Choosing can't tell in which order the topics were first counted.
-pub proof fn only_tallies_matter(one: Counts, other: Counts, words: [Word]) {
+pub proof fn only_tallies_matter(one: Counts, other: Counts, words: [Word], matches: [Match]) {
   require every topic: Topic { one.get(topic) == other.get(topic) }
-  claim if choose_all(one, words) returns first and choose_all(other, words) returns second {
+  claim if choose_all(one, words, matches) returns first
+      and choose_all(other, words, matches) returns second {
     first == second
   }
 
-  if choose_all(one, words) returns first and choose_all(other, words) returns second {
+  if choose_all(one, words, matches) returns first
+      and choose_all(other, words, matches) returns second {
     prove every at in 0..words.size { first[at] == second[at] } by {
       prove phrases.covering(one, words, at) == phrases.covering(other, words, at)
-      same_word(one, other, words, phrases.covering(one, words, at), at)
+      same_word(
+        one,
+        other,
+        words,
+        phrases.covering(one, words, at),
+        glossary.covering(matches, at),
+        at,
+      )
     }
   }
 }
 
-proof fn same_word(one: Counts, other: Counts, words: [Word], covering: [Phrase], at: Size) {
+proof fn same_word(
+  one: Counts,
+  other: Counts,
+  words: [Word],
+  covering: [Phrase],
+  matches: [Match],
+  at: Size,
+) {
   require every topic: Topic { one.get(topic) == other.get(topic) }
-  claim if choose_word(one, words, covering, at) returns first
-      and choose_word(other, words, covering, at) returns second {
+  claim if choose_word(one, words, covering, matches, at) returns first
+      and choose_word(other, words, covering, matches, at) returns second {
     first == second
   }
 

@@ -2,7 +2,7 @@
 
 import unicode
 import ./counts { Form }
-import ./spelling { spelling_of }
+import ./spelling { Spelling, spelling_of }
 import ./stops
 import ./words { Lines, Word }
 
@@ -86,6 +86,21 @@ fn Glossary.longest_at(self, passage: Passage, start: Size) -> (Size, List<read 
 
   longest
 }
+
+// Those of `matches` that word number `at` is in. None lies inside another, so their ends are in
+// order too.
+pub fn covering(matches: [Match], at: Size) -> [Match] {
+  begun = matches[..matches.partition_point(one => one.start <= at)]
+  begun[begun.partition_point(one => one.end <= at)..]
+}
+
+// The match with the most words wins, and then the first in the order of `Glossary.matches`.
+pub fn strongest(covering: [Match]) -> read Match? { covering.min_by(one => one.start - one.end) }
+
+pub fn Match.is_one_word(self) -> Bool { @end == @start + 1 }
+
+// The spelling that the entry has for the text's word number `at`.
+pub fn Match.spelling_at(self, at: Size) -> read Spelling { @form[at - @start] }
 
 fn Passage.step(self, node: Size, at: Size) -> Step {
   is_plain = node == root or @follows_neighbor(at)
