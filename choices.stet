@@ -9,11 +9,12 @@ import ./spelling { Spelling, as_opening, capitalized, lowercase }
 import ./words { Word, is_title }
 
 pub type Reason =
-  | unknown_word     // The samples don't have the word, or only as a label or in all capitals.
-  | weak_evidence    // They only have it in openings, in headings or as part of other names.
-  | mixed_usage      // They often spell it another way too.
-  | rare_phrase      // A phrase that they have just once went against the word's habit.
-  | unclear_opening  // The punctuation before the word may or may not begin a sentence.
+  | unknown_word       // The samples don't have the word, or only as a label or in all capitals.
+  | weak_evidence      // They only have it in openings, in headings or as part of other names.
+  | mixed_usage        // They often spell it another way too.
+  | rare_phrase        // A phrase that they have just once went against the word's habit.
+  | unclear_opening    // The punctuation before the word may or may not begin a sentence.
+  | glossary_conflict  // An entry that matches the word would have written it differently.
 
 // `rivals` is the other spellings that could be right.
 pub data Choice { spelling: Spelling, doubt: Reason? = none, rivals: List<Spelling> = [] }

@@ -75,3 +75,71 @@ test "a matched word is still marked for an unclear opening" {
   expect restorer.annotated("SO: VAN: DE VRIES: IBM")
     == "So: van[unclear_opening Van]: de[unclear_opening De] Vries: IBM"
 }
+
+test "a known phrase outranks a one-word entry with a mark, which a longer entry answers" {
+  var restorer = taught(List.filled(2, "So we may go in June."), "May")
+  expect restorer.annotated("WE MAY GO IN MAY.") == "We may[glossary_conflict May] go in May."
+  restorer.add_glossary("we may")
+  expect restorer.annotated("WE MAY GO IN MAY.") == "We may go in May."
+}
+
+test "of two overlapping entries the earlier decides, and a word that they dispute is marked" {
+  restorer = taught([], "the\nVincent van Gogh\nVan Gogh Museum\nGOGH")
+  expect restorer.annotated("THE VINCENT VAN GOGH MUSEUM")
+    == "The Vincent van[glossary_conflict Van] Gogh Museum"
+}
+
+test "but one with more words comes before it" {
+  expect taught([], "Vincent van\nVan Gogh Museum").annotated("VINCENT VAN GOGH MUSEUM")
+    == "Vincent Van[glossary_conflict van] Gogh Museum"
+}
+
+test "two spellings of a word tie, however often each is listed" {
+  restorer = taught([], "Bill\nthe\n\n  bill\nBill")
+  expect restorer.annotated("THE BILL") == "The bill[glossary_conflict Bill]"
+}
+
+test "a tie between longer entries goes to one of them as a whole" {
+  expect taught([], "so\nRed cross\nred Cross").annotated("SO RED CROSS")
+    == "So red[glossary_conflict Red] Cross[glossary_conflict cross]"
+}
+
+test "entries that would write a word alike in its place raise no doubt" {
+  restorer = taught(["(1) we go, Dr, so."], "Bill\nbill\nI\ni")
+  text = "Bill, Dr. Bill. Bill\n(i) we go"
+  expect restorer.annotated(text) == text
+}
+
+test "an overruled entry is offered as it would have been written there" {
+  expect taught([], "Acme Inc. of\nof Ohio").annotated("ACME INC. OF OHIO")
+    == "Acme Inc. of[glossary_conflict Of] Ohio"
+  expect taught(["So, IT works."], "it").annotated("IT WORKS") == "IT[glossary_conflict It] works"
+}
+
+test "a conflict outranks an unclear opening, whose spelling is still offered" {
+  expect taught([], "so\nit\nIT").annotated("SO: IT") == "So: it[glossary_conflict IT It]"
+}
+
+test "a matched word loses the doubts of its phrases, and its neighbor keeps its own" {
+  sample = "So, in May, in may, In May, In may."
+  expect taught([sample], "").annotated("SO, IN MAY")
+    == "So, in[mixed_usage In] may[mixed_usage May]"
+  expect taught([sample], "may").annotated("SO, IN MAY") == "So, in[mixed_usage In] may"
+}
+
+test "a phrase that ties a word to a title only overrules an entry that wants other capitals" {
+  restorer = taught(["So, Dr. van, Dr. Brown, Dr. de, Dr. LI."], "van\nbrown\nDe\nli")
+  expect restorer.annotated("DR. VAN, DR. BROWN, DR. DE, DR. LI")
+    == "Dr. van, Dr. Brown, Dr. de[glossary_conflict De], Dr. LI[glossary_conflict li]"
+}
+
+test "the same goes for a phrase that spells a label" {
+  sample = "So, vitamin C, so. ".repeat(2)
+  expect taught([sample], "C").annotated("VITAMIN\nC) ") == "Vitamin\nC) "
+  expect taught([sample], "c").annotated("VITAMIN\nC) ") == "Vitamin\nC[glossary_conflict c]) "
+}
+
+test "an opening title's capital doesn't overrule an entry, once running text has the title" {
+  samples: List<Text> = ["PROF. de Vries came.", "We met Prof. Smit."]
+  expect taught(samples, "Prof").annotated("WE MET, PROF. DE VRIES") == "We met, Prof. de Vries"
+}
