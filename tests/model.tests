@@ -69,17 +69,19 @@ fn follows_title(tokens: [Token], at: Int) -> Bool {
   tokens[at].gap.joins and tokens[at - 1].key is :dr
 }
 
+fn cased(key: Key, casing: Casing) -> Text {
+  match casing {
+    :lower => key.text
+    :title => key.text[..1].upper_ascii() + key.text[1..]
+    :upper => key.text.upper_ascii()
+  }
+}
+
 // `marks` is the positions of the words to put in brackets.
 fn written(tokens: [Token], marks: [Int] = []) -> Text {
   var text = ""
   for at, token in tokens {
-    name = token.key.text
-    word: Text = match token.casing {
-      :lower => name
-      :title => name[..1].upper_ascii() + name[1..]
-      :upper => name.upper_ascii()
-    }
-
+    word = cased(token.key, token.casing)
     if follows_title(tokens, at) { text.add(".") }
     text.add(token.gap.text)
     text.add(if marks.has(at) { "[{word}]" } else { word })
@@ -232,6 +234,10 @@ fn opens_after(documents: [List<Token>], label: Gap) -> Bool {
   lead > 0
 }
 
+fn opens_sentence(documents: [List<Token>], gap: Gap) -> Bool {
+  gap.opens or (gap.has_label() and opens_after(documents, gap))
+}
+
 fn casing_at(documents: [List<Token>], input: [Token], at: Int) -> Casing {
   sample = documents.join([])
   phrases = phrases_at(sample, input, at)
@@ -249,8 +255,7 @@ fn casing_at(documents: [List<Token>], input: [Token], at: Int) -> Casing {
     none => habit(sample, input[at..at + 1])
   }
 
-  needs_capital = input[at].gap.opens
-    or (input[at].gap.has_label() and opens_after(documents, input[at].gap))
+  needs_capital = opens_sentence(documents, input[at].gap)
     or (follows_title(input, at) and phrases.all(phrase => phrase.start == at))
   if casing is :lower and needs_capital { :title } else { casing }
 }
@@ -283,4 +288,123 @@ test "every word is spelled as the model has it, and marked if it's unknown" (se
   }
 
   expect marked == written(wanted, unknown)
+}
+
+// A run of the input's words, with the form that an entry gives it.
+data Match { start: Int, end: Int, form: List<Casing> }
+
+// A few of the input's words, with new capitals, on one line.
+fn drawn_entry(edit rng: random.Rng, input: [Token]) -> List<Token> {
+  var entry = List<Token>()
+  for token in input[rng.below(input.size)..].first_items([1, 1, 2, 2, 3, 5][rng.below(6)]) {
+    gap = if entry.is_empty() {
+      Gap.paragraph
+    } else if token.gap.joins {
+      :space
+    } else {
+      token.gap
+    }
+
+    if gap.starts_line and not entry.is_empty() { break }
+    entry.push(Token { gap, key: token.key, casing: Casing.all[rng.below(3)] })
+  }
+
+  entry
+}
+
+// The matches that word `at` is in, apart from those inside a longer one.
+fn matches_at(entries: [List<Token>], input: [Token], at: Int) -> List<Match> {
+  var found = List<Match>()
+  for entry in entries {
+    for start in max(at - entry.size + 1, 0)..=min(at, input.size - entry.size) {
+      var fits = true
+      for i, token in entry {
+        given = input[start + i]
+        is_same_gap = i == 0 or token.gap == given.gap or (token.gap.joins and given.gap.joins)
+        fits = fits and is_same_gap and token.key == given.key
+      }
+
+      form = entry.map(token => token.casing)
+      if fits { found.push(Match { start, end: start + entry.size, form }) }
+    }
+  }
+
+  found.filter(one => {
+    not found.any(other => {
+      other.form.size > one.form.size and other.start <= one.start and one.end <= other.end
+    })
+  })
+}
+
+fn casing_by_entry(documents: [List<Token>], input: [Token], entry: Match, at: Int) -> Casing {
+  casing = entry.form[at - entry.start]
+  if is_label(input, at) {
+    return if entry.form.size == 1 { :lower } else { casing }
+  }
+
+  needs_capital = (at == entry.start and opens_sentence(documents, input[at].gap))
+    or (entry.form.size == 1 and follows_title(input, at))
+  if casing is :lower and needs_capital { :title } else { casing }
+}
+
+// How a matched word is written, and how the entries that it overrules would have written it.
+fn verdict(
+  documents: [List<Token>],
+  input: [Token],
+  matches: [Match],
+  at: Int,
+) -> (Casing, List<Casing>) {
+  winner = matches.min_by(one => (-one.form.size, one.start, one.form.map(casing => Int(casing))))
+    else panic("the word is matched")
+  phrases = if winner.form.size == 1 { phrases_at(documents.join([]), input, at) } else { [] }
+  casing = if phrases.is_empty() {
+    casing_by_entry(documents, input, winner, at)
+  } else {
+    casing_at(documents, input, at)
+  }
+
+  overruled = matches.filter(one => casing_by_entry(documents, input, one, at) != casing)
+  if phrases.any(phrase => phrase.start < at) {
+    return (casing, overruled.map(one => one.form[0]).filter(other => other != casing))
+  }
+
+  (casing, overruled.map(one => casing_by_entry(documents, input, one, at)))
+}
+
+test "with a glossary too, and a word is marked just if it overrules an entry" (seed: u64) {
+  var rng = random.new(seed), plain = Restorer.new()
+  known = [Key.new, :dr, :ii, :york, :us][..each(3, 5)]
+  documents = List.filled_by(1 + rng.below(2), _ => drawn(edit rng, 3 + rng.below(40), known))
+  for document in documents { plain.learn(written(document)) }
+
+  input = drawn(edit rng, 20, Key.all) + documents[0]
+  entries = List.filled_by(rng.below(16), _ => drawn_entry(edit rng, input))
+  var restorer = copy plain
+  for entry in entries {
+    restorer.add_glossary(written(entry).trim_prefix(".").trim_suffix("."))
+  }
+
+  restored = restorer.restore(written(input))
+  unlisted = plain.restore(written(input))
+  for at, token in input {
+    end = written(input[..at + 1]).size - 1
+    word = restored.text[end - token.key.text.size..end]
+    doubt = restored.doubts.first_where(doubt => doubt.end == end)
+    matches = matches_at(entries, input, at)
+    if matches.is_empty() {
+      expect word == cased(token.key, casing_at(documents, input, at))
+      expect doubt == unlisted.doubts.first_where(other => other.end == end)
+      continue
+    }
+
+    (casing, overruled) = verdict(documents, input, matches, at)
+    expect word == cased(token.key, casing)
+    if overruled.is_empty() {
+      expect doubt is none or (doubt?.reason == :unclear_opening and token.gap.has_label())
+    } else {
+      expect doubt is some(conflict)
+        and conflict.reason is :glossary_conflict
+        and overruled.all(other => conflict.alternatives.has(cased(token.key, other)))
+    }
+  }
 }

@@ -117,6 +117,76 @@ test "the order of the samples has no effect" (
   expect taught(shuffled).restore(text) == taught(samples).restore(text)
 }
 
+// Each entry is a piece or a few, and so may have punctuation at its end.
+type Entries = List<Entry> where it.size <= 12
+type Entry = List<Piece> where 1 <= it.size <= 3
+
+fn lines_of(entries: Entries) -> List<Text> {
+  entries.flat_map(entry => written(entry).lines().map(line => copy line))
+}
+
+test "with a glossary too, only case changes, and the input's case has no effect" (
+  sample: Document,
+  entries: Entries,
+  input: Document,
+  lines: Lines,
+) {
+  var restorer = taught([written(sample)])
+  restorer.add_glossary(lines_of(entries).join("\n"))
+  text = written(input) + entries.map(entry => written(entry)).join("")
+  restored = restorer.restore(text, lines)
+  expect unicode.equals_no_case(restored.text, text)
+  expect restorer.restore(unicode.lower(text), lines) == restored
+  expect restorer.restore(unicode.upper(text), lines) == restored
+}
+
+test "any text can be a glossary" (entries: Text, text: Text, lines: Lines) {
+  var restorer = Restorer.new()
+  restorer.add_glossary(entries)
+  expect unicode.equals_no_case(restorer.restore(text + entries, lines).text, text + entries)
+}
+
+test "the order of glossaries and entries has no effect, and nor has repeating them" (
+  sample: Document,
+  entries: Entries,
+  input: Document,
+  seed: u64,
+) {
+  listed = lines_of(entries)
+  var in_order = taught([written(sample)])
+  in_order.add_glossary(listed.join("\n"))
+
+  var rng = random.new(seed), shuffled = listed + listed.filter(_ => rng.below(2) == 0)
+  rng.shuffle(edit shuffled)
+  early = rng.below(shuffled.size + 1)
+  var mixed = Restorer.new()
+  mixed.add_glossary(shuffled[..early].join("\r\n"))
+  mixed.learn(written(sample))
+  for entry in shuffled[early..] { mixed.add_glossary(entry) }
+
+  text = written(input) + listed.join(" ")
+  expect mixed.restore(text) == in_order.restore(text)
+}
+
+test "whatever else is listed or learned, a name comes back as listed or is offered" (
+  sample: Document,
+  entries: Entries,
+  before: Document,
+  after: Document,
+  casings: [Casing; 2],
+) {
+  name = [cased("new", casings[0]), cased("york", casings[1])]
+  var restorer = taught([written(sample)])
+  restorer.add_glossary(lines_of(entries).join("\n"))
+  restorer.add_glossary("zed {name[0]} {name[1]}")
+  restored = restorer.restore("{written(before)}zed new york {written(after)}")
+  start = (restored.text.lower_ascii().find_bytes("zed") else panic("only case changes")) + 4
+  for (from_byte, wanted) in [(start, name[0]), (start + 4, name[1])] {
+    expect restored.text[from_byte..].starts_with(wanted)
+      or restored.doubts.any(doubt => doubt.start == from_byte and doubt.alternatives.has(wanted))
+  }
+}
+
 test "each doubt is about one word, and its alternatives are other cases of it" (
   sample: Document,
   input: Document,
