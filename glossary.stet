@@ -7,15 +7,22 @@ import ./stops
 import ./words { Lines, Word }
 
 // The entries are kept in a tree with a step for each word, so a search only visits those that
-// agree with the text so far. `steps` gives the node that each leads to.
-pub type Glossary { steps: Map<Step, Size> = Map(), entries: Map<Size, Set<Entry>> = Map() }
+// agree with the text so far.
+pub type Glossary {
+  steps: Map<Step, Size> = Map(),                // The node that each step leads to.
+  end_sizes: Map<Size, List<EndSizes>> = Map(),  // Each node at which an entry's words end.
+  forms: Map<Ends, Set<Form>> = Map(),
+}
 
 // From a node to the next word. `marks` is what lies before that word, unless it's an entry's first
 // or a neighbor of the one before.
 data Step { node: Size, marks: Text?, key: Text }
 
-// What the tree doesn't hold of an entry: the punctuation at its ends, and its spelling.
-data Entry { before: Text, after: Text, form: Form }
+// The node of an entry's last word, and the punctuation before its first word and after its last.
+data Ends { node: Size, before: Text, after: Text }
+
+// How many bytes of the text's punctuation to look up, so that entries needn't be tried one by one.
+data EndSizes { before: Size, after: Size }
 
 // The words from `start` up to `end`, and the form that one entry gives them.
 pub data Match { start: Size, end: Size, form: read Form }
@@ -44,11 +51,16 @@ fn Glossary.add_entry(edit self, line: Passage) {
     node = @steps.get_or_insert(line.step(node, at), unused)
   }
 
-  @entries.get_or_insert(node, Set()).put(Entry {
+  ends = Ends {
+    node,
     before: line.marks_before(0).trim_start(),
     after: line.marks_before(line.words.size).trim_end(),
-    form: line.words.map(word => spelling_of(line.text[word.start..word.end])),
-  })
+  }
+
+  sizes = EndSizes { before: ends.before.size, after: ends.after.size }
+  @end_sizes.get_or_insert(node, []).push_unique(sizes)
+  form = line.words.map(word => spelling_of(line.text[word.start..word.end]))
+  @forms.get_or_insert(ends, Set()).put(form)
 }
 
 // Every match in `text` that doesn't lie inside one with more words. They're in the text's order,
@@ -74,13 +86,15 @@ fn Glossary.longest_at(self, passage: Passage, start: Size) -> (Size, List<read 
   var node: Size = root, longest: (Size, List<read Form>)? = none
   for at in start..passage.words.size {
     node = @steps.get(passage.step(node, at)) else break
-    entries = @entries.get(node) else continue
+    end_sizes = @end_sizes.get(node) else continue
     var forms = List<read Form>()
-    for entry in entries {
-      if passage.has_ends_of(entry, start, at + 1) { forms.push(entry.form) }
+    for sizes in end_sizes {
+      listed = @forms.get(passage.ends(node, start, at + 1, sizes)) else continue
+      for form in listed { forms.push(form) }
     }
 
     forms.sort()
+    forms.dedup()
     if not forms.is_empty() { longest = (at + 1, forms) }
   }
 
@@ -118,9 +132,11 @@ fn Passage.follows_neighbor(self, at: Size) -> Bool {
     or (gap is :stop(:time | :section_number) and @marks_before(at).chars.all(words.is_transparent))
 }
 
-fn Passage.has_ends_of(self, entry: Entry, start: Size, end: Size) -> Bool {
-  (entry.before.is_empty() or @marks_before(start).ends_with(entry.before))
-    and (entry.after.is_empty() or @marks_before(end).starts_with(entry.after))
+fn Passage.ends(self, node: Size, start: Size, end: Size, sizes: EndSizes) -> Ends {
+  var ends = Ends { node, before: "", after: "" }
+  if sizes.before > 0 { ends.before = @marks_before(start).last_bytes(sizes.before) }
+  if sizes.after > 0 { ends.after = @marks_before(end).first_bytes(sizes.after) }
+  ends
 }
 
 // What lies before word number `at`, or after the last word, in the form in which it's compared.

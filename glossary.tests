@@ -104,3 +104,10 @@ test "a longer entry whose punctuation is missing hides nothing" {
 test "matches of the same words come in the order that settles a tie" {
   expect found("nET\n.NET\nnet\nNet\nnet", ".net") == ["net", "Net", "NET", "nET"]
 }
+
+test "entries of the same words each need their own punctuation" {
+  entries = "(Abc\naBc)\n(abC)\n«ABc»\nABC!!!\nAbc!"
+  expect found(entries, "(abc)") == ["Abc", "aBc", "abC"]
+  expect found(entries, "«abc» «abc!!") == ["ABc", "Abc"]
+  expect found(entries, "(abc!!!") == ["Abc", "ABC"]
+}

@@ -1,5 +1,5 @@
-// Restores a long text with 200,000 entries that share their first word, and then with one entry of
-// 400,000 words.
+// Restores long texts with 200,000 entries that share their first word, with as many that differ
+// only in their punctuation, and with one entry of 400,000 words.
 
 import unicode
 import ../capitals { Restorer }
@@ -21,6 +21,10 @@ fn main() -> u8 {
   restorer.add_glossary(names[..size / 2].join("\n"))
   for name in names[size / 2..] { restorer.add_glossary(name) }
   if not recovers(restorer, "So {names.join(", and we paid ")}.") { return 1 }
+
+  signed = List.filled_by(size, n => "IBM{n.to_radix(2).replace("0", "+").replace("1", "#")}")
+  restorer.add_glossary(signed.join("\n"))
+  if not recovers(restorer, signed[..size / 10].join(", and we paid ")) { return 1 }
 
   long_name = List.filled_by(size, n => "Part{n} of").join(" ")
   restorer.add_glossary(long_name)
