@@ -48,12 +48,18 @@ pub fn Restorer.learn(edit self, sample: Str) {
     @counts.get(topic) == (old @counts).get(topic) or samples.could_teach(sample, topic)
   }
 
+  claim identical(@glossary, old @glossary)
+
   samples.count_sample(edit @counts, sample)
 }
 
 // Adds names and terms, one on each line, spelled as in mid-sentence. Glossaries can come in any
 // order, before or after the samples.
-pub fn Restorer.add_glossary(edit self, entries: Str) { @glossary.add(entries) }
+pub fn Restorer.add_glossary(edit self, entries: Str) {
+  claim identical(@counts, old @counts)
+
+  @glossary.add(entries)
+}
 
 // Returns `text` with its case restored. The case that it has now is ignored.
 pub fn Restorer.restore(self, text: Str, lines: Lines = :wrapped) -> Restored {

@@ -100,11 +100,20 @@ fn choose_among(
   matches: [Match],
   at: Size,
 ) -> Choice {
-  if matches.is_empty() {
-    choose_in_place(counts, words, covering, at)
+  claim if matches.is_empty() {
+    result == choose_in_place(counts, words, covering, at)
   } else {
-    choose_matched(counts, words, covering, matches, at)
+    result == choose_matched(slot_of(counts, words, covering, at), matches)
   }
+
+  if matches.is_empty() { return choose_in_place(counts, words, covering, at) }
+  choose_matched(slot_of(counts, words, covering, at), matches)
+}
+
+fn slot_of(counts: Counts, words: [Word], covering: [Phrase], at: Size) -> Slot {
+  from words, covering
+
+  Slot { at, word: words[at], position: position_of(counts, words, at), covering }
 }
 
 fn is_in_running_text(counts: Counts, key: Str) -> Bool {

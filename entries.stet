@@ -2,55 +2,112 @@
 
 part of choices
 
-// `matches` is those that word number `at` is in, and `covering` is its known phrases.
-fn choose_matched(
-  counts: Counts,
-  words: [Word],
-  covering: [Phrase],
-  matches: [Match],
-  at: Size,
-) -> Choice {
-  decided = decide_matched(counts, words, covering, matches, at)
-  var choice = Choice { spelling: decided.spelling }
-  for entry in matches {
-    placed = choice_from_entry(counts, words, entry, at).spelling
-    if placed == choice.spelling { continue }
+// The text's word number `at`, with its position and the known phrases that it's in.
+data Slot { at: Size, word: read Word, position: Position, covering: [Phrase] }
 
-    // A phrase that holds the word before sets aside the rules for titles and labels, so the entry
-    // "van" has no quarrel with a known "Dr. van".
-    is_unplaced = entry.is_one_word() and is_tied_to_previous(covering, at)
-    choice.add_rival(if is_unplaced { entry.spelling_at(at) } else { placed }, :glossary_conflict)
+// `matches` is those that the word is in.
+fn choose_matched(slot: Slot, matches: [Match]) -> Choice {
+  // An entry's capitals are written or offered, except on a label that a one-word entry matches.
+  // So are its small letters, unless the word begins the entry where a capital is called for.
+  claim every entry in matches {
+    listed = entry.spelling_at(slot.at)
+    not (entry.start <= slot.at < entry.end)
+      or result.allows(listed)
+      or (slot.word.label is not none and entry.end - entry.start == 1 and result.allows(lowercase))
+      or (listed == lowercase
+        and slot.at == entry.start
+        and slot.position.needs_capital
+        and result.allows(capitalized))
   }
 
-  for rival in decided.rivals { choice.add_rival(rival, :unclear_opening) }
-  choice
+  // The word is marked as a conflict just if an entry is overruled, and then that's offered.
+  claim (result.doubt == :glossary_conflict)
+    == any entry in matches { not accepts(slot, entry, result.spelling) }
+  claim every entry in matches {
+    result.allows(choice_from_entry(slot, entry).spelling)
+      or (is_unplaced(slot, entry) and result.allows(entry.spelling_at(slot.at)))
+  }
+
+  claim result.doubt is none | some(:glossary_conflict)
+    or (result.doubt == :unclear_opening and not slot.position.is_sure)
+  claim result.spelling == decide_matched(slot, matches).spelling
+
+  decided = decide_matched(slot, matches)
+  overruled = matches.filter_map(entry => objection(slot, entry, decided.spelling))
+  if overruled.is_empty() { return decided }
+  Choice { ..decided, doubt: :glossary_conflict, rivals: overruled + decided.rivals }
+}
+
+// Whether this is a one-word match, and a known phrase holds the word before it.
+spec fn is_unplaced(slot: Slot, entry: Match) -> Bool {
+  entry.end - entry.start == 1 and any phrase in slot.covering { phrase.start < slot.at }
+}
+
+// Whether the word can have this spelling without overruling the entry.
+spec fn accepts(slot: Slot, entry: Match, spelling: Spelling) -> Bool {
+  spelling == choice_from_entry(slot, entry).spelling
+    or (is_unplaced(slot, entry) and spelling == entry.spelling_at(slot.at))
+}
+
+// The spelling that an entry wants for the word, if `chosen` overrules it.
+fn objection(slot: Slot, entry: Match, chosen: Spelling) -> Spelling? {
+  placed = choice_from_entry(slot, entry).spelling
+  if placed == chosen { return none }
+  if not (entry.is_one_word() and is_tied_to_previous(slot.covering, slot.at)) { return placed }
+
+  // A phrase that holds the word before sets aside the rules for titles and labels, so the entry
+  // "van" has no quarrel with a known "Dr. van".
+  listed = entry.spelling_at(slot.at)
+  if listed == chosen { none } else { listed }
 }
 
 // The word's spelling, with no doubt but that of an unclear opening.
-fn decide_matched(
-  counts: Counts,
-  words: [Word],
-  covering: [Phrase],
-  matches: [Match],
-  at: Size,
-) -> Choice {
+fn decide_matched(slot: Slot, matches: [Match]) -> Choice {
+  // A known phrase outranks a one-word entry, and nothing else outranks the strongest match.
+  claim if glossary.strongest(matches) is some(winner) {
+    if winner.end - winner.start == 1 and phrases.strongest(slot.covering) is some(phrase) {
+      result.spelling == phrase.spelling_at(slot.at)
+        or (phrase.spelling_at(slot.at) == lowercase
+          and result.spelling == capitalized
+          and slot.position.needs_capital
+          and slot.covering.all(other => other.start >= slot.at))
+    } else {
+      result == choice_from_entry(slot, winner)
+    }
+  }
+
   winner = glossary.strongest(matches) else panic("the word is matched")
-  if winner.is_one_word() and phrases.strongest(covering) is some(phrase) {
-    var choice = Choice { spelling: phrase.spelling_at(at) }
-    if not is_tied_to_previous(covering, at) { choice.place(position_of(counts, words, at)) }
+  if winner.is_one_word() and phrases.strongest(slot.covering) is some(phrase) {
+    var choice = Choice { spelling: phrase.spelling_at(slot.at) }
+    if not is_tied_to_previous(slot.covering, slot.at) { choice.place(slot.position) }
     return choice
   }
 
-  choice_from_entry(counts, words, winner, at)
+  choice_from_entry(slot, winner)
 }
 
-// How word number `at` is written if this match decides it.
-fn choice_from_entry(counts: Counts, words: [Word], entry: Match, at: Size) -> Choice {
-  is_label = words[at].label is not none
+// How the word is written if this match decides it.
+fn choice_from_entry(slot: Slot, entry: Match) -> Choice {
+  // A word gets a capital from its place just if it's listed small, begins the entry, is no label,
+  // and its position calls for one. A title's only does for a one-word entry.
+  spec listed = entry.spelling_at(slot.at)
+  spec is_alone = entry.end - entry.start == 1
+  claim result.spelling
+    == if slot.word.label is not none {
+      if is_alone { lowercase } else { listed }
+    } else if listed == lowercase
+        and slot.position.needs_capital
+        and (is_alone or (slot.at == entry.start and slot.word.gap is not :title)) {
+          capitalized
+        } else {
+          listed
+        }
+
+  is_label = slot.word.label is not none
   if entry.is_one_word() and is_label { return Choice { spelling: lowercase } }
 
-  var choice = Choice { spelling: entry.spelling_at(at) }
-  may_open = at == entry.start and words[at].gap is not :title and not is_label
-  if entry.is_one_word() or may_open { choice.place(position_of(counts, words, at)) }
+  var choice = Choice { spelling: entry.spelling_at(slot.at) }
+  may_open = slot.at == entry.start and slot.word.gap is not :title and not is_label
+  if entry.is_one_word() or may_open { choice.place(slot.position) }
   choice
 }

@@ -67,21 +67,46 @@ fn Glossary.add_entry(edit self, line: Passage) {
 // and those of the very same words are sorted by form, so the entries' own order leaves no trace.
 pub fn Glossary.matches(self, text: Str, words: [Word], lines: Lines) -> List<Match> {
   from self
+  claim are_in_order(result)
+  claim if @is_empty() { result.is_empty() }
 
   passage = Passage { text, words, lines }
   var found = List<Match>()
   for start in 0..words.size {
+    invariant are_in_order(found) and found.all(one => one.start < start)
+
     (end, forms) = @longest_at(passage, start) else continue
     if found.last() is some(last) and end <= last.end { continue }
-    for form in forms { found.push(Match { start, end, form }) }
+    for form in forms {
+      invariant are_in_order(found)
+      invariant found.all(
+        one => (one.start < start and one.end < end) or (one.start == start and one.end == end)
+      )
+
+      found.push(Match { start, end, form })
+    }
   }
 
   found
 }
 
+pub spec fn Glossary.is_empty(self) -> Bool { @steps.is_empty() }
+
+// Whether these are in the text's order, and none lies inside one with more words.
+pub spec fn are_in_order(matches: [Match]) -> Bool {
+  every later in 0..matches.size {
+    every earlier in 0..later {
+      a = matches[earlier]
+      b = matches[later]
+      (a.start < b.start and a.end < b.end) or (a.start == b.start and a.end == b.end)
+    }
+  }
+}
+
 // Where the longest matches that begin at word number `start` end, and their forms in order.
 fn Glossary.longest_at(self, passage: Passage, start: Size) -> (Size, List<read Form>)? {
   from self
+  claim if @is_empty() { result is none }
 
   var node: Size = root, longest: (Size, List<read Form>)? = none
   for at in start..passage.words.size {
@@ -104,12 +129,25 @@ fn Glossary.longest_at(self, passage: Passage, start: Size) -> (Size, List<read 
 // Those of `matches` that word number `at` is in. None lies inside another, so their ends are in
 // order too.
 pub fn covering(matches: [Match], at: Size) -> [Match] {
+  claim if are_in_order(matches) { result == matches.filter(one => one.start <= at < one.end) }
+
   begun = matches[..matches.partition_point(one => one.start <= at)]
   begun[begun.partition_point(one => one.end <= at)..]
 }
 
 // The match with the most words wins, and then the first in the order of `Glossary.matches`.
-pub fn strongest(covering: [Match]) -> read Match? { covering.min_by(one => one.start - one.end) }
+pub fn strongest(covering: [Match]) -> read Match? {
+  claim (result is none) == covering.is_empty()
+  claim if result is some(winner) {
+    any at, one in covering {
+      one == winner
+        and (every earlier in covering[..at] { earlier.end - earlier.start < one.end - one.start })
+        and every other in covering { other.end - other.start <= one.end - one.start }
+    }
+  }
+
+  covering.min_by(one => one.start - one.end)
+}
 
 pub fn Match.is_one_word(self) -> Bool { @end == @start + 1 }
 

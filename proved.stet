@@ -3,6 +3,7 @@
 import unicode
 import ./capitals { Lines, Restorer }
 import ./counts { Seen, Topic, batches_commute, with_sightings }
+import ./glossary
 import ./samples { could_teach, has_word, sightings_in }
 import ./spelling { has_cased_letter }
 import ./words
@@ -16,15 +17,22 @@ pub proof fn input_case_has_no_effect(restorer: Restorer, one: Str, other: Str, 
   }
 }
 
-// The same documents in any order get the same text back, with the same doubts.
-pub proof fn sample_order_has_no_effect(one: [Text], other: [Text], text: Str, lines: Lines) {
+// With the same glossaries, the same documents in any order get the same text back, with the same
+// doubts.
+pub proof fn sample_order_has_no_effect(
+  glossaries: [Text],
+  one: [Text],
+  other: [Text],
+  text: Str,
+  lines: Lines,
+) {
   require is_permutation(one, other)
-  claim if taught(one).restore(text, lines) returns first
-      and taught(other).restore(text, lines) returns second {
+  claim if taught(glossaries, one).restore(text, lines) returns first
+      and taught(glossaries, other).restore(text, lines) returns second {
     first == second
   }
 
-  if taught(one) returns a and taught(other) returns b {
+  if taught(glossaries, one) returns a and taught(glossaries, other) returns b {
     prove every topic: Topic { a.counts.seen(topic) == b.counts.seen(topic) } by {
       samples_commute(topic, one, other)
     }
@@ -33,28 +41,51 @@ pub proof fn sample_order_has_no_effect(one: [Text], other: [Text], text: Str, l
   }
 }
 
-// A word that none of the documents has is marked as unknown, if it has a letter with case.
-pub proof fn unknown_word_is_marked(documents: [Text], text: Str, lines: Lines, word: words.Word) {
+// A word that none of the documents has is marked as unknown, if it has a letter with case and no
+// entry matches it.
+pub proof fn unknown_word_is_marked(
+  glossaries: [Text],
+  documents: [Text],
+  text: Str,
+  lines: Lines,
+  word: words.Word,
+  at: Size,
+) {
   require every document in documents { not has_word(document, word.key) }
-  claim if taught(documents).restore(text, lines) returns restored
+  claim if taught(glossaries, documents) returns restorer
+      and restorer.restore(text, lines) returns restored
       and unicode.fold_simple(text) returns flat
-      and words.split(flat, lines).has(word)
+      and words.split(flat, lines).get(at) == word
+      and restorer.glossary.matches(flat, words.split(flat, lines), lines) returns matches
+      and (glossaries.is_empty() or matches.all(one => not (one.start <= at < one.end)))
       and flat.slice(word.start, word.end) is some(letters)
       and has_cased_letter(letters) {
     restored.marks_as_unknown(flat, word)
   }
 
-  if taught(documents) returns restorer { prove restorer.counts.lacks(word.key) }
+  if taught(glossaries, documents) returns restorer { prove restorer.counts.lacks(word.key) }
 }
 
-pub fn taught(documents: [Text]) -> Restorer {
+pub fn taught(glossaries: [Text], documents: [Text]) -> Restorer {
   claim every topic: Topic { result.counts.seen(topic) == seen_in(documents, topic) }
   claim every topic: Topic {
     result.counts.get(topic) is none or any document in documents { could_teach(document, topic) }
   }
 
-  var restorer = Restorer.new()
+  claim listing(glossaries) returns _ and identical(result.glossary, listing(glossaries).glossary)
+
+  var restorer = listing(glossaries)
   for document in documents { restorer.learn(document) }
+
+  restorer
+}
+
+fn listing(glossaries: [Text]) -> Restorer {
+  claim identical(result.counts, Restorer.new().counts)
+  claim if glossaries.is_empty() { result.glossary.is_empty() }
+
+  var restorer = Restorer.new()
+  for entries in glossaries { restorer.add_glossary(entries) }
 
   restorer
 }
