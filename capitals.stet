@@ -95,6 +95,16 @@ internal spec fn Restored.marks_as_unknown(self, flat: [u8], word: Word) -> Bool
   }
 }
 
+// Whether the doubt about `word` of the text `flat` has this alternative.
+spec fn Restored.offers(self, flat: [u8], word: Word, alternative: [u8]) -> Bool {
+  any doubt in @doubts {
+    (any offered in doubt.alternatives { offered == alternative })
+      and doubt.start <= @text.size
+      and word.start <= flat.size
+      and unicode.folded(@text.bytes[..doubt.start]) == unicode.folded(flat[..word.start])
+  }
+}
+
 // Whether `word` of the text `flat` comes back in its place as `written`, with a doubt for just
 // this reason. Its place is found by the text before it, since a capital can change a word's size.
 spec fn Restored.shows(self, flat: [u8], word: Word, written: [u8], reason: Reason?) -> Bool {
@@ -142,6 +152,17 @@ fn write(flat: Str, found: [Word], chosen: [Choice]) -> Restored {
     }
   }
 
+  // So does each rival that would look different.
+  claim every at, word in found {
+    letters = flat[word.start..word.end]
+    every rival in chosen[at].rivals {
+      if chosen[at].doubt is not none
+          and spell(letters, rival) != spell(letters, chosen[at].spelling) {
+        result.offers(flat, word, spell(letters, rival))
+      }
+    }
+  }
+
   var text = "", doubts = List<Doubt>(), done = 0
   spec var starts: [Int] = []
   for at, word in found {
@@ -177,6 +198,18 @@ fn write(flat: Str, found: [Word], chosen: [Choice]) -> Restored {
           and flat.slice(found[i].start, found[i].end) is some(its_letters)
           and has_cased_letter(its_letters) {
         any doubt in doubts { doubt.start == start and doubt.reason is :unknown_word }
+      }
+    }
+
+    invariant every i, start in starts {
+      its_letters = flat[found[i].start..found[i].end]
+      every rival in chosen[i].rivals {
+        if chosen[i].doubt is not none
+            and spell(its_letters, rival) != spell(its_letters, chosen[i].spelling) {
+          any doubt in doubts {
+            doubt.start == start and doubt.alternatives.has(spell(its_letters, rival))
+          }
+        }
       }
     }
 
@@ -222,12 +255,21 @@ fn doubt_about(letters: Str, choice: Choice, start: Size) -> Doubt? {
     doubt.start == start and doubt.end == start + spell(letters, choice.spelling).size
   }
 
+  claim every rival in choice.rivals {
+    if choice.doubt is not none and spell(letters, rival) != spell(letters, choice.spelling) {
+      result is some(doubt) and doubt.alternatives.has(spell(letters, rival))
+    }
+  }
+
   reason = try choice.doubt
   written = spell(letters, choice.spelling)
   var alternatives = List<Text>()
   for at, rival in choice.rivals {
     invariant alternatives.is_empty()
       == every earlier in choice.rivals[..at] { spell(letters, earlier) == written }
+    invariant every earlier in choice.rivals[..at] {
+      spell(letters, earlier) == written or alternatives.has(spell(letters, earlier))
+    }
 
     alternative = spell(letters, rival)
     if alternative != written { alternatives.push_unique(alternative) }
