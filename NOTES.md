@@ -79,8 +79,6 @@ Labels
 - In a sample, "Am" after a time is a word that may open a sentence, and not AM.
 - In a sample, a label's letters don't show whether a sentence began before them. Small ones don't
   keep their line from being a heading, or from being all capitals.
-- A sample's label doesn't count toward a word's habit. A word that's only seen as a label is known
-  as a label, and is marked as unknown anywhere else.
 
 Titles
 - If a known phrase holds both a title and the next word, all of that word's phrases are ranked as
@@ -94,22 +92,12 @@ Titles
 - "and" and "or" get no capital from a title, but the samples can give them one, as in "Dr. Or".
 
 Glossaries
-- A glossary has one entry on each line, spelled as in mid-sentence. White space around an entry,
-  lines with no word and repeated entries are ignored.
-- An entry matches whole words, but a number only matches itself. Its neighbors match any neighbors.
-  Its other punctuation, even at its ends, must be in the text too, with white space in the same
-  places.
-- No match crosses a blank line or joins two separate lines. One that lies inside a match with more
-  words is ignored.
-- An entry of two or more words decides them. Only its first word gets a sentence's capital, and none
-  gets a title's. A one-word entry takes the place of the word's habit.
-- Among overlapping matches the one with more words wins, then the earlier, and then the spelling
-  that wins a tie.
-- A matched word is marked as a `:glossary_conflict` if any of its matches would have written it
-  differently there, and otherwise only for an unclear opening.
-- An entry's endings are left off too, so "Macy's" also matches "MACY".
+- An entry's endings are left off too, so "Macy's" also matches "MACY". They still come back in
+  lowercase, however they're listed.
 - "&", stars, underscores and a title's period leave two words neighbors, in an entry as in a phrase.
   So does the space after a time or a dotted number that opens a line: "9:30 Club" matches there.
 - Between two words that aren't neighbors, the text may have no more punctuation than the entry. At
   an entry's ends it may. Any run of white space is one space, and how an apostrophe or a hyphen is
   encoded makes no difference.
+- A tie between entries of the very same words goes to one entry as a whole, by its first word that
+  differs. Their punctuation plays no part, so "net" beats ".NET" where both match.

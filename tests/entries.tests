@@ -143,3 +143,16 @@ test "an opening title's capital doesn't overrule an entry, once running text ha
   samples: List<Text> = ["PROF. de Vries came.", "We met Prof. Smit."]
   expect taught(samples, "Prof").annotated("WE MET, PROF. DE VRIES") == "We met, Prof. de Vries"
 }
+
+test "the examples in README.md" {
+  var restorer = taught(["So we may go in June, and we may pay the bill."], "Bill Young\nIBM\nMay")
+  text = "WE MAY PAY BILL YOUNG'S IBM BILL IN MAY."
+  expect restorer.restore(text).marked() == "We [may?] pay Bill Young's IBM bill in May."
+  restorer.add_glossary("we may")
+  expect restorer.restore(text).marked() == "We may pay Bill Young's IBM bill in May."
+
+  expect taught(["So, the, bill."], "Bill").annotated("THE BILL") == "The Bill"
+  expect taught([], "Note: The").annotated("NOTE: THE") == "Note: The"
+  overlapping = "Vincent van Gogh\nVan Gogh Museum\nVincent van Gogh Museum"
+  expect taught([], overlapping).annotated("VINCENT VAN GOGH MUSEUM") == "Vincent van Gogh Museum"
+}
