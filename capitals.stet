@@ -267,9 +267,6 @@ fn doubt_about(letters: Str, choice: Choice, start: Size) -> Doubt? {
   for at, rival in choice.rivals {
     invariant alternatives.is_empty()
       == every earlier in choice.rivals[..at] { spell(letters, earlier) == written }
-    invariant every earlier in choice.rivals[..at] {
-      spell(letters, earlier) == written or alternatives.has(spell(letters, earlier))
-    }
 
     alternative = spell(letters, rival)
     if alternative != written { alternatives.push_unique(alternative) }

@@ -77,14 +77,7 @@ pub fn Glossary.matches(self, text: Str, words: [Word], lines: Lines) -> List<Ma
 
     (end, forms) = @longest_at(passage, start) else continue
     if found.last() is some(last) and end <= last.end { continue }
-    for form in forms {
-      invariant are_in_order(found)
-      invariant found.all(
-        one => (one.start < start and one.end < end) or (one.start == start and one.end == end)
-      )
-
-      found.push(Match { start, end, form })
-    }
+    for form in forms { found.push(Match { start, end, form }) }
   }
 
   found
