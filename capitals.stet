@@ -7,7 +7,7 @@ import unicode
 import ./choices { Choice }
 import ./counts { Counts, Topic, same_tally, with_sightings }
 import ./folding
-import ./glossary { Glossary }
+import ./glossary { Glossary, Passage }
 import ./samples
 import ./spelling { has_cased_letter, spell }
 import ./words { Word }
@@ -74,16 +74,15 @@ fn Restorer.restore_flat(self, flat: Str, lines: Lines) -> Restored {
 
   claim every at, word in words.split(flat, lines) {
     if @counts.lacks(word.key)
-        and glossary.covering(@glossary.matches(flat, words.split(flat, lines), lines), at)
-          .is_empty()
+        and glossary.covering(@glossary.matches(Passage.new(flat, lines)), at).is_empty()
         and flat.slice(word.start, word.end) is some(letters)
         and has_cased_letter(letters) {
       result.marks_as_unknown(flat, word)
     }
   }
 
-  found = words.split(flat, lines)
-  write(flat, found, choices.choose_all(@counts, found, @glossary.matches(flat, found, lines)))
+  passage = Passage.new(flat, lines)
+  write(flat, passage.words, choices.choose_all(@counts, passage.words, @glossary.matches(passage)))
 }
 
 internal spec fn Restored.marks_as_unknown(self, flat: [u8], word: Word) -> Bool {
@@ -309,8 +308,8 @@ internal proof fn only_tallies_matter(one: Restorer, other: Restorer, text: Str,
   }
 
   if unicode.fold_simple(text) returns flat
-      and words.split(flat, lines) returns found
-      and one.glossary.matches(flat, found, lines) returns matches {
-    choices.only_tallies_matter(one.counts, other.counts, found, matches)
+      and Passage.new(flat, lines) returns passage
+      and one.glossary.matches(passage) returns matches {
+    choices.only_tallies_matter(one.counts, other.counts, passage.words, matches)
   }
 }

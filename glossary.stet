@@ -28,19 +28,21 @@ data EndSizes { before: Size, after: Size }
 pub data Match { start: Size, end: Size, form: read Form }
 
 // A text with its words.
-data Passage { text: Str, words: [Word], lines: Lines }
+pub type Passage { text: Str, pub readonly words: List<Word>, lines: Lines }
 
 const root = 0
+
+pub fn Passage.new(text: Str, lines: Lines) -> Passage {
+  Passage { text, words: words.split(text, lines), lines }
+}
 
 pub fn Glossary.new() -> Glossary { Glossary {} }
 
 // Adds the entry on each line of `text`.
 pub fn Glossary.add(edit self, text: Str) {
   for line in text.lines() {
-    found = words.split(line)
-    if not found.is_empty() {
-      @add_entry(Passage { text: line, words: found, lines: :wrapped })
-    }
+    entry = Passage.new(line, :wrapped)
+    if not entry.words.is_empty() { @add_entry(entry) }
   }
 }
 
@@ -63,16 +65,15 @@ fn Glossary.add_entry(edit self, line: Passage) {
   @forms.get_or_insert(ends, Set()).put(form)
 }
 
-// Every match in `text` that doesn't lie inside one with more words. They're in the text's order,
+// Every match in the text that doesn't lie inside one with more words. They're in the text's order,
 // and those of the very same words are sorted by form, so the entries' own order leaves no trace.
-pub fn Glossary.matches(self, text: Str, words: [Word], lines: Lines) -> List<Match> {
+pub fn Glossary.matches(self, passage: Passage) -> List<Match> {
   from self
   claim are_in_order(result)
   claim if @is_empty() { result.is_empty() }
 
-  passage = Passage { text, words, lines }
   var found = List<Match>()
-  for start in 0..words.size {
+  for start in 0..passage.words.size {
     invariant are_in_order(found) and found.all(one => one.start < start)
 
     (end, forms) = @longest_at(passage, start) else continue

@@ -5,10 +5,10 @@ fn found(entries: Str, text: Str, lines: Lines = :wrapped) -> List<Text> {
   var glossary = Glossary.new()
   glossary.add(entries)
   flat = unicode.fold_simple(text)
-  split = words.split(flat, lines)
-  glossary.matches(flat, split, lines).map(one => {
+  passage = Passage.new(flat, lines)
+  glossary.matches(passage).map(one => {
     var written = List<Text>()
-    for at, word in split[one.start..one.end] {
+    for at, word in passage.words[one.start..one.end] {
       written.push(spell(flat[word.start..word.end], one.form[at]))
     }
 

@@ -3,7 +3,7 @@
 import unicode
 import ./capitals { Lines, Restorer }
 import ./counts { Seen, Topic, batches_commute, with_sightings }
-import ./glossary
+import ./glossary { Passage }
 import ./samples { could_teach, has_word, sightings_in }
 import ./spelling { has_cased_letter }
 import ./words
@@ -56,7 +56,7 @@ pub proof fn unknown_word_is_marked(
       and restorer.restore(text, lines) returns restored
       and unicode.fold_simple(text) returns flat
       and words.split(flat, lines).get(at) == word
-      and restorer.glossary.matches(flat, words.split(flat, lines), lines) returns matches
+      and restorer.glossary.matches(Passage.new(flat, lines)) returns matches
       and (glossaries.is_empty() or matches.all(one => not (one.start <= at < one.end)))
       and flat.slice(word.start, word.end) is some(letters)
       and has_cased_letter(letters) {
