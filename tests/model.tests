@@ -29,7 +29,7 @@ table Gap   | text: Str  | joins: Bool | opens: Bool | starts_line: Bool {
   item      | "?\n(1) "  | false       | false       | true
   time      | "?\n0:15 " | false       | false       | true
   section   | "?\n3.1 "  | false       | false       | true
-  letter    | ") "       | false       | false       | false  // Only after an "ii" that opens a line
+  letter    | ") "       | false       | false       | false  // After an "ii" that opens a line
 }
 
 fn Gap.has_label(self) -> Bool { self is :item | :time | :section | :letter }
