@@ -1,13 +1,12 @@
 # Notes
 
 ## Open questions
-- **How would a one-word entry have written a word that a known phrase ties to a title?** The ticket
-  can be read with the title's capital or without it, so neither is marked: not "Mr. Brown" for the
-  entry "brown", nor "Dr. van" for "van". The same goes for a label that a known phrase spells.
-- **Does a label get a sentence's capital when it's the first word of a longer entry?** It doesn't,
-  since no label does. So "(c) Acme" stays as it is at the start of a paragraph.
-- **Should a sample's lettered label still be part of a phrase?** It isn't, though the ticket only
-  names habits. Otherwise "and" before a line that begins "i)" would outvote "and I".
+- **Should an address outrank a known phrase?** It doesn't. The ticket wants every letter of an address
+  in lowercase, but doesn't name rule 3, so that rule is kept where the two clash. Samples with
+  "New York" give "https://acme.com/New-York", and samples with "to Sales@Acme.com" give that again
+  after "to". Neither is marked. The entry "acme.com/new-york" makes the first small.
+- **Should an entry spell a word of an address?** The word stays small, and by rule 7 it's marked if
+  the entry has capitals. So the entry "Sales@Acme.com" is only offered as an alternative.
 
 ## Rules that must always hold
 1. I get my own text back. Only the case of its letters changes.
@@ -22,6 +21,9 @@
 7. My glossary is never overruled silently. A matched word is written as its entry would have it
    there, or is marked with that spelling as an alternative.
 8. A word that no entry matches comes back as it would with no glossary, with the same doubt.
+9. An address never gets a capital from its place in a sentence.
+10. A word outside an address comes back as it would if no address were recognized, with the same
+    doubt.
 
 ## Other rules
 Output
@@ -79,6 +81,9 @@ Labels
 - In a sample, "Am" after a time is a word that may open a sentence, and not AM.
 - In a sample, a label's letters don't show whether a sentence began before them. Small ones don't
   keep their line from being a heading, or from being all capitals.
+- A sample's lettered label is in no phrase, so "and" before a line that begins "i)" never outvotes
+  "and I".
+- A label that begins a longer entry gets no sentence's capital: "(c) Acme".
 
 Titles
 - If a known phrase holds both a title and the next word, all of that word's phrases are ranked as
@@ -101,3 +106,18 @@ Glossaries
   encoded makes no difference.
 - A tie between entries of the very same words goes to one entry as a whole, by its first word that
   differs. Their punctuation plays no part, so "net" beats ".NET" where both match.
+- Where a known phrase ties a word to a title, a one-word entry is content with or without the title's
+  capital. So neither "Mr. Brown" for the entry "brown" nor "Dr. van" for "van" is marked. The same
+  goes for a label that a known phrase spells.
+
+Addresses
+- A web address begins at a word that "://" directly follows, or that begins with "www.". It ends
+  before white space or one of `, ; | " ) ] >`.
+- An email address is a word with "@" in it, and the words that "-" or "+" directly joins to it on
+  either side. It needs a period between two letters or digits, somewhere after the "@".
+- An address comes back in lowercase, and its capital doesn't pass to the next word. Its words are
+  only marked as unknown, or for overruling an entry. Samples teach the same with or without one.
+- An ending such as 's doesn't part an address, so "ann's-team@acme.com" is one.
+- Where a known phrase gives a word of an address a capital, an entry of two or more words still
+  outranks it, and is written as listed.
+- An unknown word of an address has its capitalized form as an alternative, wherever it stands.
