@@ -2,13 +2,22 @@
 // `split_sample` looks at case, so a sample and its flattened copy have the same words.
 
 import unicode
+import ./addresses
 import ./labels { Label }
 import ./spelling { is_accent, is_greek }
 import ./stops { Stop }
 
 // `start` and `end` are byte offsets. `key` is what the word is counted and looked up under.
 // `label` is the kind of label that the word ends, if it ends one.
-pub data Word { start: Size, end: Size, key: Text, gap: Gap, starts_line: Bool, label: Stop? }
+pub data Word {
+  start: Size,
+  end: Size,
+  key: Text,
+  gap: Gap,
+  starts_line: Bool,
+  label: Stop?,
+  is_in_address: Bool = false,
+}
   where not key.has(' ')  // A phrase's key has spaces between its words.
 
 pub type Gap =
@@ -47,7 +56,7 @@ pub fn split(text: Str, lines: Lines = :wrapped) -> List<Word> {
   var words = List<Word>(), at = 0, is_heading = false, line_label: Label? = none
   loop {
     (between, rest) = unicode.split_prefix_where(text[at..], c => not begins_word(c))
-    if rest.is_empty() { return words }
+    if rest.is_empty() { break }
 
     prove rest.chars.first() is some(c) and is_word_char(c)
     start = at + between.size
@@ -72,6 +81,9 @@ pub fn split(text: Str, lines: Lines = :wrapped) -> List<Word> {
     words.push(Word { start, end, key, gap, starts_line, label })
     at = start + written.size
   }
+
+  for inside in addresses.find(text, words) { words[inside].is_in_address = true }
+  words
 }
 
 // A sample's case tells the unit in "5 ms" from the title. The unit's period ends a sentence, and

@@ -54,4 +54,5 @@ test "words come in order, and their case doesn't change how they're split" (tex
 
   flat_words = split(unicode.fold_simple(text))
   expect flat_words.map(word => word.gap) == words.map(word => word.gap)
+  expect flat_words.map(word => word.is_in_address) == words.map(word => word.is_in_address)
 }
