@@ -1,6 +1,6 @@
 // Chooses a spelling for each word of a flattened text, and says which choices are doubtful.
 
-part choosing_order, entries
+part choosing_order, entries, in_address
 
 import ./counts { Counts, Tally, Topic, topic_after }
 import ./glossary { Match }
@@ -100,10 +100,16 @@ fn choose_among(
   matches: [Match],
   at: Size,
 ) -> Choice {
-  claim if matches.is_empty() {
+  claim if words[at].is_in_address {
+    result == choose_in_address(counts, words[at].key, covering, matches, at)
+  } else if matches.is_empty() {
     result == choose_in_place(counts, words, covering, at)
   } else {
     result == choose_matched(slot_of(counts, words, covering, at), matches)
+  }
+
+  if words[at].is_in_address {
+    return choose_in_address(counts, words[at].key, covering, matches, at)
   }
 
   if matches.is_empty() { return choose_in_place(counts, words, covering, at) }
@@ -120,7 +126,13 @@ fn is_in_running_text(counts: Counts, key: Str) -> Bool {
   counts.get(:word(key)) is not none or counts.get(:name_part(key)) is not none
 }
 
-// The final choice for a word that no entry matches, with any capital that its position calls for.
+// Whether the samples have the word other than as a label.
+fn is_seen(counts: Counts, key: Str) -> Bool {
+  is_in_running_text(counts, key) or counts.get(:discounted(key)) is not none
+}
+
+// The final choice for a word that's in no match or address, with any capital that its position
+// calls for.
 fn choose_in_place(counts: Counts, words: [Word], covering: [Phrase], at: Size) -> Choice {
   // Whatever lies between two words of a known phrase, the second is spelled as a phrase has it.
   claim if covering.any(phrase => phrase.start < at) {
@@ -183,9 +195,7 @@ fn is_tied_to_previous(covering: [Phrase], at: Size) -> Bool {
 
 // The "i" of "(i)" isn't the word "I", so that word's habit raises no doubt about it.
 fn choose_label(counts: Counts, key: Str) -> Choice {
-  is_known = is_in_running_text(counts, key)
-    or counts.get(:discounted(key)) is not none
-    or counts.get(:label(key)) is not none
+  is_known = is_seen(counts, key) or counts.get(:label(key)) is not none
   if is_known { Choice { spelling: lowercase } } else { guess(counts, key) }
 }
 
