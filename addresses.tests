@@ -1,3 +1,5 @@
+import random
+
 // The words of `text` that are in an address.
 fn inside(text: Str) -> Text {
   found = words.split(text).filter(word => word.is_in_address)
@@ -39,4 +41,46 @@ test "a web address ends at white space and at seven marks, and at no other" {
   }
 
   expect inside("www.a{each("\u{A0}", "\u{2028}", "\u{3000}")}z") == "www.a"
+}
+
+// Whether the byte at `at` is in a web address, by the words of README.md. `text` is ASCII.
+fn is_in_link(text: Str, found: [Word], at: Size) -> Bool {
+  found.any(word => {
+    (text[word.end..].starts_with("://") or text[word.start..word.end].starts_with("www."))
+      and word.start <= at
+      and text[word.start..at].find_in(ascii_set(" \n,;|\")]>")) is none
+  })
+}
+
+// The same for an email address. This tries every run of words around that byte.
+fn is_in_email(text: Str, found: [Word], at: Size) -> Bool {
+  for first, start in found {
+    for last in first..found.size {
+      if last > first and text[found[last - 1].end..found[last].start] is not "-" | "+" { break }
+      run = text[start.start..found[last].end]
+      if start.start <= at < found[last].end and run.cut('@').1?.has('.') == true { return true }
+    }
+  }
+
+  false
+}
+
+const parts: List<Text> = ["a", "7", "www", "www.a", "a@b", "a@b", "a.b", "7.5"]
+
+const marks: List<Text> = [
+  "-", "-", "-", "+", "+", "://", "/", "/", ".", "@", "--", " ", "\n", ",", ")", "(", "-.", ":",
+  "?",
+]
+
+test "the same words are found as by trying every start" (seed: u64) {
+  var rng = random.new(seed), text = ""
+  for _ in 0..40 {
+    text.add(parts[rng.below(parts.size)] + marks[rng.below(marks.size)])
+  }
+
+  found = words.split(text)
+  for word in found {
+    expect word.is_in_address
+      == (is_in_link(text, found, word.start) or is_in_email(text, found, word.start))
+  }
 }

@@ -13,13 +13,18 @@ table Key | text: Str {
   us      | "u.s"
   ii      | "ii"
   zed     | "zed"
+  site    | "www.acme"
+  mail    | "me@home"
 }
+
+const address_keys: List<Key> = [:new, :dr, :us, :site, :mail]
 
 type Casing = lower | title | upper
 
 // What comes before a word. After "dr", a space or a wrapped line is written with a period.
 table Gap   | text: Str  | joins: Bool | opens: Bool | starts_line: Bool {
   space     | " "        | true        | false       | false
+  hyphen    | "-"        | true        | false       | false
   comma     | ", "       | false       | false       | false
   bracket   | " ("       | false       | false       | false
   sentence  | "? "       | false       | true        | false
@@ -57,13 +62,30 @@ fn drawn(edit rng: random.Rng, size: Int, keys: [Key]) -> List<Token> {
       gap = :letter
     }
 
-    tokens.push(Token { gap, key: keys[rng.below(keys.size)], casing })
+    key = keys[rng.below(keys.size)]
+    previous = tokens.last()?.key
+    may_extend_address =
+      key is :mail or previous is some(:site | :mail) or tokens.last()?.gap == :hyphen
+    if gap is :space and may_extend_address and rng.below(3) > 0 { gap = :hyphen }
+    if gap is :hyphen and previous == :dr { gap = :space }
+    tokens.push(Token { gap, key, casing })
   }
 
   tokens
 }
 
 fn is_label(tokens: [Token], at: Int) -> Bool { tokens.get(at + 1)?.gap == :letter }
+
+// Every gap but a hyphen has white space, and so ends an address.
+fn is_in_address(tokens: [Token], at: Int) -> Bool {
+  var start = at, end = at + 1
+  while tokens[start].gap is :hyphen { start -= 1 }
+  while tokens.get(end)?.gap == :hyphen { end += 1 }
+
+  if tokens[start..at + 1].any(token => token.key is :site) { return true }
+  mail = tokens[start..end].find_where(token => token.key is :mail) else return false
+  tokens[start + mail..end].any(token => token.key.text.has('.'))
+}
 
 fn follows_title(tokens: [Token], at: Int) -> Bool {
   tokens[at].gap.joins and tokens[at - 1].key is :dr
@@ -102,7 +124,7 @@ fn style_at(tokens: [Token], at: Int) -> Style {
   has_period = tokens[end - 1].key is not :us
     and (end == tokens.size or tokens[end].gap.text.starts_with(".") or follows_title(tokens, end))
   is_title_case = (line[0].casing is not :lower or line[0].gap is :item | :time | :section)
-    and line.all(token => token.casing is not :lower or token.key is :of)
+    and line.all(token => token.casing is not :lower or token.key is :of or token.gap is :hyphen)
   if line.all(token => token.casing is :upper) { return :all_capitals }
   if line[0].gap is :heading or (is_title_case and not has_period) { :heading } else { :prose }
 }
@@ -110,7 +132,7 @@ fn style_at(tokens: [Token], at: Int) -> Style {
 fn is_running(tokens: [Token], at: Int) -> Bool {
   style_at(tokens, at) is :prose
     and not is_label(tokens, at)
-    and (tokens[at].casing is :lower or tokens[at].gap is :space | :comma)
+    and (tokens[at].casing is :lower or tokens[at].gap is :space | :hyphen | :comma)
 }
 
 // Whether words `at - 1` and `at` belong to one name.
@@ -251,18 +273,19 @@ fn casing_at(documents: [List<Token>], input: [Token], at: Int) -> Casing {
   rivals = if names.is_empty() { longest } else { names }
   casing = match rivals.max_by(phrase => (phrase.end - phrase.start, phrase.times, -phrase.start)) {
     some(winner) => winner.form[at - winner.start]
-    none if is_label(input, at) => return :lower
+    none if is_label(input, at) or is_in_address(input, at) => return :lower
     none => habit(sample, input[at..at + 1])
   }
 
   needs_capital = opens_sentence(documents, input[at].gap)
     or (follows_title(input, at) and phrases.all(phrase => phrase.start == at))
-  if casing is :lower and needs_capital { :title } else { casing }
+  if casing is :lower and needs_capital and not is_in_address(input, at) { :title } else { casing }
 }
 
 test "every word is spelled as the model has it, and marked if it's unknown" (seed: u64) {
   var rng = random.new(seed), restorer = Restorer.new(), documents = List<List<Token>>()
-  known = [Key.new, :york, :of, :dr, :us, :ii][..each(4, 5, 6)]
+  plain = [Key.new, :york, :of, :dr, :us, :ii]
+  known = each(plain[..4], plain[..5], plain[..], address_keys[..])
   for _ in 0..1 + rng.below(3) {
     document = drawn(edit rng, 3 + rng.below(40), known)
     restorer.learn(written(document))
@@ -356,6 +379,14 @@ fn verdict(
 ) -> (Casing, List<Casing>) {
   winner = matches.min_by(one => (-one.form.size, one.start, one.form.map(casing => Int(casing))))
     else panic("the word is matched")
+  if is_in_address(input, at) {
+    // Only a phrase keeps it from being small, and a longer entry outranks a phrase.
+    unlisted = casing_at(documents, input, at)
+    is_outranked = unlisted is not :lower and winner.form.size > 1
+    chosen = if is_outranked { winner.form[at - winner.start] } else { unlisted }
+    return (chosen, matches.map(one => one.form[at - one.start]).filter(other => other != chosen))
+  }
+
   phrases = if winner.form.size == 1 { phrases_at(documents.join([]), input, at) } else { [] }
   casing = if phrases.is_empty() {
     casing_by_entry(documents, input, winner, at)
@@ -373,7 +404,8 @@ fn verdict(
 
 test "with a glossary too, and a word is marked just if it overrules an entry" (seed: u64) {
   var rng = random.new(seed), plain = Restorer.new()
-  known = [Key.new, :dr, :ii, :york, :us][..each(3, 5)]
+  keys = [Key.new, :dr, :ii, :york, :us]
+  known = each(keys[..3], keys[..], address_keys[..])
   documents = List.filled_by(1 + rng.below(2), _ => drawn(edit rng, 3 + rng.below(40), known))
   for document in documents { plain.learn(written(document)) }
 
@@ -394,13 +426,15 @@ test "with a glossary too, and a word is marked just if it overrules an entry" (
     if matches.is_empty() {
       expect word == cased(token.key, casing_at(documents, input, at))
       expect doubt == unlisted.doubts.first_where(other => other.end == end)
+      if is_in_address(input, at) { expect doubt?.reason is none | some(:unknown_word) }
       continue
     }
 
     (casing, overruled) = verdict(documents, input, matches, at)
     expect word == cased(token.key, casing)
     if overruled.is_empty() {
-      expect doubt is none or (doubt?.reason == :unclear_opening and token.gap.has_label())
+      may_be_unclear = token.gap.has_label() and not is_in_address(input, at)
+      expect doubt is none or (doubt?.reason == :unclear_opening and may_be_unclear)
     } else {
       expect doubt is some(conflict)
         and conflict.reason is :glossary_conflict
