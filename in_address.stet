@@ -11,6 +11,32 @@ fn choose_in_address(
   matches: [Match],
   at: Size,
 ) -> Choice {
+  // The word is small, unless its strongest phrase has a capital for it. Then that phrase decides,
+  // or else a strongest match that has two or more words.
+  claim if phrases.strongest(covering) is some(phrase) and phrase.spelling_at(at) != lowercase {
+    if glossary.strongest(matches) is some(winner) and winner.end - winner.start != 1 {
+      result.spelling == winner.spelling_at(at)
+    } else {
+      result.spelling == phrase.spelling_at(at)
+    }
+  } else {
+    result.spelling == lowercase
+  }
+
+  // It's marked as a conflict just if an entry is overruled, and then that's offered.
+  claim every entry in matches { result.allows(entry.spelling_at(at)) }
+  claim (result.doubt == :glossary_conflict)
+    == any entry in matches { entry.spelling_at(at) != result.spelling }
+
+  // Its only other doubt is that the samples lack it.
+  claim result.doubt is none | some(:glossary_conflict | :unknown_word)
+  claim (result.doubt == :unknown_word)
+    == (covering.is_empty()
+      and matches.is_empty()
+      and counts.get(:word(key)) is none
+      and counts.get(:name_part(key)) is none
+      and counts.get(:discounted(key)) is none)
+
   if covering.is_empty() and matches.is_empty() and not is_seen(counts, key) {
     return guess(counts, key)
   }
@@ -31,4 +57,95 @@ fn decide_in_address(covering: [Phrase], matches: [Match], at: Size) -> Spelling
   }
 
   phrase.spelling_at(at)
+}
+
+// Wherever a word of an address stands, it's small or is spelled as a known phrase or an entry has
+// it.
+pub proof fn place_adds_no_capital(counts: Counts, words: [Word], matches: [Match], at: Size) {
+  require at < words.size, words[at].is_in_address
+  claim if choose_all(counts, words, matches) returns chosen {
+    spelling = chosen[at].spelling
+    known = phrases.covering(counts, words, at)
+    firm = phrases.firm_versions(counts, words, known, at)
+    spelling == lowercase
+      or (any phrase in known + firm { spelling == phrase.spelling_at(at) })
+      or any entry in glossary.covering(matches, at) { spelling == entry.spelling_at(at) }
+  }
+}
+
+// Whether `plain` is the same words with no address found among them.
+spec fn is_without_addresses(plain: [Word], words: [Word]) -> Bool {
+  plain.size == words.size
+    and every at, word in words { plain[at] == Word { ..word, is_in_address: false } }
+}
+
+// A word outside an address is chosen as it would be if no address had been found.
+pub proof fn other_word_is_unaffected(
+  counts: Counts,
+  words: [Word],
+  plain: [Word],
+  matches: [Match],
+  at: Size,
+) {
+  require at < words.size, not words[at].is_in_address, is_without_addresses(plain, words)
+  claim if choose_all(counts, words, matches) returns found
+      and choose_all(counts, plain, matches) returns unfound {
+    found[at] == unfound[at]
+  }
+
+  prove every start in at - 2..=at {
+    every end in start + 2..=start + 3 {
+      phrases.known(counts, words, start, end) == phrases.known(counts, plain, start, end)
+    }
+  } by {
+    same_keys(words, plain, start, end)
+  }
+
+  known = phrases.covering(counts, words, at)
+  prove known == phrases.covering(counts, plain, at)
+  same_firm_versions(counts, words, plain, known, at)
+  same_outside(counts, words, plain, known, at)
+  if phrases.with_firm_title(counts, words, known, at) returns firm {
+    same_outside(counts, words, plain, firm, at)
+  }
+}
+
+proof fn same_keys(words: [Word], plain: [Word], start: Int, end: Int) {
+  require is_without_addresses(plain, words)
+  claim if 0 <= start <= end <= words.size {
+    phrases.joined_keys(words[start..end]) == phrases.joined_keys(plain[start..end])
+      and phrases.are_neighbors(words[start..end]) == phrases.are_neighbors(plain[start..end])
+  }
+
+  if 0 <= start <= end <= words.size {
+    prove words[start..end].map(word => word.key.bytes)
+      == plain[start..end].map(word => word.key.bytes)
+  }
+}
+
+proof fn same_firm_versions(
+  counts: Counts,
+  words: [Word],
+  plain: [Word],
+  covering: [Phrase],
+  at: Size,
+) {
+  require is_without_addresses(plain, words)
+  claim phrases.firm_versions(counts, words, covering, at)
+    == phrases.firm_versions(counts, plain, covering, at)
+
+  if covering.last() is some(last) {
+    same_keys(words, plain, last.start, last.end)
+    same_firm_versions(counts, words, plain, covering[..covering.size - 1], at)
+  }
+}
+
+proof fn same_outside(counts: Counts, words: [Word], plain: [Word], covering: [Phrase], at: Size) {
+  require at < words.size, is_without_addresses(plain, words)
+  claim if choose_in_place(counts, words, covering, at) returns first
+      and choose_in_place(counts, plain, covering, at) returns second {
+    first == second
+  }
+
+  same_keys(words, plain, at, at + 2)
 }
