@@ -116,11 +116,6 @@ proof fn same_keys(words: [Word], plain: [Word], start: Int, end: Int) {
     phrases.joined_keys(words[start..end]) == phrases.joined_keys(plain[start..end])
       and phrases.are_neighbors(words[start..end]) == phrases.are_neighbors(plain[start..end])
   }
-
-  if 0 <= start <= end <= words.size {
-    prove words[start..end].map(word => word.key.bytes)
-      == plain[start..end].map(word => word.key.bytes)
-  }
 }
 
 proof fn same_firm_versions(
