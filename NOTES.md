@@ -111,12 +111,6 @@ Glossaries
   goes for a label that a known phrase spells.
 
 Addresses
-- A web address begins at a word that "://" directly follows, or that begins with "www.". It ends
-  before white space or one of `, ; | " ) ] >`.
-- An email address is a word with "@" in it, and the words that "-" or "+" directly joins to it on
-  either side. It needs a period between two letters or digits, somewhere after the "@".
-- An address comes back in lowercase, and its capital doesn't pass to the next word. Its words are
-  only marked as unknown, or for overruling an entry. Samples teach the same with or without one.
 - An ending such as 's doesn't part an address, so "ann's-team@acme.com" is one.
 - Where a known phrase gives a word of an address a capital, an entry of two or more words still
   outranks it, and is written as listed.

@@ -129,3 +129,10 @@ test "a longer entry gives an address no capital that its phrase lacks" {
   expect taught("So, www.a, new model.", "New model").annotated("WWW.A/NEW-MODEL")
     == "www.a/new[glossary_conflict New]-model"
 }
+
+test "a link that needs capitals comes back without them, even if it's listed" {
+  link = "https://youtu.be/dQw4w9WgXcQ"
+  expect taught("So, {link}, so.").annotated(link) == "https://youtu.be/dqw4w9wgxcq"
+  expect taught("", link).annotated(link)
+    == "https://youtu.be/dqw4w9wgxcq[glossary_conflict dQw4w9WgXcQ]"
+}
