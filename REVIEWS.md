@@ -63,3 +63,87 @@ Each of these follows the written rules, but could hurt a user.
   "Mr. Van Dyke" from samples with "Dr. van Dyke", and lines that end in a bare CR. Four sample lines
   of `00:00:15.500 The rest is.` give `So, The rest is.`, and four headings
   `Meet the Board of Acme Inc.` give `We met the Board of it.`
+
+## 2027-01-07, at 284d8c3
+A second review of the same code, so nothing above is repeated. I looked at what a sample teaches
+about punctuation and names, and at endings. These found no bug:
+- 6,000 random cases, each with its samples, entries or text retyped in twelve ways, such as CR LF,
+  decomposed accents, tabs and curly apostrophes
+- restoring lines or paragraphs one at a time, against all at once
+- every letter that has case, composed and decomposed
+- README.md's examples, from a project that adds the package
+- 52 MB of text, which is learned in 4 s and restored in 8 s, in 1.3 GB
+
+As above, `\n` is a line break, lines are wrapped, and **no wrong word is marked.** Several copies of a
+sample are each learned as a document.
+
+### Bugs, worst first
+1. **A clause's opening capital outvotes running text, if its number is directly under a heading.**
+   - Learn `3. Payment\n3.1 The tenant pays.` four times, and `So the tenant pays.` once. Restore
+     `SO THE TENANT PAYS.`
+   - Right: `So the tenant pays.`, by rule 5. README.md discounts a capital after "a dotted number such
+     as "3.1" that opens a line". NOTES.md adds that the line must be one that may begin a sentence, and
+     one under a heading may. With a blank line under the heading, the answer is right.
+   - Got: `So The tenant pays.`
+   - It's the same for a clause after a semicolon: `So we agree that:\n3.1 You pay;\n3.2 The tenant pays.`
+2. **Names after an abbreviation teach that it ends a sentence.**
+   - Learn `So we met the U.S. Army and the U.S. Navy, and we paid an army and a navy.` Restore
+     `THE U.S. PAID.`
+   - Right: `The U.S. paid.` No sentence begins after a dotted abbreviation unless the samples show
+     that, and this sample is a single sentence.
+   - Got: `The U.S. Paid.`
+   - Likewise `So it is Smith vs. Jones, Lee vs. Fox, Ray vs. Day, Ann vs. Bob, and us vs. them.` gives
+     `It is us vs. Them.`, though its only ordinary word after "vs." is small.
+3. **Whether a sentence begins after a label can go against nearly all of the samples.**
+   - Learn `1) We pay.` 100 times and `1) we go.` once. Restore `1) WE PAY.`
+   - Right: `1) We pay.`, or at least a mark. README.md says that a sentence begins there if the samples
+     show that, and 100 of 101 do. The same lines in one document give it.
+   - Got: `1) we pay.`
+   - A transcript does it too. Learn
+     `00:15 We pay.\n00:20 You go.\n00:25 They stay.\n00:30 It ends.\n00:35 and so on.` and
+     `So we pay, you go, they stay and it ends.`, and you get `00:40 we pay.`
+4. **A phrase isn't learned if "I" follows its capitalized last word.**
+   - Learn `So in May I paid, and we may go.`, once or twenty times. Restore `WE PAID IN MAY.`
+   - Right: `We paid in May.`, by rule 3. "in May" is two neighbors in running text, neither is
+     discounted, and "May I" is no name. With "we" for "I" in the sample, the answer is right.
+   - Got: `We paid in may.`
+   - Likewise `So we told Bill I had the bill.` gives `We told bill.`
+5. **A title-case heading with "if" in it outvotes running text.**
+   - Learn `What to Do if Your Bill Is Late` four times, and `So your bill is late.` once. Restore
+     `SO YOUR BILL IS LATE.`
+   - Right: `So your bill is late.`, by rule 5. Newspapers' title case leaves "if" small, as it does
+     "or" and "but". With "If" in the heading, the answer is right.
+   - Got: `So Your Bill Is Late.` This is akin to the first review's bug 1, with an everyday word.
+6. **A sentence's capital outvotes running text after the unit "ms" with no number.**
+   - Learn `It is the delay in ms. The default is 5.` four times, and `So the default is 9.` once.
+     Restore `SO THE DEFAULT IS 5.`
+   - Right: `So the default is 5.`, by rule 5. "The" opens a sentence, and a small "ms" in a well-edited
+     sample is no title. With "in s." or "in 5 ms." the answer is right.
+   - Got: `So The default is 5.`
+7. **The ending 's gets a capital after a period or stars.**
+   - Learn `So we sold size S in the U.S. at a rate.` Restore `WE SOLD AT THE U.S.'S RATE.`
+   - Right: `We sold at the U.S.'s rate.` NOTES.md says that the ending comes back in lowercase.
+   - Got: `We sold at the U.S.'S rate.`
+   - It's the same in `Acme Inc.'S` and `**Acme**'S`, with the entries `Acme Inc.` and `Acme`.
+8. **No sentence begins after a `?` or `!` that follows an ellipsis.**
+   - Learn `So we waited... and we paid, as we did.` Restore `DID WE...? WE PAID.`
+   - Right: `Did we...? We paid.` NOTES.md says that one begins after a `?` that closes no quotation or
+     bracket, and that only a later mark takes over from it.
+   - Got: `Did we...? we paid.` It's the same after `…!`.
+
+### For the owner to decide
+Each of these follows the written rules, but could hurt a user.
+- **A sample's addresses outvote its prose.** Four copies of `So we met at www.acme.com/ibm.` beat
+  `So we left IBM.`, and give `We met ibm.` The ticket said to leave learning alone.
+- **A bare number hides a sample's opening,** against rule 5. README.md's limit only says that no
+  sentence begins there. Four copies of a numbered verse, `1 The rest is easy.`, beat
+  `So the rest is easy.`, and give `So The rest is easy.` So does a footnote's number, in
+  `So it ends.12 The rest is easy.`
+- **A title with no period is no title,** though that's the usual British form. Samples with "Mr Fox" and
+  "a brown gate" give `Mr brown`.
+- **A plural possessive breaks a name.** "Teacher's Union" is learned as a phrase, but "Teachers' Union"
+  isn't, so samples that also have "a union" give "union" there.
+- **An entry can be overruled or missed for its apostrophes.** `JOE'S GARAGE` gives "JOE's GARAGE", and
+  `Toys 'R' Us` doesn't match `TOYS ‘R’ US`, which comes back with "toys" and "us" small.
+- **These openings get no capital:** `"Why?" "because we paid."` once a sample has `"Why?" she asked`,
+  `d'Artagnan left.`, and a word that begins with a ligature, as "ﬁnally" from a PDF does.
