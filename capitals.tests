@@ -350,6 +350,31 @@ test "nor does a list's number" {
   expect restorer.restore("3) YOU MUST GO.").marked() == "3) You must go."
 }
 
+test "a capital after a label counts if any sample has that word small" {
+  many = List.filled(100, "1) We pay.")
+  samples = each(many + ["1) we go."], ["1) we go."] + many)
+  expect taught(samples).restore("1) WE PAY.").marked() == "1) We pay."
+
+  restorer = taught([
+    "00:15 We pay.\n00:20 You go.\n00:25 They stay.\n00:30 It ends.\n00:35 and so on.",
+    "So we pay, you go, they stay and it ends.",
+  ])
+
+  expect restorer.restore("00:40 WE PAY.").marked() == "00:40 We pay."
+}
+
+test "any other capital there may be a name's, and shows nothing" {
+  restored = taught(["a) Ann pays.\nb) Bob pays.", "So we pay."]).restore("A) WE PAY.")
+  expect restored.marked() == "a) [we?] pay."
+  expect restored.doubts[0].reason is :unclear_opening
+}
+
+test "after other punctuation, a capital needs its own sample to have the word small" {
+  stop = each(": ", "... ", ", e.g. ", "?\" ")
+  restorer = taught(["So{stop}We pay. ".repeat(9), "So we pay, e.g, so."])
+  expect restorer.restore("so{stop}we pay").marked() == "So{stop}[we?] pay"
+}
+
 test "a list's letters stay small, and its sentences get the samples' capitals" {
   restorer = taught(["a) You must pay.\nb) You must go.\n\nSo you must, and you do."])
   expect restorer.restore("A) YOU MUST GO.\nB) YOU MUST PAY.").marked()
