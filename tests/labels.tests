@@ -1,5 +1,6 @@
 // The rules for labels, tried on each form of label through the public interface.
 
+import random
 import unicode
 import ../capitals { Lines, Restorer }
 
@@ -96,6 +97,28 @@ test "list labels, times and dotted numbers are counted apart, and each kind's f
     for label in labels {
       expect restorer.last_word("{label} we") == if kind == shown { "We" } else { "we?" }
     }
+  }
+}
+
+test "what follows a label is learned alike, however the lines are dealt among samples" (
+  seed: u64,
+) {
+  labels: List<Text> = ["1)", "00:15", "3.1"]
+  var rng = random.new(seed), lines = List<Text>()
+  for _ in 0..rng.below(30) {
+    word = ["We", "We", "You", "You", "Ann", "I", "WE", "we"][rng.below(8)]
+    lines.push("{labels[rng.below(3)]} {word} pay.")
+  }
+
+  for line in ["So we pay.", "# So you pay", "So Ann pays.", "(i) 5", "So i pay."] {
+    if rng.below(2) == 0 { lines.push(line) }
+  }
+
+  whole = taught([lines.join("\n\n")])
+  rng.shuffle(edit lines)
+  dealt = taught(lines.chunks(1 + rng.below(4)).map(chunk => chunk.join("\n\n")))
+  for label in labels {
+    expect dealt.restore("{label} pay") == whole.restore("{label} pay")
   }
 }
 

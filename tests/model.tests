@@ -240,17 +240,16 @@ fn habit(sample: [Token], word: [Token]) -> Casing {
 }
 
 // Whether the documents begin a sentence after this kind of label more often than not. A capital
-// only shows that if its document has the word in lowercase too.
+// only shows that if any of them has the word in lowercase too.
 fn opens_after(documents: [List<Token>], label: Gap) -> Bool {
+  sample = documents.join([])
   var lead = 0
-  for document in documents {
-    for at, token in document {
-      if token.gap.label_kind() != label.label_kind() { continue }
-      if style_at(document, at) is not :prose { continue }
-      has_lowercase = forms_of(document, [token], i => not is_label(document, i)).has([:lower])
-      if token.casing is :title and has_lowercase { lead += 1 }
-      if token.casing is :lower { lead -= 1 }
-    }
+  for at, token in sample {
+    if token.gap.label_kind() != label.label_kind() { continue }
+    if style_at(sample, at) is not :prose { continue }
+    has_lowercase = forms_of(sample, [token], i => not is_label(sample, i)).has([:lower])
+    if token.casing is :title and has_lowercase { lead += 1 }
+    if token.casing is :lower { lead -= 1 }
   }
 
   lead > 0
