@@ -66,6 +66,7 @@ Sentences
   over from it, as in `"Why?", she said`.
 - Unless the samples show otherwise, one also begins after a period and in `said, "…`, but not after
   a colon, an ellipsis, `?"` or a dotted abbreviation such as "e.g.".
+- A capital after those four only shows otherwise if the same sample has that word small.
 - A dotted number such as "3.1" only counts as a label on a line that may begin a sentence. A list
   label or a time counts on any line.
 - Armenian's full stop is a period, and a semicolon between Greek words is a question mark, unless it
@@ -77,6 +78,8 @@ Sentences
 Labels
 - A time has two or three parts, and each after the first has two digits. A Roman numeral is well
   formed, so "(vix)" is no label. A line's end is not the space that a label needs.
+- For a capital after a label to count, its word may be small in a heading or an address, but not just
+  as a label.
 - Stars and underscores before the next word change nothing, as in "1) **We pay**".
 - In a sample, "Am" after a time is a word that may open a sentence, and not AM.
 - In a sample, a label's letters don't show whether a sentence began before them. Small ones don't

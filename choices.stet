@@ -302,11 +302,9 @@ fn guess_from_hints(hints: Tally) -> Choice {
 fn position_of(counts: Counts, words: [Word], at: Size) -> Position {
   // After a label or a dotted number, only the samples can begin a sentence, or settle the doubt.
   claim if words[at].gap is :stop(kind) and kind is :section_number | :list_label | :time {
-    if counts.get(:after(kind, "")) is some(seen) {
-      result.needs_capital == (seen.times([capitalized]) > seen.times([lowercase]))
-    } else {
-      not result.needs_capital and not result.is_sure
-    }
+    seen_small = counts.get(:after(kind, ""))?.times([lowercase]) else 0
+    result.needs_capital == (counts.openings_after(kind) > seen_small)
+      and (counts.openings_after(kind) != 0 or seen_small != 0 or not result.is_sure)
   }
 
   stop = match words[at].gap {
@@ -317,10 +315,18 @@ fn position_of(counts: Counts, words: [Word], at: Size) -> Position {
   }
 
   tally = counts.get(topic_after(stop, words[at - 1].key))
-    else return Position { needs_capital: stop.usually_opens, is_sure: stop is :period }
+  opens = if stop.is_label {
+    counts.openings_after(stop)
+  } else {
+    tally?.times([capitalized]) else 0
+  }
 
-  usual = tally.times([if stop.usually_opens { capitalized } else { lowercase }])
-  unusual = tally.times([if stop.usually_opens { lowercase } else { capitalized }])
+  continues = tally?.times([lowercase]) else 0
+  if opens == 0 and continues == 0 {
+    return Position { needs_capital: stop.usually_opens, is_sure: stop is :period }
+  }
+
+  (usual, unusual) = if stop.usually_opens { (opens, continues) } else { (continues, opens) }
   if usual >= unusual {
     Position { needs_capital: stop.usually_opens, is_sure: is_decisive(usual, unusual) }
   } else {

@@ -35,7 +35,7 @@ pub spec fn is_about(topic: Topic, key: [u8]) -> Bool {
   match topic {
     :word(other) | :name_part(other) | :discounted(other) | :label(other) => other == key
     :phrase(keys) => keys.bytes.parts(' ').has(key)
-    :firm_title(_, _) | :opening_name(_) | :after(_, _) => false
+    :firm_title(_, _) | :opening_name(_) | :after(_, _) | :after_label(_, _) => false
   }
 }
 

@@ -1,21 +1,22 @@
 // Counts how often each thing was seen in each form. The counts keep no trace of the order in which
 // things were seen, so nothing that's decided from them can depend on it.
 
-part counting_order
+part counting_order, label_openings
 
-import ./spelling { Spelling }
+import ./spelling { Spelling, lowercase }
 import ./stops { Stop }
 
 // What a count is about. Each holds the key of a word, or several with spaces between them.
 pub type Topic =
-  | word(Text)              // The word in running text, outside any name of several words.
-  | name_part(Text)         // The word in such a name, as "New" is in "New York".
-  | discounted(Text)        // The word where its capitals prove little.
-  | label(Text)             // The word as a list's label, which is no use of the word itself.
-  | phrase(Text)            // Neighbors in running text, or a title and the word after it.
-  | firm_title(Text, Size)  // The same, counted only if the title at that place wasn't discounted.
-  | opening_name(Text)      // Two neighbors with capitals, of which the first opened a sentence.
-  | after(Stop, Text)       // Whichever word follows a stop. Only a period has a key.
+  | word(Text)               // The word in running text, outside any name of several words.
+  | name_part(Text)          // The word in such a name, as "New" is in "New York".
+  | discounted(Text)         // The word where its capitals prove little.
+  | label(Text)              // The word as a list's label, which is no use of the word itself.
+  | phrase(Text)             // Neighbors in running text, or a title and the word after it.
+  | firm_title(Text, Size)   // The same, counted only if the title at that place wasn't discounted.
+  | opening_name(Text)       // Two neighbors with capitals, of which the first opened a sentence.
+  | after(Stop, Text)        // Whichever word follows a stop. Only a period has a key.
+  | after_label(Stop, Text)  // The word with a capital after a label, which `after` leaves out.
 
 // Whether a period ends a sentence depends on the word before it, so each word's is counted apart.
 pub fn topic_after(stop: Stop, previous: Str) -> Topic {
@@ -32,7 +33,8 @@ pub data Count { form: Form, times: Int }
 // The forms in which one topic was seen, sorted by form.
 pub type Tally { pub readonly counts: List<Count> = [] }
 
-pub type Counts { tallies: Map<Topic, Tally> = Map() }
+// `openings` is a running total, so that restoring needn't go through the words after each label.
+pub type Counts { tallies: Map<Topic, Tally> = Map(), openings: Map<Stop, Int> = Map() }
   claim every _, tally in @tallies { not tally.counts.is_empty() }
 
 Tally is Equal
@@ -61,7 +63,22 @@ pub fn Counts.add_all(edit self, sightings: [Sighting]) {
         or any earlier in sightings[..at] { earlier.topic == topic }
     }
 
-    @tallies.get_or_insert(sighting.topic, Tally {}).add(sighting.form)
+    @add(sighting)
+  }
+}
+
+fn Counts.add(edit self, sighting: Sighting) {
+  edit tally = @tallies.get_or_insert(sighting.topic, Tally {})
+  is_first_small = sighting.form == [lowercase] and not tally.has_small()
+  tally.add(sighting.form)
+
+  match sighting.topic {
+    :after_label(stop, key) if is_seen_small(@tallies, key) => @openings.increment(stop)
+    :word(key) if is_first_small and not has_small(@tallies, :discounted(key)) =>
+      add_openings_of(edit @openings, @tallies, key)
+    :discounted(key) if is_first_small and not has_small(@tallies, :word(key)) =>
+      add_openings_of(edit @openings, @tallies, key)
+    else => {}
   }
 }
 

@@ -52,7 +52,7 @@ spec fn is_fair(sighting: Sighting, words: [Word], uses: [Use], at: Int) -> Bool
       and at + place < end
       and is_running_text(words[at + place], uses[at + place])
     :opening_name(key) => is_phrase(key, words[at..end])
-    :after(_, _) => false
+    :after(_, _) | :after_label(_, _) => false
   }
 }
 
@@ -78,7 +78,7 @@ pub spec fn could_teach(sample: Str, topic: Topic) -> Bool {
     }
     :discounted(key) | :label(key) => has_word(sample, key)
     :phrase(key) => every part in key.bytes.parts(' ') { has_word(sample, part) }
-    :firm_title(_, _) | :opening_name(_) | :after(_, _) => true
+    :firm_title(_, _) | :opening_name(_) | :after(_, _) | :after_label(_, _) => true
   }
 }
 

@@ -244,7 +244,7 @@ fn strands_name_part(uses: [Use], start: Size, end: Size) -> Bool {
 // How the word after each stop was written, which shows whether that stop begins a sentence.
 // A label shows nothing, since "b)" is small even where one does.
 fn stop_sightings(words: [Word], uses: [Use]) -> List<Sighting> {
-  claim every sighting in result { sighting.topic is :after(_, _) }
+  claim every sighting in result { sighting.topic is :after(_, _) | :after_label(_, _) }
 
   var seen_lowercase = Set<Str>(), sightings = List<Sighting>()
   for at, word in words {
@@ -255,9 +255,15 @@ fn stop_sightings(words: [Word], uses: [Use]) -> List<Sighting> {
     :stop(stop) = word.gap else continue
     if uses[at].style is not :prose or word.label is not none { continue }
 
+    // After a label any sample may have the word in lowercase, so the counts keep the word too.
+    spelling = uses[at].spelling
+    if stop.is_label and spelling == capitalized {
+      sightings.push(Sighting { topic: :after_label(stop, word.key), form: [spelling] })
+      continue
+    }
+
     // "U.S. Army" mustn't teach that "U.S." ends a sentence, so a capital only counts against a
     // stop's usual meaning if this sample has the same word in lowercase.
-    spelling = uses[at].spelling
     opens = spelling == capitalized and (stop.usually_opens or seen_lowercase.has(word.key))
     continues =
       spelling == lowercase and has_case(word.key.chars.first() else panic("no word is empty"))

@@ -3,16 +3,17 @@
 
 import unicode
 
-pub table Stop   | usually_opens: Bool {
-  period         | true
-  abbreviation   | false  // The last period of "e.g." or "U.S."
-  quoted_outcry  | false  // "Why?" she asked.
-  ellipsis       | false
-  colon          | false
-  quotation      | true   // She said, "Why?"
-  section_number | false  // "3.1 The tenant" begins a line as "3.1 million" does.
-  list_label     | false  // "1)", "(a)" or "[iv]" begins a line.
-  time           | false  // "00:15" begins a line.
+// A dotted number counts as a label here.
+pub table Stop   | usually_opens: Bool | is_label: Bool {
+  period         | true                | false
+  abbreviation   | false               | false  // The last period of "e.g." or "U.S."
+  quoted_outcry  | false               | false  // "Why?" she asked.
+  ellipsis       | false               | false
+  colon          | false               | false
+  quotation      | true                | false  // She said, "Why?"
+  section_number | false               | true  // "3.1 The tenant" begins a line as "3.1 million" does.
+  list_label     | false               | true  // "1)", "(a)" or "[iv]" begins a line.
+  time           | false               | true  // "00:15" begins a line.
 }
 
 // Writes each mark in the form that the rules look for.
