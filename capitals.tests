@@ -97,6 +97,23 @@ test "a heading may have a long preposition in lowercase" {
   expect taught([headings, "We read the annual review."]).recovers("See the annual review.")
 }
 
+test "a heading may have a small if or v, or an address after a minor word" {
+  heading = each(
+    "How to Pay Your Bill at www.acme.com",
+    "How to Pay Your Bill at https://acme.com/pay/now",
+    "What to Do if You Pay Your Bill",
+    "How to Pay Your Bill Under Roe v. Wade",
+  )
+
+  restorer = taught(["So you can pay your bill at the bank.", heading, heading, heading, heading])
+  expect restorer.restore("YOU PAY YOUR BILL.").marked() == "You pay your bill."
+}
+
+test "an address anywhere else makes a line prose" {
+  restorer = taught(["Ann Lee <ann@acme.com>", "So we met."])
+  expect restorer.restore("WE MET LEE.").marked() == "We met Lee."
+}
+
 test "a heading may end in a dotted abbreviation" {
   heading = "Sales of the New Model in the U.S."
   restorer = taught([heading, heading, heading, heading, "We like the new model."])
