@@ -11,6 +11,13 @@ test first_style {
   "## What the Board said."          => :heading
   "What the Board said\r\n====\r\n"  => :heading
   "THE RISE OF THE CAR."             => :all_capitals
+  "At www.acme.com You Pay"          => :heading
+  "(a) Pay at ann@acme.com"          => :heading
+  "Pay at ann@acme.com/now"          => :prose
+  "Pay at www.a,www.b"               => :prose
+  "Pay at's www.acme.com"            => :prose
+  "Pay at www.acme.com."             => :prose
+  "if You Pay"                       => :prose
   "We love New York"                 => :prose
   "Visit New York."                  => :prose
   "of the United States of\nAmerica" => :prose

@@ -17,7 +17,7 @@ table Key | text: Str {
   mail    | "me@home"
 }
 
-const address_keys: List<Key> = [:new, :dr, :us, :site, :mail]
+const address_keys: List<Key> = [:new, :of, :dr, :us, :site, :mail]
 
 type Casing = lower | title | upper
 
@@ -112,6 +112,16 @@ fn written(tokens: [Token], marks: [Int] = []) -> Text {
   text + "."
 }
 
+fn suits_title_case(tokens: [Token], at: Int) -> Bool {
+  token = tokens[at]
+  follows_minor_word =
+    token.gap is :space and tokens[at - 1].key is :of and not is_in_address(tokens, at - 1)
+  token.casing is not :lower
+    or token.key is :of
+    or token.gap is :hyphen
+    or (follows_minor_word and is_in_address(tokens, at))
+}
+
 fn style_at(tokens: [Token], at: Int) -> Style {
   var start = at, end = at + 1
   while not tokens[start].gap.starts_line { start -= 1 }
@@ -124,7 +134,7 @@ fn style_at(tokens: [Token], at: Int) -> Style {
   has_period = tokens[end - 1].key is not :us
     and (end == tokens.size or tokens[end].gap.text.starts_with(".") or follows_title(tokens, end))
   is_title_case = (line[0].casing is not :lower or line[0].gap is :item | :time | :section)
-    and line.all(token => token.casing is not :lower or token.key is :of or token.gap is :hyphen)
+    and List.filled_by(line.size, i => start + i).all(i => suits_title_case(tokens, i))
   if line.all(token => token.casing is :upper) { return :all_capitals }
   if line[0].gap is :heading or (is_title_case and not has_period) { :heading } else { :prose }
 }

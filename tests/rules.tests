@@ -406,6 +406,37 @@ test "no preposition turns a heading into running text, or running text into a h
   }
 }
 
+// What may come next on a line. A minor word may have a capital, and is still one.
+table Item   | text: Str                            | is_minor: Bool | is_address: Bool | suits_title: Bool {
+  name       | "Wade"                               | false          | false            | true
+  at         | "at"                                 | true           | false            | true
+  capital_at | "At"                                 | true           | false            | true
+  condition  | "if"                                 | true           | false            | true
+  versus     | "v"                                  | true           | false            | true
+  particle   | "van"                                | false          | false            | false
+  domain     | "acme.com"                           | false          | false            | false
+  site       | "www.acme.com"                       | false          | true             | false
+  link       | "https://acme.com/pay/now?id=x&y#to" | false          | true             | false
+  email      | "ann-lee+news@big-bank.com"          | false          | true             | false
+}
+
+test "a heading's only small words are minor ones, and an address just after one" (seed: u64) {
+  gaps: List<Text> = [" ", " ", " ", " ", " \t\u{A0}", ", ", ". ", " <", " *", ";"]
+  var rng = random.new(seed), line = "The New Moon", previous = Item.name, is_heading = true
+  for _ in 0..1 + rng.below(4) {
+    item = Item.all[rng.below(Item.all.size)]
+    gap = gaps[rng.below(gaps.size)]
+    is_introduced = item.is_address and previous.is_minor and gap.chars.all(c => c.is_space())
+    is_heading = is_heading and (item.suits_title or is_introduced)
+    line.add(gap + item.text)
+    previous = item
+  }
+
+  restorer = taught(["{line}\n".repeat(9), "So, new."])
+  wanted = if is_heading { "So, new moon" } else { "So, New Moon" }
+  expect restorer.restore("so, new moon").text == wanted
+}
+
 test "a line in title case is prose just if its last period is no dotted abbreviation's" {
   (last, is_dotted) = each(
     ("U.S", true),
