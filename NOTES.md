@@ -22,8 +22,8 @@
    there, or is marked with that spelling as an alternative.
 8. A word that no entry matches comes back as it would with no glossary, with the same doubt.
 9. An address never gets a capital from its place in a sentence.
-10. A word outside an address comes back as it would if no address were recognized, with the same
-    doubt.
+10. A word outside an address comes back as it would if no address were recognized in my text, with
+    the same doubt.
 
 ## Other rules
 Output
@@ -46,6 +46,8 @@ Samples
 - A heading is a line that begins with `#` and a space, is underlined, or is in title case with no
   final period but a dotted abbreviation's. So a bare list of names teaches little, and so does
   "Visit the U.S.": put them in longer sentences.
+- The minor word before a heading's address may have a capital, as in "Pay At www.acme.com". It can't
+  be part of another address.
 - A line with no lowercase letter teaches nothing.
 - A phrase is only known if none of its words was discounted, apart from a title and the word after it
   (see Titles). A name that only ever opened a sentence leaves its first word in lowercase, and marked.

@@ -8,16 +8,39 @@ pub fn find(text: Str, words: [Word]) -> List<Size> {
   in_web_addresses(text, words) + in_email_addresses(text, words)
 }
 
+// An address begins at word number `start`. Returns the number of the first word after it.
+pub fn end_of(text: Str, words: [Word], start: Size) -> Size {
+  is_web = begins_web_address(text, words[start])
+  for at in start + 1..words.size {
+    goes_on = if is_web {
+      continues_web_address(text, words, at)
+    } else {
+      is_joined(text, words, at)
+    }
+
+    if not goes_on { return at }
+  }
+
+  words.size
+}
+
 fn in_web_addresses(text: Str, words: [Word]) -> List<Size> {
   var found = List<Size>(), is_inside = false
   for at, word in words {
-    is_inside = word.key.starts_with("www.")
-      or text[word.end..].starts_with("://")
-      or (is_inside and not marks_before(text, words, at).chars.any(ends_web_address))
+    is_inside =
+      begins_web_address(text, word) or (is_inside and continues_web_address(text, words, at))
     if is_inside { found.push(at) }
   }
 
   found
+}
+
+fn begins_web_address(text: Str, word: Word) -> Bool {
+  word.key.starts_with("www.") or text[word.end..].starts_with("://")
+}
+
+fn continues_web_address(text: Str, words: [Word], at: Size) -> Bool {
+  not marks_before(text, words, at).chars.any(ends_web_address)
 }
 
 fn ends_web_address(c: Char) -> Bool {

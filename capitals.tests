@@ -441,6 +441,7 @@ test "the limits in README.md" {
   expect taught(["{heading}\n".repeat(9), "So, new."]).recovers("So, the New Model")
   set_apart = each("# {heading}\n", "{heading}\n---\n")
   expect taught([set_apart.repeat(9), "So, new."]).recovers("So, the new model")
+  expect taught(["The New Model of van Dyke\n".repeat(9), "So, new."]).recovers("So, the New Model")
 }
 
 test "doubts are marked in a copy of the text" {

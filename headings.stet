@@ -1,5 +1,6 @@
 // Recognizes the lines of a sample whose capitals are a matter of style.
 
+import ./addresses
 import ./spelling { has_cased_letter, is_capital, is_small }
 import ./stops
 import ./words { Word, is_heading_mark, last_line }
@@ -10,9 +11,9 @@ pub type Style = prose | heading | all_capitals
 const minor_word_list = """
   a aboard about above across after against along alongside amid among an and around as at atop
   before behind below beneath beside besides between beyond but by concerning despite down during
-  except for from in inside into like near nor of off on onto opposite or out outside over past
+  except for from if in inside into like near nor of off on onto opposite or out outside over past
   per regarding since so than the through throughout till to toward towards under underneath
-  unlike until up upon versus via vs with within without yet
+  unlike until up upon v versus via vs with within without yet
   """
 
 const minor_words = Set.of(minor_word_list.words().map(word => copy word))
@@ -51,16 +52,29 @@ fn has_final_period(last: Word, ending: Str) -> Bool {
 fn is_underline(line: Str) -> Bool { line.size >= 3 and line.chars.all(c => c is '=' | '-' | '~') }
 
 fn is_title_case(sample: Str, line: [Word]) -> Bool {
+  var address_end = 0
   for at, word in line {
+    if word.is_in_address and at > 0 and is_minor_word_before(sample, line[at - 1], word) {
+      address_end = addresses.end_of(sample, line, at)
+    }
+
     written = sample[word.start..word.end]
     is_lowercase = written.chars.any(is_small) and not written.chars.any(is_capital)
 
     // A title may have "3rd" or the second half of "Follow-up" in lowercase.
     is_excused = written[0].is_digit()
+      or at < address_end
       or (at > 0 and minor_words.has(word.key))
       or (at > 0 and stops.plain(sample[line[at - 1].end..word.start]).ends_with("-"))
     if is_lowercase and not is_excused { return false }
   }
 
   true
+}
+
+// Whether `previous` is a minor word, with only spaces between it and `word`.
+fn is_minor_word_before(sample: Str, previous: Word, word: Word) -> Bool {
+  minor_words.has(previous.key)
+    and not previous.is_in_address
+    and stops.plain(sample[previous.end..word.start]).is_blank()
 }
