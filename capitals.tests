@@ -76,6 +76,14 @@ test "a section's number doesn't hide the start of a sentence" {
   expect restorer.recovers("We ask each tenant. We give 5 each.")
 }
 
+test "nor does it directly under a heading, or after a semicolon" {
+  clauses =
+    each("3. Payment\n3.1 The tenant pays.", "So we agree:\n3.1 You pay;\n3.2 The tenant pays.")
+  restorer = taught(["So the tenant pays.", clauses, clauses, clauses, clauses])
+  expect restorer.restore("SO THE TENANT PAYS.").marked() == "So the tenant pays."
+  expect restorer.restore("SO\n3.1 THE TENANT PAYS.").marked() == "So\n3.1 the tenant pays."
+}
+
 test "Greek questions and Armenian sentences end in their own marks" {
   greek = taught(["Τι κάνεις; Είμαι καλά. ".repeat(9), "Εγώ είμαι καλά."])
   expect greek.recovers("Εγώ είμαι καλά. Τι κάνεις; Εγώ είμαι καλά.")
