@@ -89,6 +89,34 @@ test "nor does it after a dotted number, with emphasis" {
   expect restorer.restore("so, we, 5 we").marked() == "So, we, 5 we"
 }
 
+// A line, with each way to end it in one mark or none.
+fn lines_before() -> List<Text> {
+  marks = "!\"#$%&'()*+,-./:;<=>?@[\\]^_`\{|}~…—”".char_list().map(mark => "So{mark}\n")
+  marks + ["So\n", "So \r\n  ", "So Dr.\n", "3. Payment\n", "So, or\n", "So\n---\n", "So 3.1\n"]
+}
+
+test "whatever ends the line before, a capital after a label never outvotes running text" {
+  label = each("3.1 ", "10.2.1\t", "3.1 **", "§3.1 ", "1) ", "00:15 ")
+  word = each("We", "WE")
+  for before in lines_before() {
+    restorer = taught(["{before}{label}{word} pay.\n\n".repeat(9), plain_text])
+    expect restorer.restore("so, we, 5 we pay").marked() == "So, we, 5 we pay"
+  }
+}
+
+test "a dotted number that goes on with a sentence neither begins one nor shows that others do" {
+  line = each("So\n", "So;\n", "So,\n", "3. Payment\n") + "3.1 "
+  expect taught(["{line}We pay.\n\n".repeat(9), plain_text]).last_word("3.1 we") == "we?"
+  expect taught(["{line}we pay.\n\n".repeat(9), plain_text]).last_word("3.1 we") == "we?"
+  expect taught(["3.1 We pay.\n\n".repeat(9), plain_text]).last_word("{line}we") == "we"
+}
+
+test "a capital after any other number is running text, as is a small word after a dotted one" {
+  number = each("So 3.1", "So\n31", "So\n3.1's")
+  expect taught(["{number} May go.\n\n".repeat(9), "So, may."]).last_word("so, may") == "May"
+  expect taught(["So\n3.1 may go.\n\n".repeat(9), "So, May."]).last_word("so, may") == "may"
+}
+
 test "list labels, times and dotted numbers are counted apart, and each kind's forms together" {
   kinds: List<List<Text>> = [list_labels(), times(), ["3.1", "10.2.1"]]
   shown = each(0..3)
