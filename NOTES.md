@@ -70,7 +70,8 @@ Sentences
   a colon, an ellipsis, `?"` or a dotted abbreviation such as "e.g.".
 - A capital after those four only shows otherwise if the same sample has that word small.
 - A dotted number such as "3.1" only counts as a label on a line that may begin a sentence. A list
-  label or a time counts on any line.
+  label or a time counts on any line. A sample's capital is discounted after all three on any line,
+  but not after "3.1," or "3.1-".
 - Armenian's full stop is a period, and a semicolon between Greek words is a question mark, unless it
   follows a single letter.
 - Headings in the input are restored as sentences, and "iPhone" keeps its spelling at an opening.

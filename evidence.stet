@@ -12,7 +12,9 @@ spec fn is_running_text(word: Word, use: Use) -> Bool {
   use.style is :prose
     and not is_lettered_label(word)
     and (use.spelling == lowercase
-      or (not word.starts_line and word.gap is :space | :title | :pause))
+      or (not word.starts_line
+        and not word.may_open_clause
+        and word.gap is :space | :title | :pause))
 }
 
 // Whether word number `at` is a title, and both it and the word after it are in prose.

@@ -145,9 +145,9 @@ fn first_line(words: [Word]) -> [Word] {
   words[..next + 1]
 }
 
-// Lines of verse, lists and transcripts begin with capitals too.
+// Lines of verse, lists, clauses and transcripts begin with capitals too.
 fn invites_capital(word: Word) -> Bool {
-  word.starts_line or word.gap is not :space | :title | :pause
+  word.starts_line or word.may_open_clause or word.gap is not :space | :title | :pause
 }
 
 fn weigh(word: Word, spelling: Spelling, style: Style) -> Evidence {

@@ -8,7 +8,8 @@ import ./spelling { is_accent, is_greek }
 import ./stops { Stop }
 
 // `start` and `end` are byte offsets. `key` is what the word is counted and looked up under.
-// `label` is the kind of label that the word ends, if it ends one.
+// `label` is the kind of label that the word ends, if it ends one. `may_open_clause` says that a
+// sample has it after a dotted number that opens a line, whatever the gap between them.
 pub data Word {
   start: Size,
   end: Size,
@@ -17,6 +18,7 @@ pub data Word {
   starts_line: Bool,
   label: Stop?,
   is_in_address: Bool = false,
+  may_open_clause: Bool = false,
 }
   where not key.has(' ')  // A phrase's key has spaces between its words.
 
@@ -107,6 +109,11 @@ pub fn split_sample(sample: Str) -> List<Word> {
     }
   }
 
+  for at in 1..words.size {
+    words[at].may_open_clause = is_leading_dotted_number(sample, words[at - 1])
+      and stops.plain(sample[words[at - 1].end..words[at].start]).chars.all(is_transparent)
+  }
+
   words
 }
 
@@ -189,12 +196,16 @@ fn role_of_last(text: Str, words: [Word]) -> Role {
   word = words[words.size - 1]
   if word.end < text.size { return :ordinary }  // The period of "the Dr's." ends a sentence.
   if word.label is some(stop) { return :label(stop) }
-  if word.key == number_key {
-    leads_line = word.starts_line and word.gap is :opening | :stop(_)
-    return if leads_line and text[word.start..].has('.') { :section_number } else { :ordinary }
+  if is_leading_dotted_number(text, word) and word.gap is :opening | :stop(_) {
+    return :section_number
   }
 
   if is_title(word.key) { :title } else { :ordinary }
+}
+
+// Whether the word is a number such as "3.1" that opens its line.
+fn is_leading_dotted_number(text: Str, word: Word) -> Bool {
+  word.starts_line and word.key == number_key and text[word.start..word.end].has('.')
 }
 
 // `previous` and `next` are the keys of the words around the gap, and `role` is the first one's.
