@@ -144,6 +144,46 @@ test "an opening title's capital doesn't overrule an entry, once running text ha
   expect taught(samples, "Prof").annotated("WE MET, PROF. DE VRIES") == "We met, Prof. de Vries"
 }
 
+test "an entry's ending has to be in the text, and comes back as listed" {
+  restorer = taught(["So we ate at noon, and chili is hot."], "Chili's\nMOODY'S")
+  expect restorer.annotated("WE ATE CHILI AT CHILI'S AND MOODY’S.")
+    == "We ate chili at Chili's and MOODY’S."
+}
+
+test "only an entry's last word matches with an ending that it doesn't list" {
+  restorer = taught(["So the bill is young."], "Bill Young")
+  expect restorer.annotated("THE BILL'S YOUNG. IS BILL YOUNG'S?")
+    == "The bill's young. Is Bill Young's?"
+}
+
+test "between entries that differ only in an ending, lowercase wins and the word is marked" {
+  entries = each("MOODY'S\nMOODY's", "MOODY’s\nMOODY'S", "MOODY'S\nMOODY")
+  expect taught([], entries).annotated("MOODY’S") == "MOODY’s[glossary_conflict MOODY’S]"
+}
+
+test "an overruled entry is offered with its ending" {
+  expect taught(["So moody, so moody."], "MOODY'S").annotated("SO MOODY'S")
+    == "So moody's[glossary_conflict MOODY'S]"
+  expect taught(["So, www.a."], "moody'S").annotated("WWW.A/MOODY'S")
+    == "www.a/moody's[glossary_conflict moody'S]"
+}
+
+test "a listed ending follows its word through an opening, a title or a phrase that agrees" {
+  expect taught(["So, Dr, so."], "joe'LL").annotated("JOE'LL, DR. JOE'LL: JOE'LL")
+    == "Joe'LL, Dr. Joe'LL: joe'LL[unclear_opening Joe'LL]"
+  expect taught(["So MOODY, so MOODY."], "MOODY'S").annotated("SO MOODY'S") == "So MOODY'S"
+}
+
+test "a mark leaves out an ending that's small in every spelling" {
+  expect taught([], "so\nChili's\nchili's").annotated("SO CHILI'S")
+    == "So chili[glossary_conflict Chili]'s"
+}
+
+test "a sample's ending still teaches nothing" {
+  restorer = taught(["So, MOODY'S, so, Bill's Young, so, bill, young."], "")
+  expect restorer.annotated("SO, MOODY, MOODY'S, BILL YOUNG") == "So, MOODY, MOODY's, Bill Young"
+}
+
 test "the examples in README.md" {
   var restorer = taught(["So we may go in June, and we may pay the bill."], "Bill Young\nIBM\nMay")
   text = "WE MAY PAY BILL YOUNG'S IBM BILL IN MAY."
