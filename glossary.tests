@@ -26,8 +26,23 @@ test "each line with a word is an entry, whatever white space is around it" {
 test "an entry matches whole words, compared as a sample's are" {
   expect is_found("Bill Young", each("BILL YOUNG'S", "bill young’ll", "(BILL YOUNG)"))
   expect not is_found("Bill Young", each("BILL", "BILL YOUNGER", "O'BILL YOUNG", "BILL YOUNG.COM"))
-  expect is_found("Macy's", each("MACY'S", "MACY"))
   expect is_found("José O’Straße", "JOSE\u{301} O'STRASSE")
+}
+
+test "a word matches just with its own ending, though an entry's last may leave it off" {
+  endings: List<Text> = ["", "'s", "'m", "'d", "'ll", "'re", "'ve"]
+  apostrophe = each("'", "’", "ʼ")
+  for listed in endings {
+    for given in endings {
+      ending = given.replace("'", apostrophe)
+      for cased in [copy listed, listed.upper_ascii()] {
+        expect is_found("Jo{cased} Lee", "JO{ending} LEE") == (listed == given)
+        expect is_found("Jo{cased}, Lee", "JO{ending}, LEE") == (listed == given)
+        expect is_found("Jo Lee{cased}!", "JO LEE{ending}!") == (listed == given or listed == "")
+        expect is_found("Macy{cased}", "MACY{ending}") == (listed == given or listed == "")
+      }
+    }
+  }
 }
 
 test "a number only matches itself" {

@@ -43,7 +43,8 @@ fn Gap.label_kind(self) -> Gap {
   if self is :letter { :item } else { self }
 }
 
-data Token { gap: Gap, key: Key, casing: Casing }
+// Only the input and the entries have endings.
+data Token { gap: Gap, key: Key, casing: Casing, ending: Text = "" }
 type Style = prose | heading | all_capitals
 
 // A run of the input's words, with the form that the samples usually give it.
@@ -107,6 +108,7 @@ fn written(tokens: [Token], marks: [Int] = []) -> Text {
     if follows_title(tokens, at) { text.add(".") }
     text.add(token.gap.text)
     text.add(if marks.has(at) { "[{word}]" } else { word })
+    text.add(token.ending)
   }
 
   text + "."
@@ -323,7 +325,12 @@ test "every word is spelled as the model has it, and marked if it's unknown" (se
 }
 
 // A run of the input's words, with the form that an entry gives it.
-data Match { start: Int, end: Int, form: List<Casing> }
+data Match { start: Int, end: Int, form: List<Casing>, endings: List<Text> }
+
+// Many words have none. A title or a label wouldn't be one if it had an ending.
+fn drawn_ending(edit rng: random.Rng, key: Key) -> Text {
+  if key is :dr | :ii { "" } else { ["", "", "'s", "'s", "'ll"][rng.below(5)] }
+}
 
 // A few of the input's words, with new capitals, on one line.
 fn drawn_entry(edit rng: random.Rng, input: [Token]) -> List<Token> {
@@ -338,7 +345,13 @@ fn drawn_entry(edit rng: random.Rng, input: [Token]) -> List<Token> {
     }
 
     if gap.starts_line and not entry.is_empty() { break }
-    entry.push(Token { gap, key: token.key, casing: Casing.all[rng.below(3)] })
+    ending = if rng.below(4) == 0 { drawn_ending(edit rng, token.key) } else { token.ending }
+    entry.push(Token {
+      gap,
+      key: token.key,
+      casing: Casing.all[rng.below(3)],
+      ending: if rng.below(2) == 0 { ending.upper_ascii() } else { ending },
+    })
   }
 
   entry
@@ -353,11 +366,19 @@ fn matches_at(entries: [List<Token>], input: [Token], at: Int) -> List<Match> {
       for i, token in entry {
         given = input[start + i]
         is_same_gap = i == 0 or token.gap == given.gap or (token.gap.joins and given.gap.joins)
-        fits = fits and is_same_gap and token.key == given.key
+        is_same_ending =
+          token.ending.lower_ascii() == given.ending or (token.ending == "" and i == entry.size - 1)
+        fits = fits and is_same_gap and is_same_ending and token.key == given.key
       }
 
-      form = entry.map(token => token.casing)
-      if fits { found.push(Match { start, end: start + entry.size, form }) }
+      if not fits { continue }
+      var one = Match { start, end: start + entry.size, form: [], endings: [] }
+      for i, token in entry {
+        one.form.push(token.casing)
+        one.endings.push(if token.ending == "" { input[start + i].ending } else { token.ending })
+      }
+
+      found.push(one)
     }
   }
 
@@ -379,36 +400,69 @@ fn casing_by_entry(documents: [List<Token>], input: [Token], entry: Match, at: I
   if casing is :lower and needs_capital { :title } else { casing }
 }
 
-// How a matched word is written, and how the entries that it overrules would have written it.
+// The match with the most words wins, then the earlier, and then the one with the least capitals.
+fn strongest(matches: [Match]) -> Match? {
+  matches.min_by(one => {
+    capital_endings = one.endings.map(ending => ending != ending.lower_ascii())
+    (-one.form.size, one.start, one.form.map(casing => Int(casing)), capital_endings)
+  })
+}
+
+fn matched_casing(documents: [List<Token>], input: [Token], winner: Match, at: Int) -> Casing {
+  if is_in_address(input, at) {
+    // Only a phrase keeps it from being small, and a longer entry outranks a phrase.
+    unlisted = casing_at(documents, input, at)
+    is_outranked = unlisted is not :lower and winner.form.size > 1
+    return if is_outranked { winner.form[at - winner.start] } else { unlisted }
+  }
+
+  if winner.form.size > 1 or phrases_at(documents.join([]), input, at).is_empty() {
+    casing_by_entry(documents, input, winner, at)
+  } else {
+    casing_at(documents, input, at)
+  }
+}
+
+// `chosen` if the entry is content with that, and otherwise what it would have written.
+fn wanted_casing(
+  documents: [List<Token>],
+  input: [Token],
+  entry: Match,
+  at: Int,
+  chosen: Casing,
+) -> Casing {
+  listed = entry.form[at - entry.start]
+  if is_in_address(input, at) { return listed }
+  placed = casing_by_entry(documents, input, entry, at)
+  is_tied = entry.form.size == 1
+    and phrases_at(documents.join([]), input, at).any(phrase => phrase.start < at)
+  if placed != chosen and is_tied { listed } else { placed }
+}
+
+// How a matched word is written with its ending, and how the entries that it overrules would have
+// written it.
 fn verdict(
   documents: [List<Token>],
   input: [Token],
   matches: [Match],
   at: Int,
-) -> (Casing, List<Casing>) {
-  winner = matches.min_by(one => (-one.form.size, one.start, one.form.map(casing => Int(casing))))
-    else panic("the word is matched")
-  if is_in_address(input, at) {
-    // Only a phrase keeps it from being small, and a longer entry outranks a phrase.
-    unlisted = casing_at(documents, input, at)
-    is_outranked = unlisted is not :lower and winner.form.size > 1
-    chosen = if is_outranked { winner.form[at - winner.start] } else { unlisted }
-    return (chosen, matches.map(one => one.form[at - one.start]).filter(other => other != chosen))
+) -> (Text, List<Text>) {
+  winner = strongest(matches) else panic("the word is matched")
+  casing = matched_casing(documents, input, winner, at)
+  content = matches.filter(one => wanted_casing(documents, input, one, at, casing) == casing)
+  stays_small = is_in_address(input, at) and casing is :lower
+  ending = match strongest(content) {
+    some(one) if not stays_small => copy one.endings[at - one.start]
+    else => copy input[at].ending
   }
 
-  phrases = if winner.form.size == 1 { phrases_at(documents.join([]), input, at) } else { [] }
-  casing = if phrases.is_empty() {
-    casing_by_entry(documents, input, winner, at)
-  } else {
-    casing_at(documents, input, at)
-  }
+  word = cased(input[at].key, casing) + ending
+  wanted = matches.map(one => {
+    cased(input[at].key, wanted_casing(documents, input, one, at, casing))
+      + one.endings[at - one.start]
+  })
 
-  overruled = matches.filter(one => casing_by_entry(documents, input, one, at) != casing)
-  if phrases.any(phrase => phrase.start < at) {
-    return (casing, overruled.map(one => one.form[0]).filter(other => other != casing))
-  }
-
-  (casing, overruled.map(one => casing_by_entry(documents, input, one, at)))
+  (word, wanted.filter(other => other != word))
 }
 
 test "with a glossary too, and a word is marked just if it overrules an entry" (seed: u64) {
@@ -418,7 +472,8 @@ test "with a glossary too, and a word is marked just if it overrules an entry" (
   documents = List.filled_by(1 + rng.below(2), _ => drawn(edit rng, 3 + rng.below(40), known))
   for document in documents { plain.learn(written(document)) }
 
-  input = drawn(edit rng, 20, Key.all) + documents[0]
+  var input = drawn(edit rng, 20, Key.all) + documents[0]
+  for edit token in input { token.ending = drawn_ending(edit rng, token.key) }
   entries = List.filled_by(rng.below(16), _ => drawn_entry(edit rng, input))
   var restorer = copy plain
   for entry in entries {
@@ -429,25 +484,27 @@ test "with a glossary too, and a word is marked just if it overrules an entry" (
   unlisted = plain.restore(written(input))
   for at, token in input {
     end = written(input[..at + 1]).size - 1
-    word = restored.text[end - token.key.text.size..end]
-    doubt = restored.doubts.first_where(doubt => doubt.end == end)
+    start = end - token.ending.size - token.key.text.size
+    word = restored.text[start..end]
+    doubt = restored.doubts.first_where(doubt => doubt.start == start)
     matches = matches_at(entries, input, at)
     if matches.is_empty() {
-      expect word == cased(token.key, casing_at(documents, input, at))
-      expect doubt == unlisted.doubts.first_where(other => other.end == end)
+      expect word == cased(token.key, casing_at(documents, input, at)) + token.ending
+      expect doubt == unlisted.doubts.first_where(other => other.start == start)
       if is_in_address(input, at) { expect doubt?.reason is none | some(:unknown_word) }
       continue
     }
 
-    (casing, overruled) = verdict(documents, input, matches, at)
-    expect word == cased(token.key, casing)
+    (wanted, overruled) = verdict(documents, input, matches, at)
+    expect word == wanted
     if overruled.is_empty() {
       may_be_unclear = token.gap.has_label() and not is_in_address(input, at)
       expect doubt is none or (doubt?.reason == :unclear_opening and may_be_unclear)
     } else {
-      expect doubt is some(conflict)
-        and conflict.reason is :glossary_conflict
-        and overruled.all(other => conflict.alternatives.has(cased(token.key, other)))
+      conflict = doubt else panic("an overruled entry isn't marked")
+      expect conflict.reason is :glossary_conflict
+      offered = conflict.alternatives.map(other => other + restored.text[conflict.end..end])
+      expect overruled.all(other => offered.has(other))
     }
   }
 }
