@@ -7,6 +7,8 @@
   after "to". Neither is marked. The entry "acme.com/new-york" makes the first small.
 - **Should an entry spell a word of an address?** The word stays small, and by rule 7 it's marked if
   the entry has capitals. So the entry "Sales@Acme.com" is only offered as an alternative.
+- **If both "MOODY" and "MOODY'S" are listed, should the second spell the ending?** It doesn't. Both
+  match "MOODY'S", and they differ only in the ending, so lowercase wins and the word is marked.
 
 ## Rules that must always hold
 1. I get my own text back. Only the case of its letters changes.
@@ -35,7 +37,8 @@ Output
 Words
 - An apostrophe, period, `&`, `@` or `_` between letters or digits is part of a word. A hyphen parts
   two words, which can still be a phrase. An emoji is punctuation, apart from a digit's keycap.
-- The endings 's, 'm, 'd, 'll, 're and 've are left off a word, and come back in lowercase.
+- The endings 's, 'm, 'd, 'll, 're and 've are left off a word of a sample or a phrase. They come back
+  in lowercase, unless an entry spells them.
 - Words are looked up without regard to how an accent or an apostrophe is encoded, or to ß and ss,
   or to ligatures.
 - All numbers count as one word, so "May 5" teaches "May 12".
@@ -103,15 +106,16 @@ Titles
 - "and" and "or" get no capital from a title, but the samples can give them one, as in "Dr. Or".
 
 Glossaries
-- An entry's endings are left off too, so "Macy's" also matches "MACY". They still come back in
-  lowercase, however they're listed.
+- An entry's last word with no ending wants the text's ending small. If several entries have a word as
+  it comes back, the one that would win among them spells its ending.
 - "&", stars, underscores and a title's period leave two words neighbors, in an entry as in a phrase.
   So does the space after a time or a dotted number that opens a line: "9:30 Club" matches there.
 - Between two words that aren't neighbors, the text may have no more punctuation than the entry. At
   an entry's ends it may. Any run of white space is one space, and how an apostrophe or a hyphen is
   encoded makes no difference.
 - A tie between entries of the very same words goes to one entry as a whole, by its first word that
-  differs. Their punctuation plays no part, so "net" beats ".NET" where both match.
+  differs, or else by its first ending that does. Their punctuation plays no part, so "net" beats
+  ".NET" where both match.
 - Where a known phrase ties a word to a title, a one-word entry is content with or without the title's
   capital. So neither "Mr. Brown" for the entry "brown" nor "Dr. van" for "van" is marked. The same
   goes for a label that a known phrase spells.
@@ -120,4 +124,6 @@ Addresses
 - An ending such as 's doesn't part an address, so "ann's-team@acme.com" is one.
 - Where a known phrase gives a word of an address a capital, an entry of two or more words still
   outranks it, and is written as listed.
+- A word of an address that stays small has a small ending too, and an entry's capitals for that are
+  only offered. If a known phrase gives the word a capital, a listed ending follows it as usual.
 - An unknown word of an address has its capitalized form as an alternative, wherever it stands.

@@ -9,7 +9,7 @@ import ./counts { Counts, Topic, same_tally, with_sightings }
 import ./folding
 import ./glossary { Glossary, Passage }
 import ./samples
-import ./spelling { has_cased_letter, spell }
+import ./spelling { Spelling, has_cased_letter, lowercase, spell }
 import ./words { Word }
 
 // What has been learned from the samples so far, and the entries of the glossaries.
@@ -26,7 +26,8 @@ pub type Restored { pub readonly text: Text, pub readonly doubts: List<Doubt> }
   claim every at in 1..@doubts.size { @doubts[at - 1].end <= @doubts[at].start }
 
 // The word is `text[start..end]`, counted in bytes of the restored text. `alternatives` is the
-// other ways in which it might be written, and can only be empty for an unknown word.
+// other ways in which it might be written, and can only be empty for an unknown word. An ending
+// such as 's is left out, unless it has a capital in the text or in an alternative.
 pub data Doubt { start: Size, end: Size, reason: Reason, alternatives: List<Text> }
 
 pub type Reason = choices.Reason
@@ -127,6 +128,22 @@ spec fn is_doubted_at(doubts: [Doubt], start: Int, end: Int, reason: Reason?) ->
   }
 }
 
+// The part of the text that a choice spells, and that its doubt is about.
+data Letters { stem: Str, ending: Str }
+
+// An ending that's small in every spelling is left out, and comes back as it is in `flat`.
+fn letters_of(flat: Str, word: Word, choice: Choice) -> Letters {
+  has_capital = choice.ending != lowercase or choice.rivals.any(rival => rival.ending != lowercase)
+  Letters {
+    stem: flat[word.start..word.end],
+    ending: if has_capital { word.ending(flat) } else { "" },
+  }
+}
+
+fn Letters.spelled(self, spelling: Spelling, ending: Spelling) -> Text {
+  spell(@stem, spelling) + spell(@ending, ending)
+}
+
 // Writes each word of `flat` as it was chosen.
 fn write(flat: Str, found: [Word], chosen: [Choice]) -> Restored {
   proved require every word in found { word.start < word.end }
@@ -134,11 +151,11 @@ fn write(flat: Str, found: [Word], chosen: [Choice]) -> Restored {
 
   // Each word has its chosen spelling, and its doubt reaches the caller.
   claim every at, word in found {
-    letters = flat[word.start..word.end]
+    letters = letters_of(flat, word, chosen[at])
     result.shows(
       flat,
       word,
-      spell(letters, chosen[at].spelling),
+      letters.spelled(chosen[at].spelling, chosen[at].ending),
       reason_to_mark(letters, chosen[at]),
     )
   }
@@ -153,11 +170,12 @@ fn write(flat: Str, found: [Word], chosen: [Choice]) -> Restored {
 
   // So does each rival that would look different.
   claim every at, word in found {
-    letters = flat[word.start..word.end]
+    letters = letters_of(flat, word, chosen[at])
     every rival in chosen[at].rivals {
       if chosen[at].doubt is not none
-          and spell(letters, rival) != spell(letters, chosen[at].spelling) {
-        result.offers(flat, word, spell(letters, rival))
+          and letters.spelled(rival.spelling, rival.ending)
+            != letters.spelled(chosen[at].spelling, chosen[at].ending) {
+        result.offers(flat, word, letters.spelled(rival.spelling, rival.ending))
       }
     }
   }
@@ -178,16 +196,16 @@ fn write(flat: Str, found: [Word], chosen: [Choice]) -> Restored {
         start,
         flat,
         found[i],
-        spell(flat[found[i].start..found[i].end], chosen[i].spelling),
+        letters_of(flat, found[i], chosen[i]).spelled(chosen[i].spelling, chosen[i].ending),
       )
     }
 
     invariant every i, start in starts {
-      its_letters = flat[found[i].start..found[i].end]
+      its_letters = letters_of(flat, found[i], chosen[i])
       is_doubted_at(
         doubts,
         start,
-        start + spell(its_letters, chosen[i].spelling).size,
+        start + its_letters.spelled(chosen[i].spelling, chosen[i].ending).size,
         reason_to_mark(its_letters, chosen[i]),
       )
     }
@@ -201,12 +219,14 @@ fn write(flat: Str, found: [Word], chosen: [Choice]) -> Restored {
     }
 
     invariant every i, start in starts {
-      its_letters = flat[found[i].start..found[i].end]
+      its_letters = letters_of(flat, found[i], chosen[i])
       every rival in chosen[i].rivals {
         if chosen[i].doubt is not none
-            and spell(its_letters, rival) != spell(its_letters, chosen[i].spelling) {
+            and its_letters.spelled(rival.spelling, rival.ending)
+              != its_letters.spelled(chosen[i].spelling, chosen[i].ending) {
           any doubt in doubts {
-            doubt.start == start and doubt.alternatives.has(spell(its_letters, rival))
+            doubt.start == start
+              and doubt.alternatives.has(its_letters.spelled(rival.spelling, rival.ending))
           }
         }
       }
@@ -219,16 +239,16 @@ fn write(flat: Str, found: [Word], chosen: [Choice]) -> Restored {
     }
 
     gap = flat[done..word.start]
-    letters = flat[word.start..word.end]
-    written = spell(letters, chosen[at].spelling)
+    letters = letters_of(flat, word, chosen[at])
+    written = letters.spelled(chosen[at].spelling, chosen[at].ending)
     proof folding.folds_piecewise(text, gap)
     proof folding.folds_piecewise(flat[..done], gap)
     text.add(gap)
     if doubt_about(letters, chosen[at], text.size) is some(doubt) { doubts.push(doubt) }
-    proof folding.folds_piecewise(flat[..word.start], letters)
+    proof folding.folds_piecewise(flat[..word.start], letters.stem.bytes + letters.ending.bytes)
     spec starts = starts + [text.size]
     text.add(written)
-    done = word.end
+    done = word.end + letters.ending.size
   }
 
   proof folding.folds_piecewise(flat[..done], flat[done..])
@@ -237,42 +257,51 @@ fn write(flat: Str, found: [Word], chosen: [Choice]) -> Restored {
 }
 
 // What the caller should be told about a word. Only claims call this.
-fn reason_to_mark(letters: Str, choice: Choice) -> Reason? {
-  if choice.doubt == :unknown_word and has_cased_letter(letters) { return :unknown_word }
-  written = spell(letters, choice.spelling)
-  if choice.rivals.any(rival => spell(letters, rival) != written) { choice.doubt } else { none }
+fn reason_to_mark(letters: Letters, choice: Choice) -> Reason? {
+  if choice.doubt == :unknown_word and has_cased_letter(letters.stem) { return :unknown_word }
+  written = letters.spelled(choice.spelling, choice.ending)
+  if choice.rivals.any(rival => letters.spelled(rival.spelling, rival.ending) != written) {
+    choice.doubt
+  } else {
+    none
+  }
 }
 
 // A doubt is dropped if every rival would look the same, as at the start of a sentence.
-fn doubt_about(letters: Str, choice: Choice, start: Size) -> Doubt? {
+fn doubt_about(letters: Letters, choice: Choice, start: Size) -> Doubt? {
   claim result?.reason == reason_to_mark(letters, choice)
-  claim if choice.doubt == :unknown_word and has_cased_letter(letters) {
+  claim if choice.doubt == :unknown_word and has_cased_letter(letters.stem) {
     result?.reason == :unknown_word
   }
 
   claim if result is some(doubt) {
-    doubt.start == start and doubt.end == start + spell(letters, choice.spelling).size
+    doubt.start == start
+      and doubt.end == start + letters.spelled(choice.spelling, choice.ending).size
   }
 
   claim every rival in choice.rivals {
-    if choice.doubt is not none and spell(letters, rival) != spell(letters, choice.spelling) {
-      result is some(doubt) and doubt.alternatives.has(spell(letters, rival))
+    if choice.doubt is not none
+        and letters.spelled(rival.spelling, rival.ending)
+          != letters.spelled(choice.spelling, choice.ending) {
+      result is some(doubt)
+        and doubt.alternatives.has(letters.spelled(rival.spelling, rival.ending))
     }
   }
 
   reason = try choice.doubt
-  written = spell(letters, choice.spelling)
+  written = letters.spelled(choice.spelling, choice.ending)
   var alternatives = List<Text>()
   for at, rival in choice.rivals {
-    invariant alternatives.is_empty()
-      == every earlier in choice.rivals[..at] { spell(letters, earlier) == written }
+    invariant alternatives.is_empty() == every earlier in choice.rivals[..at] {
+      letters.spelled(earlier.spelling, earlier.ending) == written
+    }
 
-    alternative = spell(letters, rival)
+    alternative = letters.spelled(rival.spelling, rival.ending)
     if alternative != written { alternatives.push_unique(alternative) }
   }
 
   // An unknown word could have any capitals, if it has letters that take them.
-  if alternatives.is_empty() and not (reason is :unknown_word and has_cased_letter(letters)) {
+  if alternatives.is_empty() and not (reason is :unknown_word and has_cased_letter(letters.stem)) {
     return none
   }
 

@@ -16,12 +16,21 @@ pub type Reason =
   | unclear_opening    // The punctuation before the word may or may not begin a sentence.
   | glossary_conflict  // An entry that matches the word would have written it differently.
 
+// `ending` is the spelling of the word's 's or the like, which only an entry can give a capital.
 // `rivals` is the other spellings that could be right.
-pub data Choice { spelling: Spelling, doubt: Reason? = none, rivals: List<Spelling> = [] }
+pub data Choice {
+  spelling: Spelling,
+  ending: Spelling = lowercase,
+  doubt: Reason? = none,
+  rivals: List<Rival> = [],
+}
+
+pub data Rival { spelling: Spelling, ending: Spelling = lowercase }
 
 // Whether this is the chosen spelling, or else a rival that raises a doubt.
 spec fn Choice.allows(self, spelling: Spelling) -> Bool {
-  spelling == @spelling or (@doubt is not none and @rivals.has(spelling))
+  spelling == @spelling
+    or (@doubt is not none and any rival in @rivals { rival.spelling == spelling })
 }
 
 // Whether a word needs a capital because of what comes before it.
@@ -285,8 +294,12 @@ fn habit_from_names(names: Tally) -> Choice {
 
 // The choice for a word that was never seen in running text.
 fn guess(counts: Counts, key: Str) -> Choice {
-  hints = counts.get(:discounted(key))
-    else return Choice { spelling: lowercase, doubt: :unknown_word, rivals: [capitalized] }
+  hints = counts.get(:discounted(key)) else return Choice {
+    spelling: lowercase,
+    doubt: :unknown_word,
+    rivals: [Rival { spelling: capitalized }],
+  }
+
   guess_from_hints(hints)
 }
 
@@ -356,7 +369,7 @@ fn Choice.place(edit self, position: Position) {
   if not position.is_sure {
     @add_rival(rival, :unclear_opening)
   } else if position.needs_capital {
-    @rivals = @rivals.map(as_opening)
+    @rivals = @rivals.map(other => Rival { ..other, spelling: as_opening(other.spelling) })
   }
 }
 
@@ -383,7 +396,7 @@ fn Choice.weigh_rivals(edit self, times: Int, tally: Tally, place: Int) {
 // The first reason for doubt is the one that's reported.
 fn Choice.add_rival(edit self, rival: Spelling, reason: Reason) {
   if rival == @spelling { return }
-  @rivals.push(rival)
+  @rivals.push(Rival { spelling: rival })
   if @doubt is none { @doubt = reason }
 }
 

@@ -32,10 +32,31 @@ fn choose_matched(slot: Slot, matches: [Match]) -> Choice {
     or (result.doubt == :unclear_opening and not slot.position.is_sure)
   claim result.spelling == decide_matched(slot, matches).spelling
 
-  decided = decide_matched(slot, matches)
-  overruled = matches.filter_map(entry => objection(slot, entry, decided.spelling))
-  if overruled.is_empty() { return decided }
-  Choice { ..decided, doubt: :glossary_conflict, rivals: overruled + decided.rivals }
+  var choice = decide_matched(slot, matches)
+  spelling = choice.spelling
+  choice.take_ending(matches.filter(entry => wanted_by(slot, entry, spelling) == spelling), slot.at)
+  choice.mark_overruled(matches.map(entry => Rival {
+    spelling: wanted_by(slot, entry, spelling),
+    ending: entry.ending_at(slot.at),
+  }))
+
+  choice
+}
+
+// `content` is the matches that have word number `at` as it was chosen. The strongest spells its
+// ending.
+fn Choice.take_ending(edit self, content: [Match], at: Size) {
+  entry = glossary.strongest(content) else return
+  @ending = entry.ending_at(at)
+  @rivals = @rivals.map(rival => Rival { ..rival, ending: entry.ending_at(at) })
+}
+
+// `wanted` is how each match would have written the word.
+fn Choice.mark_overruled(edit self, wanted: [Rival]) {
+  overruled = wanted.filter(one => one.spelling != @spelling or one.ending != @ending)
+  if overruled.is_empty() { return }
+  @doubt = :glossary_conflict
+  @rivals = overruled + @rivals
 }
 
 // Whether this is a one-word match, and a known phrase holds the word before it.
@@ -49,16 +70,15 @@ spec fn accepts(slot: Slot, entry: Match, spelling: Spelling) -> Bool {
     or (is_unplaced(slot, entry) and spelling == entry.spelling_at(slot.at))
 }
 
-// The spelling that an entry wants for the word, if `chosen` overrules it.
-fn objection(slot: Slot, entry: Match, chosen: Spelling) -> Spelling? {
+// The spelling that an entry wants for the word, which is `chosen` unless that overrules it.
+fn wanted_by(slot: Slot, entry: Match, chosen: Spelling) -> Spelling {
   placed = choice_from_entry(slot, entry).spelling
-  if placed == chosen { return none }
+  if placed == chosen { return placed }
   if not (entry.is_one_word() and is_tied_to_previous(slot.covering, slot.at)) { return placed }
 
   // A phrase that holds the word before sets aside the rules for titles and labels, so the entry
   // "van" has no quarrel with a known "Dr. van".
-  listed = entry.spelling_at(slot.at)
-  if listed == chosen { none } else { listed }
+  entry.spelling_at(slot.at)
 }
 
 // The word's spelling, with no doubt but that of an unclear opening.

@@ -11,21 +11,30 @@ import ./words { Lines, Word }
 pub type Glossary {
   steps: Map<Step, Size> = Map(),                // The node that each step leads to.
   end_sizes: Map<Size, List<EndSizes>> = Map(),  // Each node at which an entry's words end.
-  forms: Map<Ends, Set<Form>> = Map(),
+  listings: Map<Ends, Set<Listing>> = Map(),
 }
 
 // From a node to the next word. `marks` is what lies before that word, unless it's an entry's first
-// or a neighbor of the one before.
-data Step { node: Size, marks: Text?, key: Text }
+// or a neighbor of the one before. `ending` is that of the one before, since only an entry's last
+// word may leave it off.
+data Step { node: Size, ending: Text, marks: Text?, key: Text }
 
-// The node of an entry's last word, and the punctuation before its first word and after its last.
-data Ends { node: Size, before: Text, after: Text }
+// The node of an entry's last word, that word's ending, and the punctuation before the first word
+// and after the last.
+data Ends { node: Size, ending: Text, before: Text, after: Text }
 
-// How many bytes of the text's punctuation to look up, so that entries needn't be tried one by one.
-data EndSizes { before: Size, after: Size }
+// How many bytes of the text's punctuation to look up, and whether to look up its ending, so that
+// entries needn't be tried one by one.
+data EndSizes { has_ending: Bool, before: Size, after: Size }
 
-// The words from `start` up to `end`, and the form that one entry gives them.
-pub data Match { start: Size, end: Size, form: read Form }
+// How an entry spells its words, and their endings. The endings only settle a tie between the
+// words.
+pub data Listing { form: Form, endings: Form }
+
+Listing is Ordered
+
+// The words from `start` up to `end`, and how one entry spells them.
+pub data Match { start: Size, end: Size, listing: read Listing }
 
 // A text with its words.
 pub type Passage { text: Str, pub readonly words: List<Word>, lines: Lines }
@@ -55,18 +64,25 @@ fn Glossary.add_entry(edit self, line: Passage) {
 
   ends = Ends {
     node,
+    ending: line.ending_before(line.words.size),
     before: line.marks_before(0).trim_start(),
     after: line.marks_before(line.words.size).trim_end(),
   }
 
-  sizes = EndSizes { before: ends.before.size, after: ends.after.size }
+  sizes = EndSizes {
+    has_ending: ends.ending != "",
+    before: ends.before.size,
+    after: ends.after.size,
+  }
+
   @end_sizes.get_or_insert(node, []).push_unique(sizes)
   form = line.words.map(word => spelling_of(line.text[word.start..word.end]))
-  @forms.get_or_insert(ends, Set()).put(form)
+  endings = line.words.map(word => spelling_of(word.ending(line.text)))
+  @listings.get_or_insert(ends, Set()).put(Listing { form, endings })
 }
 
 // Every match in the text that doesn't lie inside one with more words. They're in the text's order,
-// and those of the very same words are sorted by form, so the entries' own order leaves no trace.
+// and those of the very same words are sorted by case, so the entries' own order leaves no trace.
 pub fn Glossary.matches(self, passage: Passage) -> List<Match> {
   from self
   claim are_in_order(result)
@@ -76,9 +92,9 @@ pub fn Glossary.matches(self, passage: Passage) -> List<Match> {
   for start in 0..passage.words.size {
     invariant are_in_order(found) and found.all(one => one.start < start)
 
-    (end, forms) = @longest_at(passage, start) else continue
+    (end, listings) = @longest_at(passage, start) else continue
     if found.last() is some(last) and end <= last.end { continue }
-    for form in forms { found.push(Match { start, end, form }) }
+    for listing in listings { found.push(Match { start, end, listing }) }
   }
 
   found
@@ -97,24 +113,24 @@ pub spec fn are_in_order(matches: [Match]) -> Bool {
   }
 }
 
-// Where the longest matches that begin at word number `start` end, and their forms in order.
-fn Glossary.longest_at(self, passage: Passage, start: Size) -> (Size, List<read Form>)? {
+// Where the longest matches that begin at word number `start` end, and their listings in order.
+fn Glossary.longest_at(self, passage: Passage, start: Size) -> (Size, List<read Listing>)? {
   from self
   claim if @is_empty() { result is none }
 
-  var node: Size = root, longest: (Size, List<read Form>)? = none
+  var node: Size = root, longest: (Size, List<read Listing>)? = none
   for at in start..passage.words.size {
     node = @steps.get(passage.step(node, at)) else break
     end_sizes = @end_sizes.get(node) else continue
-    var forms = List<read Form>()
+    var listings = List<read Listing>()
     for sizes in end_sizes {
-      listed = @forms.get(passage.ends(node, start, at + 1, sizes)) else continue
-      for form in listed { forms.push(form) }
+      listed = @listings.get(passage.ends(node, start, at + 1, sizes)) else continue
+      for listing in listed { listings.push(listing) }
     }
 
-    forms.sort()
-    forms.dedup()
-    if not forms.is_empty() { longest = (at + 1, forms) }
+    listings.sort()
+    listings.dedup()
+    if not listings.is_empty() { longest = (at + 1, listings) }
   }
 
   longest
@@ -146,12 +162,16 @@ pub fn strongest(covering: [Match]) -> read Match? {
 pub fn Match.is_one_word(self) -> Bool { @end == @start + 1 }
 
 // The spelling that the entry has for the text's word number `at`.
-pub fn Match.spelling_at(self, at: Size) -> read Spelling { @form[at - @start] }
+pub fn Match.spelling_at(self, at: Size) -> read Spelling { @listing.form[at - @start] }
+
+// The same for that word's ending. One that the entry leaves off is in lowercase.
+pub fn Match.ending_at(self, at: Size) -> read Spelling { @listing.endings[at - @start] }
 
 fn Passage.step(self, node: Size, at: Size) -> Step {
   is_plain = node == root or @follows_neighbor(at)
   Step {
     node,
+    ending: if node == root { "" } else { @ending_before(at) },
     marks: if is_plain { none } else { @marks_before(at) },
     key: @words[at].exact_key(@text),
   }
@@ -165,11 +185,14 @@ fn Passage.follows_neighbor(self, at: Size) -> Bool {
 }
 
 fn Passage.ends(self, node: Size, start: Size, end: Size, sizes: EndSizes) -> Ends {
-  var ends = Ends { node, before: "", after: "" }
+  var ends = Ends { node, ending: "", before: "", after: "" }
+  if sizes.has_ending { ends.ending = @ending_before(end) }
   if sizes.before > 0 { ends.before = @marks_before(start).last_bytes(sizes.before) }
   if sizes.after > 0 { ends.after = @marks_before(end).first_bytes(sizes.after) }
   ends
 }
+
+fn Passage.ending_before(self, at: Size) -> Text { @words[at - 1].ending_key(@text) }
 
 // What lies before word number `at`, or after the last word, in the form in which it's compared.
 // Each run of white space becomes a space, or else a line break if no match may cross it. No entry

@@ -42,9 +42,19 @@ fn choose_in_address(
   }
 
   spelling = decide_in_address(covering, matches, at)
-  overruled = matches.map(entry => copy entry.spelling_at(at)).filter(listed => listed != spelling)
-  if overruled.is_empty() { return Choice { spelling } }
-  Choice { spelling, doubt: :glossary_conflict, rivals: overruled }
+  var choice = Choice { spelling }
+
+  // A word that stays small has a small ending too.
+  if spelling != lowercase {
+    choice.take_ending(matches.filter(entry => entry.spelling_at(at) == spelling), at)
+  }
+
+  choice.mark_overruled(matches.map(entry => Rival {
+    spelling: entry.spelling_at(at),
+    ending: entry.ending_at(at),
+  }))
+
+  choice
 }
 
 // The word is small unless a known phrase has a capital for it. Rule 3 of NOTES.md only lets an

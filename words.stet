@@ -7,12 +7,14 @@ import ./labels { Label }
 import ./spelling { is_accent, is_greek }
 import ./stops { Stop }
 
-// `start` and `end` are byte offsets. `key` is what the word is counted and looked up under.
+// `start` and `end` are byte offsets, and an ending such as 's lies between `end` and `full_end`.
+// `key` is what the word is counted and looked up under.
 // `label` is the kind of label that the word ends, if it ends one. `may_open_clause` says that a
 // sample has it after a dotted number that opens a line, whatever the gap between them.
 pub data Word {
   start: Size,
   end: Size,
+  full_end: Size,
   key: Text,
   gap: Gap,
   starts_line: Bool,
@@ -80,8 +82,8 @@ pub fn split(text: Str, lines: Lines = :wrapped) -> List<Word> {
 
     end = start + stem.size
     label = if line_label?.end == end { line_label?.stop } else { none }
-    words.push(Word { start, end, key, gap, starts_line, label })
     at = start + written.size
+    words.push(Word { start, end, full_end: at, key, gap, starts_line, label })
   }
 
   for inside in addresses.find(text, words) { words[inside].is_in_address = true }
@@ -122,15 +124,21 @@ pub fn Word.exact_key(self, text: Str) -> Str {
   if @key == number_key { text[@start..@end] } else { @key }
 }
 
+// The word's ending with its apostrophe, or else nothing.
+pub fn Word.ending(self, text: Str) -> Str { text[@end..@full_end] }
+
+// What the ending is compared by, whatever its case and its kind of apostrophe.
+pub fn Word.ending_key(self, text: Str) -> Text {
+  unicode.split_suffix_where(@ending(text), is_word_char).1.lower_ascii()
+}
+
 // What lies between word number `at` and the one before it, apart from that one's contraction. The
 // text's ends stand in for a word that isn't there.
 pub fn between(text: Str, words: [Word], at: Size) -> Str {
   from text
 
   end = if at < words.size { words[at].start } else { text.size }
-  if at == 0 { return text[..end] }
-  previous = words[at - 1].start
-  text[previous + first_word(text[previous..]).size..end]
+  if at == 0 { text[..end] } else { text[words[at - 1].full_end..end] }
 }
 
 pub fn is_title(key: Str) -> Bool { titles.any(title => title == key) }
