@@ -182,6 +182,12 @@ test "a phrase spans a hyphen or a wrapped line, but not punctuation" {
   expect restorer.recovers("It is new, York is not. All new. York is old.")
 }
 
+test "a phrase spans a line that wraps at its hyphen" {
+  sample = "So we drank coca tea, a cola and a Coca-Cola."
+  expect taught([sample, sample]).restore("WE DRANK A COCA-\n  COLA.").marked()
+    == "We drank a Coca-\n  Cola."
+}
+
 test "a typesetter's spaces, hyphens and apostrophes count as the plain ones do" {
   expect taught(["We met Dr. van Dyke."]).recovers("We met Dr.\u{A0}van Dyke.")
   expect taught(["We met Dr.\u{A0}Okafor."]).recovers("We met Okafor.")

@@ -144,6 +144,14 @@ test "an opening title's capital doesn't overrule an entry, once running text ha
   expect taught(samples, "Prof").annotated("WE MET, PROF. DE VRIES") == "We met, Prof. de Vries"
 }
 
+test "an entry matches where a line wraps at its hyphen" {
+  restorer = taught(["So we drank coca tea and a cola."], "Coca-Cola\nPre- and Post-War")
+  expect restorer.annotated("WE DRANK A COCA-\nCOLA.") == "We drank a Coca-\nCola."
+  expect restorer.annotated("WE DRANK A COCA-\nCOLA.", :separate) == "We drank a coca-\nCola."
+  expect restorer.annotated("WE DRANK PRE-\nAND POST-WAR TEA.")
+    == "We drank Pre-\nand Post-War tea."
+}
+
 test "an entry's ending has to be in the text, and comes back as listed" {
   restorer = taught(["So we ate at noon, and chili is hot."], "Chili's\nMOODY'S")
   expect restorer.annotated("WE ATE CHILI AT CHILI'S AND MOODY’S.")
