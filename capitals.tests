@@ -188,6 +188,11 @@ test "a phrase spans a line that wraps at its hyphen" {
     == "We drank a Coca-\n  Cola."
 }
 
+test "a sample's line may wrap at a hyphen too" {
+  restorer = taught(["So, Cola, so, Cola, so coca-\ncola. ".repeat(2)])
+  expect restorer.recovers("So, coca-cola, Cola")
+}
+
 test "a typesetter's spaces, hyphens and apostrophes count as the plain ones do" {
   expect taught(["We met Dr. van Dyke."]).recovers("We met Dr.\u{A0}van Dyke.")
   expect taught(["We met Dr.\u{A0}Okafor."]).recovers("We met Okafor.")

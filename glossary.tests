@@ -57,11 +57,27 @@ test "an entry's neighbors match any neighbors, and nothing else" {
     expect is_found(entry, "DR{gap}NO")
   }
 
+  for gap in ["-\n", "- \r\n\t", "\u{2011}\n"] { expect is_found(entry, "DR{gap}NO") }
+  for gap in ["- ", " -\n", "--\n", "\n-", "-\n\n", "-\n- ", "-\n# ", "-\n("] {
+    expect not is_found(entry, "DR{gap}NO")
+  }
+
+  expect not is_found(entry, "# DR-\nNO")
+  expect found(entry, "DR-\nNO", :separate) == []
+
   for gap in [", ", " - ", " (", "/", ": ", "? ", "\n\n", ".\n\n", "\n* ", "\n# "] {
     expect not is_found(entry, "DR{gap}NO")
   }
 
   expect not is_found(entry, "# DR\nNO")
+}
+
+test "a hyphen that ends a line matches an entry's hyphen with or without a space after it" {
+  expect found("A-b\na- B", "a-\nb") == ["a B", "A b"]
+  expect found("A-b\na- B", "a- b, a-b") == ["a B", "A b"]
+  expect found("A-b\na- B-c", "a-\nb-\nc") == ["a B c"]
+  expect found("A-b- c\na- B", "a-\nb-\nc") == ["A b c"]
+  expect not is_found("A- b", each("a b", "a\nb"))
 }
 
 test "an entry that could be a label matches wherever it stands" {

@@ -22,19 +22,21 @@ const address_keys: List<Key> = [:new, :of, :dr, :us, :site, :mail]
 type Casing = lower | title | upper
 
 // What comes before a word. After "dr", a space or a wrapped line is written with a period.
-table Gap   | text: Str  | joins: Bool | opens: Bool | starts_line: Bool {
-  space     | " "        | true        | false       | false
-  hyphen    | "-"        | true        | false       | false
-  comma     | ", "       | false       | false       | false
-  bracket   | " ("       | false       | false       | false
-  sentence  | "? "       | false       | true        | false
-  wrap      | "\n"       | true        | false       | true
-  paragraph | ".\n\n"    | false       | true        | true
-  heading   | ".\n\n# "  | false       | true        | true
-  item      | "?\n(1) "  | false       | false       | true
-  time      | "?\n0:15 " | false       | false       | true
-  section   | "?\n3.1 "  | false       | false       | true
-  letter    | ") "       | false       | false       | false  // After an "ii" that opens a line
+table Gap     | text: Str  | joins: Bool | opens: Bool | starts_line: Bool {
+  space       | " "        | true        | false       | false
+  hyphen      | "-"        | true        | false       | false
+  dangling    | "- "       | false       | false       | false
+  hyphen_wrap | "-\n"      | true        | false       | true
+  comma       | ", "       | false       | false       | false
+  bracket     | " ("       | false       | false       | false
+  sentence    | "? "       | false       | true        | false
+  wrap        | "\n"       | true        | false       | true
+  paragraph   | ".\n\n"    | false       | true        | true
+  heading     | ".\n\n# "  | false       | true        | true
+  item        | "?\n(1) "  | false       | false       | true
+  time        | "?\n0:15 " | false       | false       | true
+  section     | "?\n3.1 "  | false       | false       | true
+  letter      | ") "       | false       | false       | false  // After an "ii" that opens a line
 }
 
 fn Gap.has_label(self) -> Bool { self is :item | :time | :section | :letter }
@@ -54,7 +56,7 @@ fn drawn(edit rng: random.Rng, size: Int, keys: [Key]) -> List<Token> {
   var tokens = List<Token>(), is_heading = false
   for at in 0..size {
     var gap = if rng.below(3) > 0 { Gap.space } else { Gap.all[rng.below(Gap.all.size)] }
-    if at == 0 or (is_heading and gap is :wrap) { gap = :paragraph }
+    if at == 0 or (is_heading and gap is :wrap | :hyphen_wrap) { gap = :paragraph }
     if gap.starts_line { is_heading = gap is :heading }
     if gap is :letter { gap = :space }
     casing = [Casing.lower, :lower, :title, :title, :upper][rng.below(5)]
@@ -69,6 +71,7 @@ fn drawn(edit rng: random.Rng, size: Int, keys: [Key]) -> List<Token> {
       key is :mail or previous is some(:site | :mail) or tokens.last()?.gap == :hyphen
     if gap is :space and may_extend_address and rng.below(3) > 0 { gap = :hyphen }
     if gap is :hyphen and previous == :dr { gap = :space }
+    if gap is :hyphen_wrap and previous == :dr { gap = :wrap }
     tokens.push(Token { gap, key, casing })
   }
 
@@ -338,6 +341,8 @@ fn drawn_entry(edit rng: random.Rng, input: [Token]) -> List<Token> {
   for token in input[rng.below(input.size)..].first_items([1, 1, 2, 2, 3, 5][rng.below(6)]) {
     gap = if entry.is_empty() {
       Gap.paragraph
+    } else if token.gap is :hyphen_wrap and rng.below(2) == 0 {
+      :dangling
     } else if token.gap.joins {
       :space
     } else {
@@ -365,7 +370,10 @@ fn matches_at(entries: [List<Token>], input: [Token], at: Int) -> List<Match> {
       var fits = true
       for i, token in entry {
         given = input[start + i]
-        is_same_gap = i == 0 or token.gap == given.gap or (token.gap.joins and given.gap.joins)
+        is_same_gap = i == 0
+          or token.gap == given.gap
+          or (token.gap.joins and given.gap.joins)
+          or (token.gap is :dangling and given.gap is :hyphen_wrap)
         is_same_ending =
           token.ending.lower_ascii() == given.ending or (token.ending == "" and i == entry.size - 1)
         fits = fits and is_same_gap and is_same_ending and token.key == given.key

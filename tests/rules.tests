@@ -355,6 +355,22 @@ test "how punctuation is encoded has no effect, in the samples or in the input" 
     == bom + wanted.replace(way.plain, way.typeset)
 }
 
+test "wrapping the input at its hyphens changes nothing else" (
+  sample: Document,
+  entries: Entries,
+  input: Document,
+) {
+  var restorer = taught([written(sample)])
+  restorer.add_glossary(lines_of(entries).join("\n"))
+
+  // A heading ends with its line, and "7) " would be a label at the start of one.
+  plain = written(input + sample) + entries.map(entry => written(entry)).join("")
+  text = "{plain.replace("# ", "").replace(") ", "] ")}of"
+  wrap = each("-\n", "- \r\n\t", "\u{2010}\n\u{A0}")
+  expect restorer.restore(text.replace("-", wrap)).marked().replace(wrap, "-")
+    == restorer.restore(text).marked()
+}
+
 // Each small letter that Unicode also writes as several characters, with those characters.
 fn spelled_out_letters() -> List<(Text, Text)> {
   var pairs = List<(Text, Text)>()
