@@ -37,6 +37,9 @@ Output
 Words
 - An apostrophe, period, `&`, `@` or `_` between letters or digits is part of a word. A hyphen parts
   two words, which can still be a phrase. An emoji is punctuation, apart from a digit's keycap.
+- A hyphen that directly follows a word and ends its line leaves it and the next word neighbors,
+  whatever spaces are around the break. A blank line, a bullet, a `#` heading and separate lines still
+  part them. A sample's capital on the new line is still discounted, and an address still ends there.
 - The endings 's, 'm, 'd, 'll, 're and 've are left off a word of a sample or a phrase. They come back
   in lowercase, unless an entry spells them.
 - Words are looked up without regard to how an accent or an apostrophe is encoded, or to ß and ss,
@@ -112,7 +115,7 @@ Glossaries
   So does the space after a time or a dotted number that opens a line: "9:30 Club" matches there.
 - Between two words that aren't neighbors, the text may have no more punctuation than the entry. At
   an entry's ends it may. Any run of white space is one space, and how an apostrophe or a hyphen is
-  encoded makes no difference.
+  encoded makes no difference. So a hyphen that ends a line matches "Pre- and" as well as "Coca-Cola".
 - A tie between entries of the very same words goes to one entry as a whole, by its first word that
   differs, or else by its first ending that does. Their punctuation plays no part, so "net" beats
   ".NET" where both match.

@@ -118,22 +118,51 @@ fn Glossary.longest_at(self, passage: Passage, start: Size) -> (Size, List<read 
   from self
   claim if @is_empty() { result is none }
 
-  var node: Size = root, longest: (Size, List<read Listing>)? = none
-  for at in start..passage.words.size {
-    node = @steps.get(passage.step(node, at)) else break
-    end_sizes = @end_sizes.get(node) else continue
-    var listings = List<read Listing>()
-    for sizes in end_sizes {
-      listed = @listings.get(passage.ends(node, start, at + 1, sizes)) else continue
-      for listing in listed { listings.push(listing) }
+  // Each path is a node that the words from `start` lead to, and the number of the next word.
+  var paths: List<(Size, Size)> = [(try @steps.get(passage.step(root, start)), start + 1)]
+  var longest: Size = start, listings = List<read Listing>()
+  while paths.pop() is some((node, end)) {
+    listed = @listings_at(passage, node, start, end)
+    if end > longest and not listed.is_empty() {
+      longest = end
+      listings.clear()
     }
 
-    listings.sort()
-    listings.dedup()
-    if not listings.is_empty() { longest = (at + 1, listings) }
+    if end == longest { listings.append(listed) }
+    if end == passage.words.size { continue }
+    step = passage.step(node, end)
+    if @steps.get(step) is some(next) { paths.push((next, end + 1)) }
+
+    // "Pre- and" wraps just as "Coca-Cola" does, so the text could be either.
+    if passage.follows_wrapped_hyphen(end)
+        and @steps.get(Step { ..step, marks: "- " }) is some(next) {
+      paths.push((next, end + 1))
+    }
   }
 
-  longest
+  listings.sort()
+  listings.dedup()
+  if listings.is_empty() { none } else { (longest, listings) }
+}
+
+// The entries that end at `node`, and whose ends fit those of the words from `start` up to `end`.
+fn Glossary.listings_at(
+  self,
+  passage: Passage,
+  node: Size,
+  start: Size,
+  end: Size,
+) -> List<read Listing> {
+  from self
+
+  end_sizes = @end_sizes.get(node) else return []
+  var listings = List<read Listing>()
+  for sizes in end_sizes {
+    listed = @listings.get(passage.ends(node, start, end, sizes)) else continue
+    for listing in listed { listings.push(listing) }
+  }
+
+  listings
 }
 
 // Those of `matches` that word number `at` is in. None lies inside another, so their ends are in
@@ -182,6 +211,12 @@ fn Passage.follows_neighbor(self, at: Size) -> Bool {
   gap = @words[at].gap
   gap.joins_neighbors()
     or (gap is :stop(:time | :section_number) and @marks_before(at).chars.all(words.is_transparent))
+}
+
+fn Passage.follows_wrapped_hyphen(self, at: Size) -> Bool {
+  @words[at].starts_line
+    and @words[at].gap is :space
+    and words.is_wrapped_hyphen(stops.plain(words.between(@text, @words, at)))
 }
 
 fn Passage.ends(self, node: Size, start: Size, end: Size, sizes: EndSizes) -> Ends {

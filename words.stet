@@ -229,8 +229,13 @@ fn gap_of(previous: Str, role: Role, between: Str, next: Str) -> Gap {
   if role is :label(stop) and follows_label(stop, marks, next) { return :stop(stop) }
   if stops.find(previous, marks) is some(stop) { return :stop(stop) }
   if stops.ends_in_outcry(marks) { return :opening }
-  if marks == "-" or marks.chars.all(is_transparent) { return :space }
+  if marks == "-" or is_wrapped_hyphen(marks) or marks.chars.all(is_transparent) { return :space }
   if is_pause(marks) { :pause } else { :aside }
+}
+
+// Whether these marks are a hyphen that ends its line, and white space.
+pub fn is_wrapped_hyphen(marks: Str) -> Bool {
+  marks.strip_prefix("-") is some(rest) and rest.has('\n') and rest.is_blank()
 }
 
 // A label's stop gives way to punctuation with a meaning of its own, as a dotted number's does.

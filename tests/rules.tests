@@ -364,7 +364,7 @@ test "wrapping the input at its hyphens changes nothing else" (
   restorer.add_glossary(lines_of(entries).join("\n"))
 
   // A heading ends with its line, and "7) " would be a label at the start of one.
-  plain = written(input + sample) + entries.map(entry => written(entry)).join("")
+  plain = written(input) + written(sample) + entries.map(entry => written(entry)).join("")
   text = "{plain.replace("# ", "").replace(") ", "] ")}of"
   wrap = each("-\n", "- \r\n\t", "\u{2010}\n\u{A0}")
   expect restorer.restore(text.replace("-", wrap)).marked().replace(wrap, "-")
