@@ -136,7 +136,7 @@ fn letters_of(flat: Str, word: Word, choice: Choice) -> Letters {
   has_capital = choice.ending != lowercase or choice.rivals.any(rival => rival.ending != lowercase)
   Letters {
     stem: flat[word.start..word.end],
-    ending: if has_capital { word.ending(flat) } else { "" },
+    ending: if has_capital { word.ending_text(flat) } else { "" },
   }
 }
 

@@ -33,14 +33,16 @@ fn choose_matched(slot: Slot, matches: [Match]) -> Choice {
   claim result.spelling == decide_matched(slot, matches).spelling
 
   var choice = decide_matched(slot, matches)
-  spelling = choice.spelling
-  choice.take_ending(matches.filter(entry => wanted_by(slot, entry, spelling) == spelling), slot.at)
-  choice.mark_overruled(matches.map(entry => Rival {
-    spelling: wanted_by(slot, entry, spelling),
-    ending: entry.ending_at(slot.at),
-  }))
+  chosen = choice.spelling
+  if matches.any(entry => entry.ending_at(slot.at) != lowercase) {
+    choice.take_ending(matches.filter(entry => wanted_by(slot, entry, chosen) == chosen), slot.at)
+  }
 
-  choice
+  overruled = matches.filter_map(
+    entry => choice.objection(wanted_by(slot, entry, chosen), entry.ending_at(slot.at))
+  )
+  if overruled.is_empty() { return choice }
+  Choice { ..choice, doubt: :glossary_conflict, rivals: overruled + choice.rivals }
 }
 
 // `content` is the matches that have word number `at` as it was chosen. The strongest spells its
@@ -51,12 +53,9 @@ fn Choice.take_ending(edit self, content: [Match], at: Size) {
   @rivals = @rivals.map(rival => Rival { ..rival, ending: entry.ending_at(at) })
 }
 
-// `wanted` is how each match would have written the word.
-fn Choice.mark_overruled(edit self, wanted: [Rival]) {
-  overruled = wanted.filter(one => one.spelling != @spelling or one.ending != @ending)
-  if overruled.is_empty() { return }
-  @doubt = :glossary_conflict
-  @rivals = overruled + @rivals
+// How an entry would have written the word and its ending, if this choice overrules that.
+fn Choice.objection(self, spelling: Spelling, ending: Spelling) -> Rival? {
+  if spelling == @spelling and ending == @ending { none } else { Rival { spelling, ending } }
 }
 
 // Whether this is a one-word match, and a known phrase holds the word before it.

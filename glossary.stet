@@ -4,7 +4,7 @@ import unicode
 import ./counts { Form }
 import ./spelling { Spelling, spelling_of }
 import ./stops
-import ./words { Lines, Word }
+import ./words { Ending, Lines, Word }
 
 // The entries are kept in a tree with a step for each word, so a search only visits those that
 // agree with the text so far.
@@ -17,11 +17,11 @@ pub type Glossary {
 // From a node to the next word. `marks` is what lies before that word, unless it's an entry's first
 // or a neighbor of the one before. `ending` is that of the one before, since only an entry's last
 // word may leave it off.
-data Step { node: Size, ending: Text, marks: Text?, key: Text }
+data Step { node: Size, ending: Ending?, marks: Text?, key: Text }
 
 // The node of an entry's last word, that word's ending, and the punctuation before the first word
 // and after the last.
-data Ends { node: Size, ending: Text, before: Text, after: Text }
+data Ends { node: Size, ending: Ending?, before: Text, after: Text }
 
 // How many bytes of the text's punctuation to look up, and whether to look up its ending, so that
 // entries needn't be tried one by one.
@@ -64,20 +64,20 @@ fn Glossary.add_entry(edit self, line: Passage) {
 
   ends = Ends {
     node,
-    ending: line.ending_before(line.words.size),
+    ending: line.words[line.words.size - 1].ending(line.text),
     before: line.marks_before(0).trim_start(),
     after: line.marks_before(line.words.size).trim_end(),
   }
 
   sizes = EndSizes {
-    has_ending: ends.ending != "",
+    has_ending: ends.ending is not none,
     before: ends.before.size,
     after: ends.after.size,
   }
 
   @end_sizes.get_or_insert(node, []).push_unique(sizes)
   form = line.words.map(word => spelling_of(line.text[word.start..word.end]))
-  endings = line.words.map(word => spelling_of(word.ending(line.text)))
+  endings = line.words.map(word => spelling_of(word.ending_text(line.text)))
   @listings.get_or_insert(ends, Set()).put(Listing { form, endings })
 }
 
@@ -123,12 +123,12 @@ fn Glossary.longest_at(self, passage: Passage, start: Size) -> (Size, List<read 
   var longest: Size = start, listings = List<read Listing>()
   while paths.pop() is some((node, end)) {
     listed = @listings_at(passage, node, start, end)
-    if end > longest and not listed.is_empty() {
+    if not listed.is_empty() and end >= longest {
+      if end > longest { listings.clear() }
+      listings.append(listed)
       longest = end
-      listings.clear()
     }
 
-    if end == longest { listings.append(listed) }
     if end == passage.words.size { continue }
     step = passage.step(node, end)
     if @steps.get(step) is some(next) { paths.push((next, end + 1)) }
@@ -200,7 +200,7 @@ fn Passage.step(self, node: Size, at: Size) -> Step {
   is_plain = node == root or @follows_neighbor(at)
   Step {
     node,
-    ending: if node == root { "" } else { @ending_before(at) },
+    ending: if node == root { none } else { @words[at - 1].ending(@text) },
     marks: if is_plain { none } else { @marks_before(at) },
     key: @words[at].exact_key(@text),
   }
@@ -220,14 +220,12 @@ fn Passage.follows_wrapped_hyphen(self, at: Size) -> Bool {
 }
 
 fn Passage.ends(self, node: Size, start: Size, end: Size, sizes: EndSizes) -> Ends {
-  var ends = Ends { node, ending: "", before: "", after: "" }
-  if sizes.has_ending { ends.ending = @ending_before(end) }
+  var ends = Ends { node, ending: none, before: "", after: "" }
+  if sizes.has_ending { ends.ending = @words[end - 1].ending(@text) }
   if sizes.before > 0 { ends.before = @marks_before(start).last_bytes(sizes.before) }
   if sizes.after > 0 { ends.after = @marks_before(end).first_bytes(sizes.after) }
   ends
 }
-
-fn Passage.ending_before(self, at: Size) -> Text { @words[at - 1].ending_key(@text) }
 
 // What lies before word number `at`, or after the last word, in the form in which it's compared.
 // Each run of white space becomes a space, or else a line break if no match may cross it. No entry

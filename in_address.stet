@@ -49,12 +49,10 @@ fn choose_in_address(
     choice.take_ending(matches.filter(entry => entry.spelling_at(at) == spelling), at)
   }
 
-  choice.mark_overruled(matches.map(entry => Rival {
-    spelling: entry.spelling_at(at),
-    ending: entry.ending_at(at),
-  }))
-
-  choice
+  overruled =
+    matches.filter_map(entry => choice.objection(entry.spelling_at(at), entry.ending_at(at)))
+  if overruled.is_empty() { return choice }
+  Choice { ..choice, doubt: :glossary_conflict, rivals: overruled }
 }
 
 // The word is small unless a known phrase has a capital for it. Rule 3 of NOTES.md only lets an

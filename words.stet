@@ -44,7 +44,7 @@ type Role = ordinary | title | section_number | label(Stop)
 const titles: List<Text> = ["mr", "mrs", "ms", "dr", "prof"]
 
 // These endings are left off a word, so that "Alice's" and "I'm" follow "Alice" and "I".
-const contractions: List<Text> = ["s", "m", "d", "ll", "re", "ve"]
+pub type Ending = s | m | d | ll | re | ve
 
 // All numbers share a key, so that "May 5" also teaches "May 12".
 const number_key = "0"
@@ -125,11 +125,12 @@ pub fn Word.exact_key(self, text: Str) -> Str {
 }
 
 // The word's ending with its apostrophe, or else nothing.
-pub fn Word.ending(self, text: Str) -> Str { text[@end..@full_end] }
+pub fn Word.ending_text(self, text: Str) -> Str { text[@end..@full_end] }
 
-// What the ending is compared by, whatever its case and its kind of apostrophe.
-pub fn Word.ending_key(self, text: Str) -> Text {
-  unicode.split_suffix_where(@ending(text), is_word_char).1.lower_ascii()
+// Which ending it has, whatever the case and the kind of apostrophe.
+pub fn Word.ending(self, text: Str) -> Ending? {
+  if @full_end == @end { return none }
+  Ending.from_name(unicode.split_suffix_where(@ending_text(text), is_word_char).1.lower_ascii())
 }
 
 // What lies between word number `at` and the one before it, apart from that one's contraction. The
@@ -187,7 +188,7 @@ fn without_contraction(word: Str) -> Str {
   stem =
     rest.strip_suffix("'") else rest.strip_suffix("’") else rest.strip_suffix("ʼ") else return word
   prove if stem.is_empty() { word.chars.first() is some(c) and is_apostrophe(c) }
-  if contractions.any(known => ending.equals_no_case_ascii(known)) { stem } else { word }
+  if Ending.all.any(known => ending.equals_no_case_ascii(known.name)) { stem } else { word }
 }
 
 fn key_of(word: Str) -> Text {
