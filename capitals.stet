@@ -133,6 +133,12 @@ data Letters { stem: Str, ending: Str }
 
 // An ending that's small in every spelling is left out, and comes back as it is in `flat`.
 fn letters_of(flat: Str, word: Word, choice: Choice) -> Letters {
+  claim result.stem == flat[word.start..word.end]
+  claim if choice.ending != lowercase
+      or (any rival in choice.rivals { rival.ending != lowercase }) {
+    result.ending == flat[word.end..word.full_end]
+  }
+
   has_capital = choice.ending != lowercase or choice.rivals.any(rival => rival.ending != lowercase)
   Letters {
     stem: flat[word.start..word.end],
@@ -141,6 +147,10 @@ fn letters_of(flat: Str, word: Word, choice: Choice) -> Letters {
 }
 
 fn Letters.spelled(self, spelling: Spelling, ending: Spelling) -> Text {
+  claim unicode.folded(result) == unicode.folded(@stem) + unicode.folded(@ending)
+  claim @stem.is_empty() or not result.is_empty()
+
+  proof folding.folds_piecewise(spell(@stem, spelling), spell(@ending, ending))
   spell(@stem, spelling) + spell(@ending, ending)
 }
 
@@ -245,7 +255,9 @@ fn write(flat: Str, found: [Word], chosen: [Choice]) -> Restored {
     proof folding.folds_piecewise(flat[..done], gap)
     text.add(gap)
     if doubt_about(letters, chosen[at], text.size) is some(doubt) { doubts.push(doubt) }
-    proof folding.folds_piecewise(flat[..word.start], letters.stem.bytes + letters.ending.bytes)
+    proof folding.folds_piecewise(flat[..word.start], letters.stem)
+    proof folding.folds_piecewise(flat[..word.end], letters.ending)
+    proof folding.folds_piecewise(text, written)
     spec starts = starts + [text.size]
     text.add(written)
     done = word.end + letters.ending.size
@@ -256,11 +268,11 @@ fn write(flat: Str, found: [Word], chosen: [Choice]) -> Restored {
   Restored { text, doubts }
 }
 
-// What the caller should be told about a word. Only claims call this.
-fn reason_to_mark(letters: Letters, choice: Choice) -> Reason? {
+// What the caller should be told about a word.
+spec fn reason_to_mark(letters: Letters, choice: Choice) -> Reason? {
   if choice.doubt == :unknown_word and has_cased_letter(letters.stem) { return :unknown_word }
   written = letters.spelled(choice.spelling, choice.ending)
-  if choice.rivals.any(rival => letters.spelled(rival.spelling, rival.ending) != written) {
+  if (any rival in choice.rivals { letters.spelled(rival.spelling, rival.ending) != written }) {
     choice.doubt
   } else {
     none

@@ -2,7 +2,7 @@
 
 part choosing_order, entries, in_address
 
-import ./counts { Counts, Tally, Topic, topic_after }
+import ./counts { Counts, Tally, Topic, same_openings, topic_after }
 import ./glossary { Match }
 import ./phrases { Phrase }
 import ./spelling { Spelling, as_opening, capitalized, lowercase }
@@ -31,6 +31,13 @@ pub data Rival { spelling: Spelling, ending: Spelling = lowercase }
 spec fn Choice.allows(self, spelling: Spelling) -> Bool {
   spelling == @spelling
     or (@doubt is not none and any rival in @rivals { rival.spelling == spelling })
+}
+
+// The same for a spelling of the word together with one of its ending.
+spec fn Choice.allows_both(self, spelling: Spelling, ending: Spelling) -> Bool {
+  (spelling == @spelling and ending == @ending)
+    or (@doubt is not none
+      and any rival in @rivals { rival.spelling == spelling and rival.ending == ending })
 }
 
 // Whether a word needs a capital because of what comes before it.
@@ -158,6 +165,7 @@ fn choose_in_place(counts: Counts, words: [Word], covering: [Phrase], at: Size) 
   }
 
   claim if covering.is_empty() and counts.lacks(words[at].key) { result.doubt == :unknown_word }
+  claim result.ending == lowercase
 
   // With no phrase, a label is in lowercase wherever it stands, and has no doubt but
   // `:unknown_word`.
@@ -230,6 +238,8 @@ fn choose(counts: Counts, key: Str, covering: [Phrase], at: Size) -> Choice {
     }
   }
 
+  claim result.ending == lowercase
+
   // A word that was never seen is always in doubt.
   claim if covering.is_empty()
       and counts.get(:word(key)) is none
@@ -245,7 +255,7 @@ fn choose(counts: Counts, key: Str, covering: [Phrase], at: Size) -> Choice {
 
 // `phrase` is the strongest of `covering`, and `habit` is how the word is spelled apart from them.
 fn choice_from_phrase(phrase: Phrase, covering: [Phrase], at: Size, habit: Spelling) -> Choice {
-  claim result.spelling == phrase.spelling_at(at)
+  claim result.spelling == phrase.spelling_at(at) and result.ending == lowercase
 
   times = phrase.tally.favorite().times
   var choice = Choice { spelling: phrase.spelling_at(at) }
@@ -375,7 +385,7 @@ fn Choice.place(edit self, position: Position) {
 
 // Adds each spelling of word number `place` in `tally` that isn't far rarer than `times`.
 fn Choice.weigh_rivals(edit self, times: Int, tally: Tally, place: Int) {
-  claim @spelling == old @spelling
+  claim @spelling == old @spelling and @ending == old @ending
   claim every count in tally.counts {
     if 0 <= times < 4 * count.times { @allows(count.form[place]) }
   }

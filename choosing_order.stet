@@ -55,6 +55,7 @@ proof fn same_word(
     first == second
   }
 
+  same_position(one, other, words, at)
   same_firm(one, other, words, covering, at)
   same_in_place(one, other, words, covering, at)
   if phrases.with_firm_title(one, words, covering, at) returns firm {
@@ -80,6 +81,7 @@ proof fn same_in_place(one: Counts, other: Counts, words: [Word], covering: [Phr
   }
 
   if at < words.size { same_choice(one, other, words[at].key, covering, at) }
+  same_position(one, other, words, at)
 }
 
 proof fn same_choice(one: Counts, other: Counts, key: Str, covering: [Phrase], at: Size) {
@@ -88,4 +90,14 @@ proof fn same_choice(one: Counts, other: Counts, key: Str, covering: [Phrase], a
       and choose(other, key, covering, at) returns second {
     first == second
   }
+}
+
+proof fn same_position(one: Counts, other: Counts, words: [Word], at: Size) {
+  require every topic: Topic { one.get(topic) == other.get(topic) }
+  claim if position_of(one, words, at) returns first
+      and position_of(other, words, at) returns second {
+    first == second
+  }
+
+  if words.get(at)?.gap is some(:stop(stop)) { same_openings(one, other, stop) }
 }

@@ -36,6 +36,7 @@ pub type Tally { pub readonly counts: List<Count> = [] }
 // `openings` is a running total, so that restoring needn't go through the words after each label.
 pub type Counts { tallies: Map<Topic, Tally> = Map(), openings: Map<Stop, Int> = Map() }
   claim every _, tally in @tallies { not tally.counts.is_empty() }
+  claim are_totals(@openings, @tallies)
 
 Tally is Equal
 Counts is Equal
@@ -56,8 +57,6 @@ pub fn Counts.add_all(edit self, sightings: [Sighting]) {
       @seen(topic) == with_sightings((old self).seen(topic), topic, sightings[..at])
     }
 
-    invariant every _, tally in @tallies { not tally.counts.is_empty() }
-
     invariant every topic: Topic {
       @tallies.get(topic) == (old @tallies).get(topic)
         or any earlier in sightings[..at] { earlier.topic == topic }
@@ -68,17 +67,47 @@ pub fn Counts.add_all(edit self, sightings: [Sighting]) {
 }
 
 fn Counts.add(edit self, sighting: Sighting) {
+  claim @seen(sighting.topic) == with_form((old self).seen(sighting.topic), sighting.form)
+  claim every topic: Topic {
+    topic == sighting.topic or @get(topic) == (old self).get(topic)
+  }
+
   edit tally = @tallies.get_or_insert(sighting.topic, Tally {})
   is_first_small = sighting.form == [lowercase] and not tally.has_small()
   tally.add(sighting.form)
+  prove every topic: Topic {
+    times_seen(@tallies, topic)
+      == times_seen(old @tallies, topic) + (if topic == sighting.topic { 1 } else { 0 })
+  }
+
+  prove every topic: Topic {
+    has_small(@tallies, topic)
+      == (has_small(old @tallies, topic) or (topic == sighting.topic and is_first_small))
+  }
+
+  prove not (is_first_small and has_small(old @tallies, sighting.topic))
+  prove every stop: Stop {
+    changed = affected_by(sighting.topic, stop)
+    shown_in(@tallies, stop, @tallies.keys()) - shown_by(@tallies, stop, changed)
+      == shown_in(old @tallies, stop, (old @tallies).keys()) - shown_by(old @tallies, stop, changed)
+  } by {
+    totals_differ_at(@tallies, old @tallies, stop, affected_by(sighting.topic, stop))
+  }
 
   match sighting.topic {
-    :after_label(stop, key) if is_seen_small(@tallies, key) => @openings.increment(stop)
+    :after_label(stop, key) if is_seen_small(@tallies, key) => @openings.get_or_insert(stop, 0) += 1
     :word(key) if is_first_small and not has_small(@tallies, :discounted(key)) =>
       add_openings_of(edit @openings, @tallies, key)
     :discounted(key) if is_first_small and not has_small(@tallies, :word(key)) =>
       add_openings_of(edit @openings, @tallies, key)
     else => {}
+  }
+
+  prove every stop: Stop {
+    changed = affected_by(sighting.topic, stop)
+    not stop.is_label
+      or (@openings.get(stop) else 0) - shown_by(@tallies, stop, changed)
+        == ((old @openings).get(stop) else 0) - shown_by(old @tallies, stop, changed)
   }
 }
 
@@ -91,6 +120,8 @@ pub fn Counts.get(self, topic: Topic) -> read Tally? {
 fn Tally.add(edit self, form: Form) {
   claim @seen() == with_form((old self).seen(), form)
   claim not @counts.is_empty()
+  claim @counts.sum(count => count.times) == (old @counts).sum(count => count.times) + 1
+  claim @has_small() == ((old self).has_small() or form == [lowercase])
 
   at = @counts.find_where(count => count.form >= form) else @counts.size
   proof passes_smaller_forms(@seen(), form, at)

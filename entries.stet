@@ -8,21 +8,27 @@ data Slot { at: Size, word: read Word, position: Position, covering: [Phrase] }
 // `matches` is those that the word is in.
 fn choose_matched(slot: Slot, matches: [Match]) -> Choice {
   // An entry's capitals are written or offered, except on a label that a one-word entry matches.
-  // So are its small letters, unless the word begins the entry where a capital is called for.
+  // So are its small letters, unless the word begins the entry where a capital is called for. Its
+  // ending is written or offered along with them.
   claim every entry in matches {
     listed = entry.spelling_at(slot.at)
+    ending = entry.ending_at(slot.at)
     not (entry.start <= slot.at < entry.end)
-      or result.allows(listed)
-      or (slot.word.label is not none and entry.end - entry.start == 1 and result.allows(lowercase))
+      or result.allows_both(listed, ending)
+      or (slot.word.label is not none
+        and entry.end - entry.start == 1
+        and result.allows_both(lowercase, ending))
       or (listed == lowercase
         and slot.at == entry.start
         and slot.position.needs_capital
-        and result.allows(capitalized))
+        and result.allows_both(capitalized, ending))
   }
 
   // The word is marked as a conflict just if an entry is overruled, and then that's offered.
-  claim (result.doubt == :glossary_conflict)
-    == any entry in matches { not accepts(slot, entry, result.spelling) }
+  claim (result.doubt == :glossary_conflict) == any entry in matches {
+    not accepts(slot, entry, result.spelling) or entry.ending_at(slot.at) != result.ending
+  }
+
   claim every entry in matches {
     result.allows(choice_from_entry(slot, entry).spelling)
       or (is_unplaced(slot, entry) and result.allows(entry.spelling_at(slot.at)))
@@ -31,6 +37,16 @@ fn choose_matched(slot: Slot, matches: [Match]) -> Choice {
   claim result.doubt is none | some(:glossary_conflict)
     or (result.doubt == :unclear_opening and not slot.position.is_sure)
   claim result.spelling == decide_matched(slot, matches).spelling
+
+  // Where the word comes back as an entry has it, its ending is such an entry's. Otherwise it's
+  // small.
+  claim if any entry in matches { accepts(slot, entry, result.spelling) } {
+    any entry in matches {
+      accepts(slot, entry, result.spelling) and result.ending == entry.ending_at(slot.at)
+    }
+  } else {
+    result.ending == lowercase
+  }
 
   var choice = decide_matched(slot, matches)
   chosen = choice.spelling

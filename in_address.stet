@@ -23,10 +23,16 @@ fn choose_in_address(
     result.spelling == lowercase
   }
 
+  claim if result.spelling == lowercase { result.ending == lowercase }
+
   // It's marked as a conflict just if an entry is overruled, and then that's offered.
-  claim every entry in matches { result.allows(entry.spelling_at(at)) }
-  claim (result.doubt == :glossary_conflict)
-    == any entry in matches { entry.spelling_at(at) != result.spelling }
+  claim every entry in matches {
+    result.allows_both(entry.spelling_at(at), entry.ending_at(at))
+  }
+
+  claim (result.doubt == :glossary_conflict) == any entry in matches {
+    entry.spelling_at(at) != result.spelling or entry.ending_at(at) != result.ending
+  }
 
   // Its only other doubt is that the samples lack it.
   claim result.doubt is none | some(:glossary_conflict | :unknown_word)

@@ -8,7 +8,24 @@ pub fn Counts.openings_after(self, label: Stop) -> Int { @openings.get(label) el
 
 // Adds the capitals that were waiting for this word to be seen small.
 fn add_openings_of(edit openings: Map<Stop, Int>, tallies: Map<Topic, Tally>, key: Str) {
-  for stop in Stop.all {
+  claim every stop: Stop {
+    if stop.is_label {
+      (openings.get(stop) else 0)
+        == ((old openings).get(stop) else 0) + times_seen(tallies, :after_label(stop, key))
+    }
+  }
+
+  for at, stop in Stop.all {
+    invariant every kind: Stop {
+      (openings.get(kind) else 0)
+        == ((old openings).get(kind) else 0)
+          + (if kind.is_label and Int(kind) < at {
+            times_seen(tallies, :after_label(kind, key))
+          } else {
+            0
+          })
+    }
+
     if stop.is_label and tallies.get(:after_label(stop, key)) is some(tally) {
       openings.get_or_insert(stop, 0) += tally.counts.sum(count => count.times)
     }
@@ -25,3 +42,106 @@ fn has_small(tallies: Map<Topic, Tally>, topic: Topic) -> Bool {
 }
 
 fn Tally.has_small(self) -> Bool { @counts.any(count => count.form == [lowercase]) }
+
+// Each total is all the capitals after its kind of label whose word has been seen small.
+spec fn are_totals(openings: Map<Stop, Int>, tallies: Map<Topic, Tally>) -> Bool {
+  every stop: Stop {
+    if stop.is_label {
+      (openings.get(stop) else 0) == shown_in(tallies, stop, tallies.keys())
+    }
+  }
+}
+
+spec fn shown_in(tallies: Map<Topic, Tally>, label: Stop, topics: [Topic]) -> Int {
+  topics.sum(topic => shown_by(tallies, label, topic))
+}
+
+spec fn shown_by(tallies: Map<Topic, Tally>, label: Stop, topic: Topic) -> Int {
+  if topic is :after_label(stop, key) and stop == label and is_seen_small(tallies, key) {
+    times_seen(tallies, topic)
+  } else {
+    0
+  }
+}
+
+spec fn times_seen(tallies: Map<Topic, Tally>, topic: Topic) -> Int {
+  if tallies.get(topic) is some(tally) { tally.counts.sum(count => count.times) } else { 0 }
+}
+
+// If two sets of tallies only differ in what one topic shows, their totals differ by just that.
+proof fn totals_differ_at(
+  one: Map<Topic, Tally>,
+  other: Map<Topic, Tally>,
+  label: Stop,
+  changed: Topic,
+) {
+  require every topic: Topic {
+    topic == changed or shown_by(one, label, topic) == shown_by(other, label, topic)
+  }
+
+  claim shown_in(one, label, one.keys()) - shown_by(one, label, changed)
+    == shown_in(other, label, other.keys()) - shown_by(other, label, changed)
+
+  sums_differ_at(one, other, label, changed, one.keys(), other.keys())
+}
+
+spec fn shown_among(tallies: Map<Topic, Tally>, label: Stop, topics: [Topic], topic: Topic) -> Int {
+  if topics.has(topic) { shown_by(tallies, label, topic) } else { 0 }
+}
+
+proof fn sums_differ_at(
+  one: Map<Topic, Tally>,
+  other: Map<Topic, Tally>,
+  label: Stop,
+  changed: Topic,
+  left: [Topic],
+  right: [Topic],
+) {
+  require left.all_distinct(topic => topic), right.all_distinct(topic => topic)
+  require every topic: Topic {
+    topic == changed
+      or shown_among(one, label, left, topic) == shown_among(other, label, right, topic)
+  }
+
+  decreases left.size + right.size
+  claim shown_in(one, label, left) - shown_among(one, label, left, changed)
+    == shown_in(other, label, right) - shown_among(other, label, right, changed)
+
+  if (left.last() else right.last()) is some(last) {
+    leaving_out(one, label, left, last)
+    leaving_out(other, label, right, last)
+    sums_differ_at(one, other, label, changed, all_but(left, last), all_but(right, last))
+  }
+}
+
+spec fn all_but(topics: [Topic], topic: Topic) -> [Topic] {
+  if topics.find(topic) is some(at) { topics.without(at) } else { topics }
+}
+
+proof fn leaving_out(tallies: Map<Topic, Tally>, label: Stop, topics: [Topic], left_out: Topic) {
+  require topics.all_distinct(topic => topic)
+
+  spec rest = all_but(topics, left_out)
+  claim rest.all_distinct(topic => topic)
+  claim every topic: Topic { rest.has(topic) == (topics.has(topic) and topic != left_out) }
+  claim shown_in(tallies, label, rest)
+    == shown_in(tallies, label, topics) - shown_among(tallies, label, topics, left_out)
+
+  if topics.find(left_out) is some(at) {
+    distinct_without(topics, at, topic => topic)
+    sum_without(topics, at, topic => shown_by(tallies, label, topic))
+  }
+}
+
+// The topic whose capitals may show more once `counted` has another sighting.
+spec fn affected_by(counted: Topic, label: Stop) -> Topic {
+  if counted is :word(key) | :discounted(key) { :after_label(label, key) } else { counted }
+}
+
+// The totals depend on the tallies alone, and so not on the order of the samples.
+pub proof fn same_openings(one: Counts, other: Counts, label: Stop) {
+  require every topic: Topic { one.get(topic) == other.get(topic) }
+  claim if label.is_label { one.openings_after(label) == other.openings_after(label) }
+
+  totals_differ_at(one.tallies, other.tallies, label, :word(""))
+}
