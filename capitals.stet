@@ -198,7 +198,6 @@ fn write(flat: Str, found: [Word], chosen: [Choice]) -> Restored {
       doubt.start < doubt.end and text.is_boundary(doubt.start) and text.is_boundary(doubt.end)
     }
 
-    invariant every i in 1..doubts.size { doubts[i - 1].end <= doubts[i].start }
     invariant starts.size == at and every start in starts { start < text.size }
     invariant every i, start in starts {
       is_written_at(
@@ -240,12 +239,6 @@ fn write(flat: Str, found: [Word], chosen: [Choice]) -> Restored {
           }
         }
       }
-    }
-
-    invariant every i, start in starts {
-      found[i].start <= flat.size
-        and 0 <= start
-        and unicode.folded(text.bytes[..start]) == unicode.folded(flat.bytes[..found[i].start])
     }
 
     gap = flat[done..word.start]
@@ -303,11 +296,7 @@ fn doubt_about(letters: Letters, choice: Choice, start: Size) -> Doubt? {
   reason = try choice.doubt
   written = letters.spelled(choice.spelling, choice.ending)
   var alternatives = List<Text>()
-  for at, rival in choice.rivals {
-    invariant alternatives.is_empty() == every earlier in choice.rivals[..at] {
-      letters.spelled(earlier.spelling, earlier.ending) == written
-    }
-
+  for rival in choice.rivals {
     alternative = letters.spelled(rival.spelling, rival.ending)
     if alternative != written { alternatives.push_unique(alternative) }
   }

@@ -111,8 +111,6 @@ pub proof fn other_word_is_unaffected(
     every end in start + 2..=start + 3 {
       phrases.known(counts, words, start, end) == phrases.known(counts, plain, start, end)
     }
-  } by {
-    same_keys(words, plain, start, end)
   }
 
   known = phrases.covering(counts, words, at)

@@ -107,6 +107,7 @@ proof fn sums_differ_at(
   claim shown_in(one, label, left) - shown_among(one, label, left, changed)
     == shown_in(other, label, right) - shown_among(other, label, right, changed)
 
+  // Leaving one topic out of both lists takes as much from each side.
   if (left.last() else right.last()) is some(last) {
     leaving_out(one, label, left, last)
     leaving_out(other, label, right, last)
@@ -126,11 +127,6 @@ proof fn leaving_out(tallies: Map<Topic, Tally>, label: Stop, topics: [Topic], l
   claim every topic: Topic { rest.has(topic) == (topics.has(topic) and topic != left_out) }
   claim shown_in(tallies, label, rest)
     == shown_in(tallies, label, topics) - shown_among(tallies, label, topics, left_out)
-
-  if topics.find(left_out) is some(at) {
-    distinct_without(topics, at, topic => topic)
-    sum_without(topics, at, topic => shown_by(tallies, label, topic))
-  }
 }
 
 // The topic whose capitals may show more once `counted` has another sighting.
