@@ -1,5 +1,5 @@
 // Restores long texts with 200,000 entries that share their first word, with as many that differ
-// only in their punctuation, and with one entry of 400,000 words.
+// only in their punctuation, and with entries of 400,000 words, one of them wrapped at each hyphen.
 
 import unicode
 import ../capitals { Restorer }
@@ -25,6 +25,11 @@ fn main() -> u8 {
   signed = List.filled_by(size, n => "IBM{n.to_radix(2).replace("0", "+").replace("1", "#")}")
   restorer.add_glossary(signed.join("\n"))
   if not recovers(restorer, signed[..size / 10].join(", and we paid ")) { return 1 }
+
+  hyphenated = List.filled_by(size, n => "Post{n}'S- War").join("-")
+  restorer.add_glossary(hyphenated)
+  wrapped = hyphenated.replace("- ", "-").replace("-", "-\n")
+  if not recovers(restorer, "So we paid {wrapped}, and we left.") { return 1 }
 
   long_name = List.filled_by(size, n => "Part{n} of").join(" ")
   restorer.add_glossary(long_name)
