@@ -1,12 +1,6 @@
 # Notes
 
 ## Open questions
-- **Should an address outrank a known phrase?** It doesn't. The ticket wants every letter of an address
-  in lowercase, but doesn't name rule 3, so that rule is kept where the two clash. Samples with
-  "New York" give "https://acme.com/New-York", and samples with "to Sales@Acme.com" give that again
-  after "to". Neither is marked. The entry "acme.com/new-york" makes the first small.
-- **Should an entry spell a word of an address?** The word stays small, and by rule 7 it's marked if
-  the entry has capitals. So the entry "Sales@Acme.com" is only offered as an alternative.
 - **If both "MOODY" and "MOODY'S" are listed, should the second spell the ending?** It doesn't. Both
   match "MOODY'S", and they differ only in the ending, so lowercase wins and the word is marked.
 
@@ -14,7 +8,7 @@
 1. I get my own text back. Only the case of its letters changes.
 2. The case that my text arrived in makes no difference to the result, or to what is marked.
 3. A phrase that my samples know is spelled their way, whatever its words do elsewhere, and also
-   when it has a title in it. Only an entry of two or more words outranks it.
+   when it has a title in it or is in an address. Only an entry of two or more words outranks it.
 4. The order in which I supply my samples, glossaries and entries makes no difference.
 5. However often a word has capitals in a heading or at the start of a sentence, also after a label,
    that never outvotes how it's written in running text.
@@ -125,8 +119,11 @@ Glossaries
 
 Addresses
 - An ending such as 's doesn't part an address, so "ann's-team@acme.com" is one.
-- Where a known phrase gives a word of an address a capital, an entry of two or more words still
-  outranks it, and is written as listed.
+- A known phrase spells a word of an address, with no mark. So samples with "to Sales@Acme.com" give
+  that again after "to". Where the phrase has a capital, an entry of two or more words still outranks
+  it, and is written as listed.
+- Otherwise an entry's capitals are only offered in an address, so the entry "Sales@Acme.com" leaves it
+  small and marked.
 - A word of an address that stays small has a small ending too, and an entry's capitals for that are
   only offered. If a known phrase gives the word a capital, a listed ending follows it as usual.
 - An unknown word of an address has its capitalized form as an alternative, wherever it stands.
