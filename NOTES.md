@@ -3,6 +3,8 @@
 ## Open questions
 - **If both "MOODY" and "MOODY'S" are listed, should the second spell the ending?** It doesn't. Both
   match "MOODY'S", and they differ only in the ending, so lowercase wins and the word is marked.
+- **Is rule 10 only about the addresses in the text that's restored?** It's taken to be. A sample's
+  address can make its line a heading, as rule 5 needs, and so has a say in other words.
 
 ## Rules that must always hold
 1. I get my own text back. Only the case of its letters changes.

@@ -1,4 +1,6 @@
 # Reviews
+Each review describes the code as it was then. Since mended are the first one's bug 2, its bug 1 for an
+address or "v.", and the second one's bugs 1, 3 and 5 and its "JOE's GARAGE".
 
 ## 2027-01-07, at 0982c8a
 I called the package from a program of my own. The address ticket's seven cases are right. 20,000

@@ -8,9 +8,9 @@ import ./spelling { is_accent, is_greek }
 import ./stops { Stop }
 
 // `start` and `end` are byte offsets, and an ending such as 's lies between `end` and `full_end`.
-// `key` is what the word is counted and looked up under.
-// `label` is the kind of label that the word ends, if it ends one. `may_open_clause` says that a
-// sample has it after a dotted number that opens a line, whatever the gap between them.
+// `key` is what the word is counted and looked up under. `label` is the kind of label that the word
+// ends, if it ends one. `may_open_clause` says that a sample has it just after a dotted number that
+// opens a line, whatever the line before ends with.
 pub data Word {
   start: Size,
   end: Size,
