@@ -1,11 +1,5 @@
 # Notes
 
-## Open questions
-- **If both "MOODY" and "MOODY'S" are listed, should the second spell the ending?** It doesn't. Both
-  match "MOODY'S", and they differ only in the ending, so lowercase wins and the word is marked.
-- **Is rule 10 only about the addresses in the text that's restored?** It's taken to be. A sample's
-  address can make its line a heading, as rule 5 needs, and so has a say in other words.
-
 ## Rules that must always hold
 1. I get my own text back. Only the case of its letters changes.
 2. The case that my text arrived in makes no difference to the result, or to what is marked.
@@ -20,8 +14,8 @@
    there, or is marked with that spelling as an alternative.
 8. A word that no entry matches comes back as it would with no glossary, with the same doubt.
 9. An address never gets a capital from its place in a sentence.
-10. A word outside an address comes back as it would if no address were recognized in my text, with
-    the same doubt.
+10. A word outside an address comes back as it would if no address were recognized in the text that's
+    restored, with the same doubt. A sample's address can still make its line a heading.
 
 ## Other rules
 Output
@@ -106,7 +100,8 @@ Titles
 
 Glossaries
 - An entry's last word with no ending wants the text's ending small. If several entries have a word as
-  it comes back, the one that would win among them spells its ending.
+  it comes back, the one that would win among them spells its ending. So "MOODY" and "MOODY'S" together
+  give "MOODY's", marked.
 - "&", stars, underscores and a title's period leave two words neighbors, in an entry as in a phrase.
   So does the space after a time or a dotted number that opens a line: "9:30 Club" matches there.
 - Between two words that aren't neighbors, the text may have no more punctuation than the entry. At
