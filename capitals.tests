@@ -32,6 +32,10 @@ test "Cherokee, which folds to its capitals, comes back in small letters too" {
   expect restorer.restore("SO, ᎦᏬ").marked() == "So, [ꭶꮼ?]"
 }
 
+test "Georgian and circled letters come back small, and aren't marked" {
+  expect taught(["So we met."]).restore("WE MET ᲗᲑᲘᲚᲘᲡᲘ Ⓜ.").marked() == "We met თბილისი ⓜ."
+}
+
 test "a sigma that ends no Greek word keeps its form" {
   expect taught(["It is within 3σ, or kσ."]).recovers("It is within 3σ, or kσ.")
 }
@@ -98,6 +102,12 @@ test "headings never outvote running text" {
   heading = each("The Annual Report\n", "THE ANNUAL REPORT\n", "# our Annual REPORT is out.\n")
   restorer = taught([heading.repeat(100), "We read the annual report."])
   expect restorer.recovers("See the annual report.")
+}
+
+test "tildes underline a heading, and a plus sign is a bullet" {
+  restorer = taught(List.filled(4, "The New Model is out.\n~~~~") + ["So we like the new model."])
+  expect restorer.restore("WE LIKE THE NEW MODEL\n+ WE LIKE").marked()
+    == "We like the new model\n+ We like"
 }
 
 test "a heading may have a long preposition in lowercase" {
@@ -191,6 +201,11 @@ test "a phrase spans a line that wraps at its hyphen" {
 test "a sample's line may wrap at a hyphen too" {
   restorer = taught(["So, Cola, so, Cola, so coca-\ncola. ".repeat(2)])
   expect restorer.recovers("So, coca-cola, Cola")
+}
+
+test "a sample's capital after a wrapped hyphen is discounted" {
+  sample = "So, coca, cola, Coca-\nCola."
+  expect taught([sample, sample]).restore("SO, COCA-COLA.").marked() == "So, coca-cola."
 }
 
 test "a typesetter's spaces, hyphens and apostrophes count as the plain ones do" {
@@ -397,6 +412,11 @@ test "a capital after a label counts if any sample has that word small" {
   ])
 
   expect restorer.restore("00:40 WE PAY.").marked() == "00:40 We pay."
+}
+
+test "a capital after a label counts if its word is only small in an address" {
+  restorer = taught(["1) Pay now.\n2) Pay now.", "So we met at www.acme.com/pay."])
+  expect restorer.restore("3) PAY NOW.").marked() == "3) Pay now."
 }
 
 test "any other capital there may be a name's, and shows nothing" {

@@ -44,6 +44,11 @@ test "a link ends at a comma or a bracket" {
     == "Bill,www.acme.com?/ann,June\n[Ann](http?://acme.com?/bill)"
 }
 
+test "an address ends where its line wraps" {
+  expect taught("So, Ann, Bill, www.acme.com, so.").annotated("SO, WWW.ACME.COM/ANN-\nBILL.")
+    == "So, www.acme.com/ann-\nBill."
+}
+
 test "an address that the samples have with capitals is small, and isn't marked" {
   restorer = taught("We wrote to them, and Sales@Acme.com wrote to us.")
   expect restorer.annotated("WE WROTE TO SALES@ACME.COM.") == "We wrote to sales@acme.com."
@@ -128,6 +133,11 @@ test "only a longer entry outranks a phrase's capitals in an address" {
 test "a longer entry gives an address no capital that its phrase lacks" {
   expect taught("So, www.a, new model.", "New model").annotated("WWW.A/NEW-MODEL")
     == "www.a/new[glossary_conflict New]-model"
+}
+
+test "a listed ending follows a word of an address that a phrase gives a capital" {
+  restorer = taught("So, www.acme.com, Bill Young, so.", "Young'S")
+  expect restorer.annotated("WWW.ACME.COM/BILL-YOUNG'S") == "www.acme.com/Bill-Young'S"
 }
 
 test "a link that needs capitals comes back without them, even if it's listed" {

@@ -152,6 +152,14 @@ test "an entry matches where a line wraps at its hyphen" {
     == "We drank Pre-\nand Post-War tea."
 }
 
+test "a wrapped hyphen carries no entry across a blank line, or on to a separate line" {
+  restorer = taught(["So we drank pre, post and war tea."], "Pre- and Post-War")
+  expect restorer.annotated("WE DRANK PRE-\n\nAND POST-WAR TEA.")
+    == "We drank pre-\n\nAnd post-war tea."
+  expect restorer.annotated("WE DRANK PRE-\nAND POST-WAR TEA.", :separate)
+    == "We drank pre-\nAnd post-war tea."
+}
+
 test "an entry's ending has to be in the text, and comes back as listed" {
   restorer = taught(["So we ate at noon, and chili is hot."], "Chili's\nMOODY'S")
   expect restorer.annotated("WE ATE CHILI AT CHILI'S AND MOODY’S.")
