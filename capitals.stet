@@ -9,7 +9,7 @@ import ./counts { Counts, Topic, same_tally, with_sightings }
 import ./folding
 import ./glossary { Glossary, Passage }
 import ./samples
-import ./spelling { Spelling, has_cased_letter, lowercase, spell }
+import ./spelling { FullSpelling, has_cased_letter, lowercase, spell }
 import ./words { Word }
 
 // What has been learned from the samples so far, and the entries of the glossaries.
@@ -134,24 +134,25 @@ data Letters { stem: Str, ending: Str }
 // An ending that's small in every spelling is left out, and comes back as it is in `flat`.
 fn letters_of(flat: Str, word: Word, choice: Choice) -> Letters {
   claim result.stem == flat[word.start..word.end]
-  claim if choice.ending != lowercase
+  claim if choice.spelling.ending != lowercase
       or (any rival in choice.rivals { rival.ending != lowercase }) {
     result.ending == flat[word.end..word.full_end]
   }
 
-  has_capital = choice.ending != lowercase or choice.rivals.any(rival => rival.ending != lowercase)
+  has_capital =
+    choice.spelling.ending != lowercase or choice.rivals.any(rival => rival.ending != lowercase)
   Letters {
     stem: flat[word.start..word.end],
     ending: if has_capital { word.ending_text(flat) } else { "" },
   }
 }
 
-fn Letters.spelled(self, spelling: Spelling, ending: Spelling) -> Text {
+fn Letters.spelled(self, spelling: FullSpelling) -> Text {
   claim unicode.folded(result) == unicode.folded(@stem) + unicode.folded(@ending)
   claim @stem.is_empty() or not result.is_empty()
 
-  proof folding.folds_piecewise(spell(@stem, spelling), spell(@ending, ending))
-  spell(@stem, spelling) + spell(@ending, ending)
+  proof folding.folds_piecewise(spell(@stem, spelling.stem), spell(@ending, spelling.ending))
+  spell(@stem, spelling.stem) + spell(@ending, spelling.ending)
 }
 
 // Writes each word of `flat` as it was chosen.
@@ -165,7 +166,7 @@ fn write(flat: Str, found: [Word], chosen: [Choice]) -> Restored {
     result.shows(
       flat,
       word,
-      letters.spelled(chosen[at].spelling, chosen[at].ending),
+      letters.spelled(chosen[at].spelling),
       reason_to_mark(letters, chosen[at]),
     )
   }
@@ -183,9 +184,8 @@ fn write(flat: Str, found: [Word], chosen: [Choice]) -> Restored {
     letters = letters_of(flat, word, chosen[at])
     every rival in chosen[at].rivals {
       if chosen[at].doubt is not none
-          and letters.spelled(rival.spelling, rival.ending)
-            != letters.spelled(chosen[at].spelling, chosen[at].ending) {
-        result.offers(flat, word, letters.spelled(rival.spelling, rival.ending))
+          and letters.spelled(rival) != letters.spelled(chosen[at].spelling) {
+        result.offers(flat, word, letters.spelled(rival))
       }
     }
   }
@@ -205,7 +205,7 @@ fn write(flat: Str, found: [Word], chosen: [Choice]) -> Restored {
         start,
         flat,
         found[i],
-        letters_of(flat, found[i], chosen[i]).spelled(chosen[i].spelling, chosen[i].ending),
+        letters_of(flat, found[i], chosen[i]).spelled(chosen[i].spelling),
       )
     }
 
@@ -214,7 +214,7 @@ fn write(flat: Str, found: [Word], chosen: [Choice]) -> Restored {
       is_doubted_at(
         doubts,
         start,
-        start + its_letters.spelled(chosen[i].spelling, chosen[i].ending).size,
+        start + its_letters.spelled(chosen[i].spelling).size,
         reason_to_mark(its_letters, chosen[i]),
       )
     }
@@ -231,11 +231,9 @@ fn write(flat: Str, found: [Word], chosen: [Choice]) -> Restored {
       its_letters = letters_of(flat, found[i], chosen[i])
       every rival in chosen[i].rivals {
         if chosen[i].doubt is not none
-            and its_letters.spelled(rival.spelling, rival.ending)
-              != its_letters.spelled(chosen[i].spelling, chosen[i].ending) {
+            and its_letters.spelled(rival) != its_letters.spelled(chosen[i].spelling) {
           any doubt in doubts {
-            doubt.start == start
-              and doubt.alternatives.has(its_letters.spelled(rival.spelling, rival.ending))
+            doubt.start == start and doubt.alternatives.has(its_letters.spelled(rival))
           }
         }
       }
@@ -243,7 +241,7 @@ fn write(flat: Str, found: [Word], chosen: [Choice]) -> Restored {
 
     gap = flat[done..word.start]
     letters = letters_of(flat, word, chosen[at])
-    written = letters.spelled(chosen[at].spelling, chosen[at].ending)
+    written = letters.spelled(chosen[at].spelling)
     proof folding.folds_piecewise(text, gap)
     proof folding.folds_piecewise(flat[..done], gap)
     text.add(gap)
@@ -264,8 +262,8 @@ fn write(flat: Str, found: [Word], chosen: [Choice]) -> Restored {
 // What the caller should be told about a word.
 spec fn reason_to_mark(letters: Letters, choice: Choice) -> Reason? {
   if choice.doubt == :unknown_word and has_cased_letter(letters.stem) { return :unknown_word }
-  written = letters.spelled(choice.spelling, choice.ending)
-  if (any rival in choice.rivals { letters.spelled(rival.spelling, rival.ending) != written }) {
+  written = letters.spelled(choice.spelling)
+  if (any rival in choice.rivals { letters.spelled(rival) != written }) {
     choice.doubt
   } else {
     none
@@ -280,24 +278,20 @@ fn doubt_about(letters: Letters, choice: Choice, start: Size) -> Doubt? {
   }
 
   claim if result is some(doubt) {
-    doubt.start == start
-      and doubt.end == start + letters.spelled(choice.spelling, choice.ending).size
+    doubt.start == start and doubt.end == start + letters.spelled(choice.spelling).size
   }
 
   claim every rival in choice.rivals {
-    if choice.doubt is not none
-        and letters.spelled(rival.spelling, rival.ending)
-          != letters.spelled(choice.spelling, choice.ending) {
-      result is some(doubt)
-        and doubt.alternatives.has(letters.spelled(rival.spelling, rival.ending))
+    if choice.doubt is not none and letters.spelled(rival) != letters.spelled(choice.spelling) {
+      result is some(doubt) and doubt.alternatives.has(letters.spelled(rival))
     }
   }
 
   reason = try choice.doubt
-  written = letters.spelled(choice.spelling, choice.ending)
+  written = letters.spelled(choice.spelling)
   var alternatives = List<Text>()
   for rival in choice.rivals {
-    alternative = letters.spelled(rival.spelling, rival.ending)
+    alternative = letters.spelled(rival)
     if alternative != written { alternatives.push_unique(alternative) }
   }
 

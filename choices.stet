@@ -5,7 +5,7 @@ part choosing_order, entries, in_address
 import ./counts { Counts, Tally, Topic, same_openings, topic_after }
 import ./glossary { Match }
 import ./phrases { Phrase }
-import ./spelling { Spelling, as_opening, capitalized, lowercase }
+import ./spelling { FullSpelling, Spelling, as_opening, capitalized, lowercase }
 import ./words { Word, is_title }
 
 pub type Reason =
@@ -16,28 +16,15 @@ pub type Reason =
   | unclear_opening    // The punctuation before the word may or may not begin a sentence.
   | glossary_conflict  // An entry that matches the word would have written it differently.
 
-// `ending` is the spelling of the word's 's or the like, which only an entry can give a capital.
 // `rivals` is the other spellings that could be right.
-pub data Choice {
-  spelling: Spelling,
-  ending: Spelling = lowercase,
-  doubt: Reason? = none,
-  rivals: List<Rival> = [],
-}
+pub data Choice { spelling: FullSpelling, doubt: Reason? = none, rivals: List<FullSpelling> = [] }
 
-pub data Rival { spelling: Spelling, ending: Spelling = lowercase }
+// A choice with a small ending, and no doubt yet.
+fn Choice.of(take stem: Spelling) -> Choice { Choice { spelling: FullSpelling { stem } } }
 
 // Whether this is the chosen spelling, or else a rival that raises a doubt.
-spec fn Choice.allows(self, spelling: Spelling) -> Bool {
-  spelling == @spelling
-    or (@doubt is not none and any rival in @rivals { rival.spelling == spelling })
-}
-
-// The same for a spelling of the word together with one of its ending.
-spec fn Choice.allows_both(self, spelling: Spelling, ending: Spelling) -> Bool {
-  (spelling == @spelling and ending == @ending)
-    or (@doubt is not none
-      and any rival in @rivals { rival.spelling == spelling and rival.ending == ending })
+spec fn Choice.allows(self, spelling: FullSpelling) -> Bool {
+  spelling == @spelling or (@doubt is not none and @rivals.has(spelling))
 }
 
 // Whether a word needs a capital because of what comes before it.
@@ -152,25 +139,25 @@ fn is_seen(counts: Counts, key: Str) -> Bool {
 fn choose_in_place(counts: Counts, words: [Word], covering: [Phrase], at: Size) -> Choice {
   // Whatever lies between two words of a known phrase, the second is spelled as a phrase has it.
   claim if covering.any(phrase => phrase.start < at) {
-    any phrase in covering { result.spelling == phrase.spelling_at(at) }
+    any phrase in covering { result.spelling.stem == phrase.spelling_at(at) }
   }
 
   // The strongest phrase decides. Only a position that no phrase spans can add a capital to it.
   claim if phrases.strongest(covering) is some(winner) {
-    result.spelling == winner.spelling_at(at)
+    result.spelling.stem == winner.spelling_at(at)
       or (winner.spelling_at(at) == lowercase
-        and result.spelling == capitalized
+        and result.spelling.stem == capitalized
         and words[at].gap is :opening | :title | :stop(_)
         and covering.all(phrase => phrase.start >= at))
   }
 
   claim if covering.is_empty() and counts.lacks(words[at].key) { result.doubt == :unknown_word }
-  claim result.ending == lowercase
+  claim result.spelling.ending == lowercase
 
   // With no phrase, a label is in lowercase wherever it stands, and has no doubt but
   // `:unknown_word`.
   claim if covering.is_empty() and words[at].label is not none {
-    result.spelling == lowercase and result.doubt is none | some(:unknown_word)
+    result.spelling.stem == lowercase and result.doubt is none | some(:unknown_word)
   }
 
   // For any other word with no phrase, running text decides, and only its position adds a capital.
@@ -178,9 +165,9 @@ fn choose_in_place(counts: Counts, words: [Word], covering: [Phrase], at: Size) 
       and words[at].label is none
       and (counts.get(:word(words[at].key)) else counts.get(:name_part(words[at].key)))
         is some(tally) {
-    result.spelling == tally.favorite().form[0]
+    result.spelling.stem == tally.favorite().form[0]
       or (tally.favorite().form[0] == lowercase
-        and result.spelling == capitalized
+        and result.spelling.stem == capitalized
         and words[at].gap is :opening | :title | :stop(_))
   }
 
@@ -189,7 +176,7 @@ fn choose_in_place(counts: Counts, words: [Word], covering: [Phrase], at: Size) 
       and words[at].label is none
       and words[at].key is not "and" | "or"
       and covering.all(phrase => phrase.start >= at) {
-    result.spelling != lowercase
+    result.spelling.stem != lowercase
   }
 
   if covering.is_empty() and words[at].label is not none {
@@ -197,7 +184,7 @@ fn choose_in_place(counts: Counts, words: [Word], covering: [Phrase], at: Size) 
   }
 
   var choice = choose(counts, words[at].key, covering, at)
-  if choice.spelling == lowercase and phrases.may_be_name(counts, words[at..]) {
+  if choice.spelling.stem == lowercase and phrases.may_be_name(counts, words[at..]) {
     choice.add_rival(capitalized, :weak_evidence)
   }
 
@@ -213,19 +200,22 @@ fn is_tied_to_previous(covering: [Phrase], at: Size) -> Bool {
 // The "i" of "(i)" isn't the word "I", so that word's habit raises no doubt about it.
 fn choose_label(counts: Counts, key: Str) -> Choice {
   is_known = is_seen(counts, key) or counts.get(:label(key)) is not none
-  if is_known { Choice { spelling: lowercase } } else { guess(counts, key) }
+  if is_known { Choice.of(lowercase) } else { guess(counts, key) }
 }
 
 // `covering` is the known phrases that the text's word number `at` is in.
 fn choose(counts: Counts, key: Str, covering: [Phrase], at: Size) -> Choice {
   // Habits have no say in the spelling of a word that's in a known phrase.
-  claim covering.is_empty() or any phrase in covering { result.spelling == phrase.spelling_at(at) }
-  claim if phrases.strongest(covering) is some(winner) { result.spelling == winner.spelling_at(at) }
+  claim covering.is_empty()
+    or any phrase in covering { result.spelling.stem == phrase.spelling_at(at) }
+  claim if phrases.strongest(covering) is some(winner) {
+    result.spelling.stem == winner.spelling_at(at)
+  }
 
   // Otherwise running text decides, whatever was seen in openings and headings.
   claim if covering.is_empty()
       and (counts.get(:word(key)) else counts.get(:name_part(key))) is some(tally) {
-    result.spelling == tally.favorite().form[0]
+    result.spelling.stem == tally.favorite().form[0]
   }
 
   // Each other spelling there is a rival, unless the chosen one is four times as common.
@@ -233,12 +223,12 @@ fn choose(counts: Counts, key: Str, covering: [Phrase], at: Size) -> Choice {
       and (counts.get(:word(key)) else counts.get(:name_part(key))) is some(tally) {
     every count in tally.counts {
       if 0 <= tally.favorite().times < 4 * count.times and count.form is [other] {
-        result.allows(other)
+        result.allows(FullSpelling { stem: other })
       }
     }
   }
 
-  claim result.ending == lowercase
+  claim result.spelling.ending == lowercase
 
   // A word that was never seen is always in doubt.
   claim if covering.is_empty()
@@ -250,15 +240,15 @@ fn choose(counts: Counts, key: Str, covering: [Phrase], at: Size) -> Choice {
 
   habit = habit_of(counts, key)
   phrase = phrases.strongest(covering) else return habit
-  choice_from_phrase(phrase, covering, at, habit.spelling)
+  choice_from_phrase(phrase, covering, at, habit.spelling.stem)
 }
 
 // `phrase` is the strongest of `covering`, and `habit` is how the word is spelled apart from them.
 fn choice_from_phrase(phrase: Phrase, covering: [Phrase], at: Size, habit: Spelling) -> Choice {
-  claim result.spelling == phrase.spelling_at(at) and result.ending == lowercase
+  claim result.spelling.stem == phrase.spelling_at(at) and result.spelling.ending == lowercase
 
   times = phrase.tally.favorite().times
-  var choice = Choice { spelling: phrase.spelling_at(at) }
+  var choice = Choice.of(phrase.spelling_at(at))
   for other in covering {
     // A name explains its capitals, so an ordinary phrase that overlaps it is no challenge. Nor is
     // a phrase that gave way to a longer one, unless the winner was only seen once.
@@ -283,7 +273,7 @@ fn habit_of(counts: Counts, key: Str) -> Choice {
   }
 
   favorite = tally.favorite()
-  var choice = Choice { spelling: favorite.form[0] }
+  var choice = Choice.of(favorite.form[0])
   choice.weigh_rivals(favorite.times, tally, 0)
 
   // "smith" is doubtful if it's mostly seen in "John Smith".
@@ -296,7 +286,7 @@ fn habit_of(counts: Counts, key: Str) -> Choice {
 
 // Nothing tells "York" from "New" when both were only seen in "New York".
 fn habit_from_names(names: Tally) -> Choice {
-  var choice = Choice { spelling: names.favorite().form[0] }
+  var choice = Choice.of(names.favorite().form[0])
   choice.weigh_rivals(names.favorite().times, names, 0)
   choice.add_rival(lowercase, :weak_evidence)
   choice
@@ -305,9 +295,9 @@ fn habit_from_names(names: Tally) -> Choice {
 // The choice for a word that was never seen in running text.
 fn guess(counts: Counts, key: Str) -> Choice {
   hints = counts.get(:discounted(key)) else return Choice {
-    spelling: lowercase,
+    spelling: FullSpelling { stem: lowercase },
     doubt: :unknown_word,
-    rivals: [Rival { spelling: capitalized }],
+    rivals: [FullSpelling { stem: capitalized }],
   }
 
   guess_from_hints(hints)
@@ -316,7 +306,7 @@ fn guess(counts: Counts, key: Str) -> Choice {
 fn guess_from_hints(hints: Tally) -> Choice {
   // An opening or a heading explains one leading capital, but not "NASA" or "iPhone".
   hint = hints.favorite().form[0]
-  var choice = Choice { spelling: if hint == capitalized { lowercase } else { hint } }
+  var choice = Choice.of(if hint == capitalized { lowercase } else { hint })
   for count in hints.counts { choice.add_rival(count.form[0], :weak_evidence) }
   choice.add_rival(lowercase, :weak_evidence)
   choice
@@ -365,38 +355,38 @@ fn joins_titles(key: Str) -> Bool { key is "and" | "or" }
 // Adds the capital that a word's position calls for.
 fn Choice.place(edit self, position: Position) {
   claim @spelling
-    == if position.needs_capital and old @spelling == lowercase {
-      capitalized
+    == if position.needs_capital and old @spelling.stem == lowercase {
+      (old @spelling).with_stem(capitalized)
     } else {
       old @spelling
     }
 
-  claim @spelling == old @spelling or (position.needs_capital and old @spelling == lowercase)
+  claim @spelling == old @spelling or (position.needs_capital and old @spelling.stem == lowercase)
   claim old @doubt is none or @doubt == old @doubt
 
-  opening = as_opening(@spelling)
-  rival = if position.needs_capital { replace(edit @spelling, opening) } else { opening }
+  opening = as_opening(@spelling.stem)
+  rival = if position.needs_capital { replace(edit @spelling.stem, opening) } else { opening }
   if not position.is_sure {
     @add_rival(rival, :unclear_opening)
   } else if position.needs_capital {
-    @rivals = @rivals.map(other => Rival { ..other, spelling: as_opening(other.spelling) })
+    @rivals = @rivals.map(other => other.with_stem(as_opening(other.stem)))
   }
 }
 
 // Adds each spelling of word number `place` in `tally` that isn't far rarer than `times`.
 fn Choice.weigh_rivals(edit self, times: Int, tally: Tally, place: Int) {
-  claim @spelling == old @spelling and @ending == old @ending
+  claim @spelling == old @spelling
   claim every count in tally.counts {
-    if 0 <= times < 4 * count.times { @allows(count.form[place]) }
+    if 0 <= times < 4 * count.times { @allows(@spelling.with_stem(count.form[place])) }
   }
 
-  claim every spelling: Spelling {
+  claim every spelling: FullSpelling {
     if (old self).allows(spelling) { @allows(spelling) }
   }
 
   for at, count in tally.counts {
     invariant every earlier in tally.counts[..at] {
-      if 0 <= times < 4 * earlier.times { @allows(earlier.form[place]) }
+      if 0 <= times < 4 * earlier.times { @allows(@spelling.with_stem(earlier.form[place])) }
     }
 
     if not is_decisive(times, count.times) { @add_rival(count.form[place], :mixed_usage) }
@@ -404,9 +394,9 @@ fn Choice.weigh_rivals(edit self, times: Int, tally: Tally, place: Int) {
 }
 
 // The first reason for doubt is the one that's reported.
-fn Choice.add_rival(edit self, rival: Spelling, reason: Reason) {
-  if rival == @spelling { return }
-  @rivals.push(Rival { spelling: rival })
+fn Choice.add_rival(edit self, stem: Spelling, reason: Reason) {
+  if stem == @spelling.stem { return }
+  @rivals.push(@spelling.with_stem(stem))
   if @doubt is none { @doubt = reason }
 }
 

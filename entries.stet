@@ -11,67 +11,80 @@ fn choose_matched(slot: Slot, matches: [Match]) -> Choice {
   // So are its small letters, unless the word begins the entry where a capital is called for. Its
   // ending is written or offered along with them.
   claim every entry in matches {
-    listed = entry.spelling_at(slot.at)
-    ending = entry.ending_at(slot.at)
+    listed = entry.listed_at(slot.at)
     not (entry.start <= slot.at < entry.end)
-      or result.allows_both(listed, ending)
+      or result.allows(listed)
       or (slot.word.label is not none
         and entry.end - entry.start == 1
-        and result.allows_both(lowercase, ending))
-      or (listed == lowercase
+        and result.allows(listed.with_stem(lowercase)))
+      or (listed.stem == lowercase
         and slot.at == entry.start
         and slot.position.needs_capital
-        and result.allows_both(capitalized, ending))
+        and result.allows(listed.with_stem(capitalized)))
   }
 
   // The word is marked as a conflict just if an entry is overruled, and then that's offered.
   claim (result.doubt == :glossary_conflict) == any entry in matches {
-    not accepts(slot, entry, result.spelling) or entry.ending_at(slot.at) != result.ending
+    not accepts(slot, entry, result.spelling.stem)
+      or entry.listed_at(slot.at).ending != result.spelling.ending
   }
 
   claim every entry in matches {
     result.allows(choice_from_entry(slot, entry).spelling)
-      or (is_unplaced(slot, entry) and result.allows(entry.spelling_at(slot.at)))
+      or (is_unplaced(slot, entry) and result.allows(entry.listed_at(slot.at)))
   }
 
   claim result.doubt is none | some(:glossary_conflict)
     or (result.doubt == :unclear_opening and not slot.position.is_sure)
-  claim result.spelling == decide_matched(slot, matches).spelling
+  claim result.spelling.stem == decide_matched(slot, matches).spelling.stem
 
   // Where the word comes back as an entry has it, its ending is such an entry's. Otherwise it's
   // small.
-  claim if any entry in matches { accepts(slot, entry, result.spelling) } {
+  claim if any entry in matches { accepts(slot, entry, result.spelling.stem) } {
     any entry in matches {
-      accepts(slot, entry, result.spelling) and result.ending == entry.ending_at(slot.at)
+      accepts(slot, entry, result.spelling.stem)
+        and result.spelling.ending == entry.listed_at(slot.at).ending
     }
   } else {
-    result.ending == lowercase
+    result.spelling.ending == lowercase
   }
 
   var choice = decide_matched(slot, matches)
-  chosen = choice.spelling
-  if matches.any(entry => entry.ending_at(slot.at) != lowercase) {
-    choice.take_ending(matches.filter(entry => wanted_by(slot, entry, chosen) == chosen), slot.at)
+  chosen = choice.spelling.stem
+  choice.heed_entries(matches, slot.at, entry => wanted_by(slot, entry, chosen))
+  choice
+}
+
+// Once the stem of word number `at` is chosen, this lets its matches spell its ending, and marks it
+// if any of them is overruled. `wanted` says how a match would have written the word.
+fn Choice.heed_entries(
+  edit self,
+  matches: [Match],
+  at: Size,
+  wanted: pure fn(Match) -> FullSpelling,
+  keeps_ending_small: Bool = false,
+) {
+  // The strongest match that's content with the stem decides. Few entries have a capital in their
+  // ending, so the search is usually skipped.
+  if not keeps_ending_small and matches.any(entry => entry.listed_at(at).ending != lowercase) {
+    content = matches.filter(entry => wanted(entry).stem == @spelling.stem)
+    if glossary.strongest(content) is some(entry) { @set_ending(entry.listed_at(at).ending) }
   }
 
-  overruled = matches.filter_map(
-    entry => choice.objection(wanted_by(slot, entry, chosen), entry.ending_at(slot.at))
-  )
-  if overruled.is_empty() { return choice }
-  Choice { ..choice, doubt: :glossary_conflict, rivals: overruled + choice.rivals }
+  overruled = matches.filter_map(entry => @objection(wanted(entry)))
+  if overruled.is_empty() { return }
+  @doubt = :glossary_conflict
+  @rivals = overruled + @rivals
 }
 
-// `content` is the matches that have word number `at` as it was chosen. The strongest spells its
-// ending.
-fn Choice.take_ending(edit self, content: [Match], at: Size) {
-  entry = glossary.strongest(content) else return
-  @ending = entry.ending_at(at)
-  @rivals = @rivals.map(rival => Rival { ..rival, ending: entry.ending_at(at) })
+fn Choice.set_ending(edit self, ending: Spelling) {
+  @spelling.ending = ending
+  @rivals = @rivals.map(rival => FullSpelling { ..rival, ending })
 }
 
-// How an entry would have written the word and its ending, if this choice overrules that.
-fn Choice.objection(self, spelling: Spelling, ending: Spelling) -> Rival? {
-  if spelling == @spelling and ending == @ending { none } else { Rival { spelling, ending } }
+// The spelling that an entry wanted, if this choice overrules it.
+fn Choice.objection(self, take wanted: FullSpelling) -> FullSpelling? {
+  if wanted == @spelling { none } else { wanted }
 }
 
 // Whether this is a one-word match, and a known phrase holds the word before it.
@@ -79,21 +92,21 @@ spec fn is_unplaced(slot: Slot, entry: Match) -> Bool {
   entry.end - entry.start == 1 and any phrase in slot.covering { phrase.start < slot.at }
 }
 
-// Whether the word can have this spelling without overruling the entry.
-spec fn accepts(slot: Slot, entry: Match, spelling: Spelling) -> Bool {
-  spelling == choice_from_entry(slot, entry).spelling
-    or (is_unplaced(slot, entry) and spelling == entry.spelling_at(slot.at))
+// Whether the word can have this stem without overruling the entry.
+spec fn accepts(slot: Slot, entry: Match, stem: Spelling) -> Bool {
+  stem == choice_from_entry(slot, entry).spelling.stem
+    or (is_unplaced(slot, entry) and stem == entry.listed_at(slot.at).stem)
 }
 
-// The spelling that an entry wants for the word, which is `chosen` unless that overrules it.
-fn wanted_by(slot: Slot, entry: Match, chosen: Spelling) -> Spelling {
+// The spelling that an entry wants for the word, whose stem is `chosen` unless that overrules it.
+fn wanted_by(slot: Slot, entry: Match, chosen: Spelling) -> FullSpelling {
   placed = choice_from_entry(slot, entry).spelling
-  if placed == chosen { return placed }
+  if placed.stem == chosen { return placed }
   if not (entry.is_one_word() and is_tied_to_previous(slot.covering, slot.at)) { return placed }
 
   // A phrase that holds the word before sets aside the rules for titles and labels, so the entry
   // "van" has no quarrel with a known "Dr. van".
-  entry.spelling_at(slot.at)
+  entry.listed_at(slot.at)
 }
 
 // The word's spelling, with no doubt but that of an unclear opening.
@@ -101,9 +114,9 @@ fn decide_matched(slot: Slot, matches: [Match]) -> Choice {
   // A known phrase outranks a one-word entry, and nothing else outranks the strongest match.
   claim if glossary.strongest(matches) is some(winner) {
     if winner.end - winner.start == 1 and phrases.strongest(slot.covering) is some(phrase) {
-      result.spelling == phrase.spelling_at(slot.at)
+      result.spelling.stem == phrase.spelling_at(slot.at)
         or (phrase.spelling_at(slot.at) == lowercase
-          and result.spelling == capitalized
+          and result.spelling.stem == capitalized
           and slot.position.needs_capital
           and slot.covering.all(other => other.start >= slot.at))
     } else {
@@ -113,7 +126,7 @@ fn decide_matched(slot: Slot, matches: [Match]) -> Choice {
 
   winner = glossary.strongest(matches) else panic("the word is matched")
   if winner.is_one_word() and phrases.strongest(slot.covering) is some(phrase) {
-    var choice = Choice { spelling: phrase.spelling_at(slot.at) }
+    var choice = Choice.of(phrase.spelling_at(slot.at))
     if not is_tied_to_previous(slot.covering, slot.at) { choice.place(slot.position) }
     return choice
   }
@@ -125,23 +138,25 @@ fn decide_matched(slot: Slot, matches: [Match]) -> Choice {
 fn choice_from_entry(slot: Slot, entry: Match) -> Choice {
   // A word gets a capital from its place just if it's listed small, begins the entry, is no label,
   // and its position calls for one. A title's only does for a one-word entry.
-  spec listed = entry.spelling_at(slot.at)
+  spec listed = entry.listed_at(slot.at)
   spec is_alone = entry.end - entry.start == 1
   claim result.spelling
     == if slot.word.label is not none {
-      if is_alone { lowercase } else { listed }
-    } else if listed == lowercase
+      if is_alone { listed.with_stem(lowercase) } else { listed }
+    } else if listed.stem == lowercase
         and slot.position.needs_capital
         and (is_alone or (slot.at == entry.start and slot.word.gap is not :title)) {
-          capitalized
+          listed.with_stem(capitalized)
         } else {
           listed
         }
 
   is_label = slot.word.label is not none
-  if entry.is_one_word() and is_label { return Choice { spelling: lowercase } }
+  if entry.is_one_word() and is_label {
+    return Choice { spelling: entry.listed_at(slot.at).with_stem(lowercase) }
+  }
 
-  var choice = Choice { spelling: entry.spelling_at(slot.at) }
+  var choice = Choice { spelling: entry.listed_at(slot.at) }
   may_open = slot.at == entry.start and slot.word.gap is not :title and not is_label
   if entry.is_one_word() or may_open { choice.place(slot.position) }
   choice

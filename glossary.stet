@@ -1,8 +1,7 @@
 // Keeps the user's names and terms, and finds them in a flattened text.
 
 import unicode
-import ./counts { Form }
-import ./spelling { Spelling, spelling_of }
+import ./spelling { FullSpelling, spelling_of }
 import ./stops
 import ./words { Ending, Lines, Word }
 
@@ -27,11 +26,8 @@ data Ends { node: Size, ending: Ending?, before: Text, after: Text }
 // entries needn't be tried one by one.
 data EndSizes { has_ending: Bool, before: Size, after: Size }
 
-// How an entry spells its words, and their endings. The endings only settle a tie between the
-// words.
-pub data Listing { form: Form, endings: Form }
-
-Listing is Ordered
+// How an entry spells each of its words. An ending that it leaves off is in lowercase.
+pub type Listing = List<FullSpelling>
 
 // The words from `start` up to `end`, and how one entry spells them.
 pub data Match { start: Size, end: Size, listing: read Listing }
@@ -76,9 +72,12 @@ fn Glossary.add_entry(edit self, line: Passage) {
   }
 
   @end_sizes.get_or_insert(node, []).push_unique(sizes)
-  form = line.words.map(word => spelling_of(line.text[word.start..word.end]))
-  endings = line.words.map(word => spelling_of(word.ending_text(line.text)))
-  @listings.get_or_insert(ends, Set()).put(Listing { form, endings })
+  listing = line.words.map(word => FullSpelling {
+    stem: spelling_of(line.text[word.start..word.end]),
+    ending: spelling_of(word.ending_text(line.text)),
+  })
+
+  @listings.get_or_insert(ends, Set()).put(listing)
 }
 
 // Every match in the text that doesn't lie inside one with more words. They're in the text's order,
@@ -140,9 +139,19 @@ fn Glossary.longest_at(self, passage: Passage, start: Size) -> (Size, List<read 
     }
   }
 
-  listings.sort()
+  listings.sort_with((one, other) => wins_tie(one, other))
   listings.dedup()
   if listings.is_empty() { none } else { (longest, listings) }
+}
+
+// Both list the same words. The first stem that differs decides, and the endings only count if none
+// does.
+fn wins_tie(one: Listing, other: Listing) -> Bool {
+  for at, spelling in one {
+    if spelling.stem != other[at].stem { return spelling.stem < other[at].stem }
+  }
+
+  one < other
 }
 
 // The entries that end at `node`, and whose ends fit those of the words from `start` up to `end`.
@@ -191,10 +200,7 @@ pub fn strongest(covering: [Match]) -> read Match? {
 pub fn Match.is_one_word(self) -> Bool { @end == @start + 1 }
 
 // The spelling that the entry has for the text's word number `at`.
-pub fn Match.spelling_at(self, at: Size) -> read Spelling { @listing.form[at - @start] }
-
-// The same for that word's ending. One that the entry leaves off is in lowercase.
-pub fn Match.ending_at(self, at: Size) -> read Spelling { @listing.endings[at - @start] }
+pub fn Match.listed_at(self, at: Size) -> read FullSpelling { @listing[at - @start] }
 
 fn Passage.step(self, node: Size, at: Size) -> Step {
   is_plain = node == root or @follows_neighbor(at)

@@ -9,7 +9,7 @@ fn found(entries: Str, text: Str, lines: Lines = :wrapped) -> List<Text> {
   glossary.matches(passage).map(one => {
     var written = List<Text>()
     for at, word in passage.words[one.start..one.end] {
-      written.push(spell(flat[word.start..word.end], one.listing.form[at]))
+      written.push(spell(flat[word.start..word.end], one.listing[at].stem))
     }
 
     written.join(" ")

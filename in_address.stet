@@ -15,24 +15,20 @@ fn choose_in_address(
   // or else a strongest match that has two or more words.
   claim if phrases.strongest(covering) is some(phrase) and phrase.spelling_at(at) != lowercase {
     if glossary.strongest(matches) is some(winner) and winner.end - winner.start != 1 {
-      result.spelling == winner.spelling_at(at)
+      result.spelling.stem == winner.listed_at(at).stem
     } else {
-      result.spelling == phrase.spelling_at(at)
+      result.spelling.stem == phrase.spelling_at(at)
     }
   } else {
-    result.spelling == lowercase
+    result.spelling.stem == lowercase
   }
 
-  claim if result.spelling == lowercase { result.ending == lowercase }
+  claim if result.spelling.stem == lowercase { result.spelling.ending == lowercase }
 
   // It's marked as a conflict just if an entry is overruled, and then that's offered.
-  claim every entry in matches {
-    result.allows_both(entry.spelling_at(at), entry.ending_at(at))
-  }
-
-  claim (result.doubt == :glossary_conflict) == any entry in matches {
-    entry.spelling_at(at) != result.spelling or entry.ending_at(at) != result.ending
-  }
+  claim every entry in matches { result.allows(entry.listed_at(at)) }
+  claim (result.doubt == :glossary_conflict)
+    == any entry in matches { entry.listed_at(at) != result.spelling }
 
   // Its only other doubt is that the samples lack it.
   claim result.doubt is none | some(:glossary_conflict | :unknown_word)
@@ -47,18 +43,16 @@ fn choose_in_address(
     return guess(counts, key)
   }
 
-  spelling = decide_in_address(covering, matches, at)
-  var choice = Choice { spelling }
-
   // A word that stays small has a small ending too.
-  if spelling != lowercase {
-    choice.take_ending(matches.filter(entry => entry.spelling_at(at) == spelling), at)
-  }
-
-  overruled =
-    matches.filter_map(entry => choice.objection(entry.spelling_at(at), entry.ending_at(at)))
-  if overruled.is_empty() { return choice }
-  Choice { ..choice, doubt: :glossary_conflict, rivals: overruled }
+  stem = decide_in_address(covering, matches, at)
+  var choice = Choice.of(stem)
+  choice.heed_entries(
+    matches,
+    at,
+    entry => entry.listed_at(at),
+    keeps_ending_small: stem == lowercase,
+  )
+  choice
 }
 
 // The word is small unless a known phrase has a capital for it. Rule 3 of NOTES.md only lets an
@@ -67,7 +61,7 @@ fn decide_in_address(covering: [Phrase], matches: [Match], at: Size) -> Spelling
   phrase = phrases.strongest(covering) else return lowercase
   if phrase.spelling_at(at) == lowercase { return lowercase }
   if glossary.strongest(matches) is some(winner) and not winner.is_one_word() {
-    return winner.spelling_at(at)
+    return winner.listed_at(at).stem
   }
 
   phrase.spelling_at(at)
@@ -78,12 +72,12 @@ fn decide_in_address(covering: [Phrase], matches: [Match], at: Size) -> Spelling
 pub proof fn place_adds_no_capital(counts: Counts, words: [Word], matches: [Match], at: Size) {
   require at < words.size, words[at].is_in_address
   claim if choose_all(counts, words, matches) returns chosen {
-    spelling = chosen[at].spelling
+    spelling = chosen[at].spelling.stem
     known = phrases.covering(counts, words, at)
     firm = phrases.firm_versions(counts, words, known, at)
     spelling == lowercase
       or (any phrase in known + firm { spelling == phrase.spelling_at(at) })
-      or any entry in glossary.covering(matches, at) { spelling == entry.spelling_at(at) }
+      or any entry in glossary.covering(matches, at) { spelling == entry.listed_at(at).stem }
   }
 }
 

@@ -12,6 +12,16 @@ pub type Spelling = List<Size>
 pub const lowercase: Spelling = []
 pub const capitalized: Spelling = [0]
 
+// The spellings of a word's stem and of its ending, such as 's. Only an entry of a glossary can
+// give an ending a capital.
+pub data FullSpelling { stem: Spelling, ending: Spelling = lowercase }
+
+FullSpelling is Ordered
+
+pub fn FullSpelling.with_stem(self, stem: Spelling) -> FullSpelling {
+  FullSpelling { stem, ending: @ending }
+}
+
 pub fn spelling_of(word: Str) -> Spelling {
   // ß has no capital of its own, so in "GROßE" it stands for two.
   is_all_capitals = not word.chars.any(is_small) and word.char_list().count(is_capital) > 1
