@@ -314,7 +314,7 @@ fn guess_from_hints(hints: Tally) -> Choice {
 
 fn position_of(counts: Counts, words: [Word], at: Size) -> Position {
   // After a label or a dotted number, only the samples can begin a sentence, or settle the doubt.
-  claim if words[at].gap is :stop(kind) and kind is :section_number | :list_label | :time {
+  claim if words[at].gap is :stop(kind) and kind is :dotted_number | :list_label | :time {
     seen_small = counts.get(:after(kind, ""))?.times([lowercase]) else 0
     result.needs_capital == (counts.openings_after(kind) > seen_small)
       and (counts.openings_after(kind) != 0 or seen_small != 0 or not result.is_sure)
@@ -328,7 +328,7 @@ fn position_of(counts: Counts, words: [Word], at: Size) -> Position {
   }
 
   tally = counts.get(topic_after(stop, words[at - 1].key))
-  opens = if stop.is_label {
+  opens = if stop.follows_prefix {
     counts.openings_after(stop)
   } else {
     tally?.times([capitalized]) else 0

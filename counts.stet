@@ -105,7 +105,7 @@ fn Counts.add(edit self, sighting: Sighting) {
 
   prove every stop: Stop {
     changed = affected_by(sighting.topic, stop)
-    not stop.is_label
+    not stop.follows_prefix
       or (@openings.get(stop) else 0) - shown_by(@tallies, stop, changed)
         == ((old @openings).get(stop) else 0) - shown_by(old @tallies, stop, changed)
   }

@@ -13,7 +13,7 @@ spec fn is_running_text(word: Word, use: Use) -> Bool {
     and not is_lettered_label(word)
     and (use.spelling == lowercase
       or (not word.starts_line
-        and not word.may_open_clause
+        and not word.follows_dotted_number
         and word.gap is :space | :title | :pause))
 }
 

@@ -216,7 +216,7 @@ fn Passage.step(self, node: Size, at: Size) -> Step {
 fn Passage.follows_neighbor(self, at: Size) -> Bool {
   gap = @words[at].gap
   gap.joins_neighbors()
-    or (gap is :stop(:time | :section_number) and @marks_before(at).chars.all(words.is_transparent))
+    or (gap is :stop(:time | :dotted_number) and @marks_before(at).chars.all(words.is_transparent))
 }
 
 fn Passage.follows_wrapped_hyphen(self, at: Size) -> Bool {

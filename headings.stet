@@ -46,7 +46,7 @@ fn has_small_label(sample: Str, line: [Word]) -> Bool {
 // `ending` is the rest of the line after its last word. The period of "U.S." is that word's own.
 fn has_final_period(last: Word, ending: Str) -> Bool {
   marks = stops.plain(ending)
-  if stops.is_dotted(last.key) { marks.trim_prefix(".").has('.') } else { marks.has('.') }
+  if stops.is_abbreviation(last.key) { marks.trim_prefix(".").has('.') } else { marks.has('.') }
 }
 
 fn is_underline(line: Str) -> Bool { line.size >= 3 and line.chars.all(c => c is '=' | '-' | '~') }

@@ -9,7 +9,7 @@ pub fn Counts.openings_after(self, label: Stop) -> Int { @openings.get(label) el
 // Adds the capitals that were waiting for this word to be seen small.
 fn add_openings_of(edit openings: Map<Stop, Int>, tallies: Map<Topic, Tally>, key: Str) {
   claim every stop: Stop {
-    if stop.is_label {
+    if stop.follows_prefix {
       (openings.get(stop) else 0)
         == ((old openings).get(stop) else 0) + times_seen(tallies, :after_label(stop, key))
     }
@@ -19,14 +19,14 @@ fn add_openings_of(edit openings: Map<Stop, Int>, tallies: Map<Topic, Tally>, ke
     invariant every kind: Stop {
       (openings.get(kind) else 0)
         == ((old openings).get(kind) else 0)
-          + (if kind.is_label and Int(kind) < at {
+          + (if kind.follows_prefix and Int(kind) < at {
             times_seen(tallies, :after_label(kind, key))
           } else {
             0
           })
     }
 
-    if stop.is_label and tallies.get(:after_label(stop, key)) is some(tally) {
+    if stop.follows_prefix and tallies.get(:after_label(stop, key)) is some(tally) {
       openings.get_or_insert(stop, 0) += tally.counts.sum(count => count.times)
     }
   }
@@ -46,7 +46,7 @@ fn Tally.has_small(self) -> Bool { @counts.any(count => count.form == [lowercase
 // Each total is all the capitals after its kind of label whose word has been seen small.
 spec fn are_totals(openings: Map<Stop, Int>, tallies: Map<Topic, Tally>) -> Bool {
   every stop: Stop {
-    if stop.is_label {
+    if stop.follows_prefix {
       (openings.get(stop) else 0) == shown_in(tallies, stop, tallies.keys())
     }
   }
@@ -137,7 +137,7 @@ spec fn affected_by(counted: Topic, label: Stop) -> Topic {
 // The totals depend on the tallies alone, and so not on the order of the samples.
 pub proof fn same_openings(one: Counts, other: Counts, label: Stop) {
   require every topic: Topic { one.get(topic) == other.get(topic) }
-  claim if label.is_label { one.openings_after(label) == other.openings_after(label) }
+  claim if label.follows_prefix { one.openings_after(label) == other.openings_after(label) }
 
   totals_differ_at(one.tallies, other.tallies, label, :word(""))
 }

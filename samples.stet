@@ -147,7 +147,7 @@ fn first_line(words: [Word]) -> [Word] {
 
 // Lines of verse, lists, clauses and transcripts begin with capitals too.
 fn invites_capital(word: Word) -> Bool {
-  word.starts_line or word.may_open_clause or word.gap is not :space | :title | :pause
+  word.starts_line or word.follows_dotted_number or word.gap is not :space | :title | :pause
 }
 
 fn weigh(word: Word, spelling: Spelling, style: Style) -> Evidence {
@@ -257,7 +257,7 @@ fn stop_sightings(words: [Word], uses: [Use]) -> List<Sighting> {
 
     // After a label any sample may have the word in lowercase, so the counts keep the word too.
     spelling = uses[at].spelling
-    if stop.is_label and spelling == capitalized {
+    if stop.follows_prefix and spelling == capitalized {
       sightings.push(Sighting { topic: :after_label(stop, word.key), form: [spelling] })
       continue
     }

@@ -3,17 +3,17 @@
 
 import unicode
 
-// A dotted number counts as a label here.
-pub table Stop   | usually_opens: Bool | is_label: Bool {
-  period         | true                | false
-  abbreviation   | false               | false  // The last period of "e.g." or "U.S."
-  quoted_outcry  | false               | false  // "Why?" she asked.
-  ellipsis       | false               | false
-  colon          | false               | false
-  quotation      | true                | false  // She said, "Why?"
-  section_number | false               | true  // "3.1 The tenant" begins a line as "3.1 million" does.
-  list_label     | false               | true  // "1)", "(a)" or "[iv]" begins a line.
-  time           | false               | true  // "00:15" begins a line.
+// A line's prefix is a label (labels.stet) or a dotted number (dotted_numbers.stet).
+pub table Stop  | usually_opens: Bool | follows_prefix: Bool {
+  period        | true                | false
+  abbreviation  | false               | false  // The last period of "e.g." or "U.S."
+  quoted_outcry | false               | false  // "Why?" she asked.
+  ellipsis      | false               | false
+  colon         | false               | false
+  quotation     | true                | false  // She said, "Why?"
+  dotted_number | false               | true   // "3.1" begins a line.
+  list_label    | false               | true   // "1)", "(a)" or "[iv]" begins a line.
+  time          | false               | true   // "00:15" begins a line.
 }
 
 // Writes each mark in the form that the rules look for.
@@ -45,7 +45,7 @@ pub fn find(previous: Str, between: Str) -> Stop? {
   }
 
   if not marks.has('.') { return none }
-  if is_dotted(previous) { :abbreviation } else { :period }
+  if is_abbreviation(previous) { :abbreviation } else { :period }
 }
 
 pub fn ends_in_outcry(between: Str) -> Bool {
@@ -80,6 +80,6 @@ fn opens_speech(marks: Str, quotes: Str) -> Bool {
 }
 
 // This accepts "u.s" and "ph.d", but not "example.com".
-pub fn is_dotted(key: Str) -> Bool {
+pub fn is_abbreviation(key: Str) -> Bool {
   key.has('.') and key.split('.').all(part => part.char_count() <= 2)
 }

@@ -3,14 +3,14 @@
 
 import unicode
 import ./addresses
+import ./dotted_numbers
 import ./labels { Label }
 import ./spelling { is_accent, is_greek }
 import ./stops { Stop }
 
 // `start` and `end` are byte offsets, and an ending such as 's lies between `end` and `full_end`.
 // `key` is what the word is counted and looked up under. `label` is the kind of label that the word
-// ends, if it ends one. `may_open_clause` says that a sample has it just after a dotted number that
-// opens a line, whatever the line before ends with.
+// ends, if it ends one. dotted_numbers.stet sets `follows_dotted_number`.
 pub data Word {
   start: Size,
   end: Size,
@@ -20,7 +20,7 @@ pub data Word {
   starts_line: Bool,
   label: Stop?,
   is_in_address: Bool = false,
-  may_open_clause: Bool = false,
+  follows_dotted_number: Bool = false,
 }
   where not key.has(' ')  // A phrase's key has spaces between its words.
 
@@ -39,7 +39,7 @@ pub type Lines =
   | separate  // Each line begins a sentence, as in a file of records.
 
 // What a word means for the gap after it.
-type Role = ordinary | title | section_number | label(Stop)
+type Role = ordinary | title | label(Stop)
 
 const titles: List<Text> = ["mr", "mrs", "ms", "dr", "prof"]
 
@@ -47,7 +47,7 @@ const titles: List<Text> = ["mr", "mrs", "ms", "dr", "prof"]
 pub type Ending = s | m | d | ll | re | ve
 
 // All numbers share a key, so that "May 5" also teaches "May 12".
-const number_key = "0"
+pub const number_key = "0"
 
 const bullets: List<Text> = ["- ", "* ", "+ ", "• "]
 
@@ -75,48 +75,54 @@ pub fn split(text: Str, lines: Lines = :wrapped) -> List<Word> {
     stem = without_contraction(written)
     key = key_of(stem)
     gap: Gap = match words.last() {
-      some(previous) if not starts_afresh =>
-        gap_of(previous.key, role_of_last(text[..at], words), between, key)
+      some(previous) if not starts_afresh => gap_of(previous.key, role_of(previous), between, key)
       else => :opening
     }
 
     end = start + stem.size
     label = if line_label?.end == end { line_label?.stop } else { none }
     at = start + written.size
-    words.push(Word { start, end, full_end: at, key, gap, starts_line, label })
+    var word = Word { start, end, full_end: at, key, gap, starts_line, label }
+    if words.last() is some(previous) { dotted_numbers.follow(text, previous, edit word) }
+    words.push(word)
   }
 
   for inside in addresses.find(text, words) { words[inside].is_in_address = true }
   words
 }
 
-// A sample's case tells the unit in "5 ms" from the title. The unit's period ends a sentence, and
-// it begins no phrase, since a flattened text would take that for a title's. Its case also
-// tells "00:15 Am I late?" from a time of day.
+// Splits a sample, whose case settles two gaps that a flattened text leaves open.
 pub fn split_sample(sample: Str) -> List<Word> {
   claim every at, word in result {
     if word.gap is :title { at > 0 and is_title(result[at - 1].key) }
   }
 
   var words = split(sample)
+  part_after_units(sample, edit words)
+  stop_before_verb_am(sample, edit words)
+  words
+}
+
+// The "ms" of "5 ms" is a unit, and no title. So its period ends a sentence, and it begins no
+// phrase, since a flattened text would take that for a title's.
+fn part_after_units(sample: Str, edit words: [Word]) {
   for at in 2..words.size {
-    is_after_unit =
-      words[at - 2].key == number_key and sample[words[at - 1].start..words[at - 1].end] == "ms"
-    if is_after_unit and words[at].gap is :title { words[at].gap = :stop(:period) }
-    if is_after_unit and words[at].gap is :space { words[at].gap = :pause }
+    if words[at - 2].key == number_key and sample[words[at - 1].start..words[at - 1].end] == "ms" {
+      if words[at].gap is :title { words[at].gap = :stop(:period) }
+      if words[at].gap is :space { words[at].gap = :pause }
+    }
+  }
+}
+
+// The "Am" of "00:15 Am I late?" makes no time of day, so a sentence may begin with it.
+fn stop_before_verb_am(sample: Str, edit words: [Word]) {
+  for at in 1..words.size {
     if words[at - 1].label == :time
         and words[at].gap is :space | :pause
         and sample[words[at].start..words[at].end] == "Am" {
       words[at].gap = :stop(:time)
     }
   }
-
-  for at in 1..words.size {
-    words[at].may_open_clause = is_leading_dotted_number(sample, words[at - 1])
-      and stops.plain(sample[words[at - 1].end..words[at].start]).chars.all(is_transparent)
-  }
-
-  words
 }
 
 // The word's key, except that a number keeps its own digits. `text` is what the word is from.
@@ -197,24 +203,12 @@ fn key_of(word: Str) -> Text {
   unicode.nfc(unicode.fold_full(word)).replace("’", "'").replace("ʼ", "'")
 }
 
-// `text` ends with the last of `words`, and any contraction on it.
-fn role_of_last(text: Str, words: [Word]) -> Role {
-  require not words.is_empty()
-  claim if result is :title { is_title(words[words.size - 1].key) }
+fn role_of(word: Word) -> Role {
+  claim if result is :title { is_title(word.key) }
 
-  word = words[words.size - 1]
-  if word.end < text.size { return :ordinary }  // The period of "the Dr's." ends a sentence.
+  if word.end < word.full_end { return :ordinary }  // The period of "the Dr's." ends a sentence.
   if word.label is some(stop) { return :label(stop) }
-  if is_leading_dotted_number(text, word) and word.gap is :opening | :stop(_) {
-    return :section_number
-  }
-
   if is_title(word.key) { :title } else { :ordinary }
-}
-
-// Whether the word is a number such as "3.1" that opens its line.
-fn is_leading_dotted_number(text: Str, word: Word) -> Bool {
-  word.starts_line and word.key == number_key and text[word.start..word.end].has('.')
 }
 
 // `previous` and `next` are the keys of the words around the gap, and `role` is the first one's.
@@ -226,7 +220,6 @@ fn gap_of(previous: Str, role: Role, between: Str, next: Str) -> Gap {
   if is_greek_question(previous, marks, next) { marks = marks.replace(";", "?") }
   if starts_block(marks) { return :opening }
   if role is :title and marks.trim_end() == "." { return :title }
-  if role is :section_number and marks.chars.all(is_transparent) { return :stop(:section_number) }
   if role is :label(stop) and follows_label(stop, marks, next) { return :stop(stop) }
   if stops.find(previous, marks) is some(stop) { return :stop(stop) }
   if stops.ends_in_outcry(marks) { return :opening }
@@ -239,7 +232,7 @@ pub fn is_wrapped_hyphen(marks: Str) -> Bool {
   marks.strip_prefix("-") is some(rest) and rest.has('\n') and rest.is_blank()
 }
 
-// A label's stop gives way to punctuation with a meaning of its own, as a dotted number's does.
+// A label's stop gives way to punctuation with a meaning of its own.
 fn follows_label(stop: Stop, marks: Str, next: Str) -> Bool {
   is_pause(marks.trim_prefix(")").trim_prefix("]"))
     and not (stop is :time and labels.is_am_or_pm(next))
