@@ -199,7 +199,7 @@ fn is_tied_to_previous(covering: [Phrase], at: Size) -> Bool {
 
 // The "i" of "(i)" isn't the word "I", so that word's habit raises no doubt about it.
 fn choose_label(counts: Counts, key: Str) -> Choice {
-  is_known = is_seen(counts, key) or counts.get(:label(key)) is not none
+  is_known = is_seen(counts, key) or counts.get(:lettered_label(key)) is not none
   if is_known { Choice.of(lowercase) } else { guess(counts, key) }
 }
 
@@ -313,7 +313,7 @@ fn guess_from_hints(hints: Tally) -> Choice {
 }
 
 fn position_of(counts: Counts, words: [Word], at: Size) -> Position {
-  // After a label or a dotted number, only the samples can begin a sentence, or settle the doubt.
+  // After a line's prefix, only the samples can begin a sentence, or settle the doubt.
   claim if words[at].gap is :stop(kind) and kind is :dotted_number | :list_label | :time {
     seen_small = counts.get(:after(kind, ""))?.times([lowercase]) else 0
     result.needs_capital == (counts.openings_after(kind) > seen_small)

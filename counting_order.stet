@@ -33,9 +33,9 @@ pub spec fn Counts.lacks(self, key: [u8]) -> Bool {
 
 pub spec fn is_about(topic: Topic, key: [u8]) -> Bool {
   match topic {
-    :word(other) | :name_part(other) | :discounted(other) | :label(other) => other == key
+    :word(other) | :name_part(other) | :discounted(other) | :lettered_label(other) => other == key
     :phrase(keys) => keys.bytes.parts(' ').has(key)
-    :firm_title(_, _) | :opening_name(_) | :after(_, _) | :after_label(_, _) => false
+    :firm_title(_, _) | :opening_name(_) | :after(_, _) | :after_prefix(_, _) => false
   }
 }
 

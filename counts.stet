@@ -1,22 +1,22 @@
 // Counts how often each thing was seen in each form. The counts keep no trace of the order in which
 // things were seen, so nothing that's decided from them can depend on it.
 
-part counting_order, label_openings
+part counting_order, prefix_openings
 
 import ./spelling { Spelling, lowercase }
 import ./stops { Stop }
 
 // What a count is about. Each holds the key of a word, or several with spaces between them.
 pub type Topic =
-  | word(Text)               // The word in running text, outside any name of several words.
-  | name_part(Text)          // The word in such a name, as "New" is in "New York".
-  | discounted(Text)         // The word where its capitals prove little.
-  | label(Text)              // The word as a list's label, which is no use of the word itself.
-  | phrase(Text)             // Neighbors in running text, or a title and the word after it.
-  | firm_title(Text, Size)   // The same, counted only if the title at that place wasn't discounted.
-  | opening_name(Text)       // Two neighbors with capitals, of which the first opened a sentence.
-  | after(Stop, Text)        // Whichever word follows a stop. Only a period has a key.
-  | after_label(Stop, Text)  // The word with a capital after a label, which `after` leaves out.
+  | word(Text)                // The word in running text, outside any name of several words.
+  | name_part(Text)           // The word in such a name, as "New" is in "New York".
+  | discounted(Text)          // The word where its capitals prove little.
+  | lettered_label(Text)      // The word as a label such as "(i)", which is no use of the word.
+  | phrase(Text)              // Neighbors in running text, or a title and the word after it.
+  | firm_title(Text, Size)    // The same, if the title at that place wasn't discounted.
+  | opening_name(Text)        // Two neighbors with capitals, of which the first opened a sentence.
+  | after(Stop, Text)         // Whichever word follows a stop. Only a period has a key.
+  | after_prefix(Stop, Text)  // A capitalized word after a line's prefix, which `after` omits.
 
 // Whether a period ends a sentence depends on the word before it, so each word's is counted apart.
 pub fn topic_after(stop: Stop, previous: Str) -> Topic {
@@ -33,7 +33,7 @@ pub data Count { form: Form, times: Int }
 // The forms in which one topic was seen, sorted by form.
 pub type Tally { pub readonly counts: List<Count> = [] }
 
-// `openings` is a running total, so that restoring needn't go through the words after each label.
+// `openings` is a running total, so that restoring needn't go through the words after each prefix.
 pub type Counts { tallies: Map<Topic, Tally> = Map(), openings: Map<Stop, Int> = Map() }
   claim every _, tally in @tallies { not tally.counts.is_empty() }
   claim are_totals(@openings, @tallies)
@@ -95,7 +95,8 @@ fn Counts.add(edit self, sighting: Sighting) {
   }
 
   match sighting.topic {
-    :after_label(stop, key) if is_seen_small(@tallies, key) => @openings.get_or_insert(stop, 0) += 1
+    :after_prefix(stop, key) if is_seen_small(@tallies, key) =>
+      @openings.get_or_insert(stop, 0) += 1
     :word(key) if is_first_small and not has_small(@tallies, :discounted(key)) =>
       add_openings_of(edit @openings, @tallies, key)
     :discounted(key) if is_first_small and not has_small(@tallies, :word(key)) =>

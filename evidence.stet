@@ -29,7 +29,8 @@ spec fn is_title_pair(words: [Word], uses: [Use], at: Int) -> Bool {
 spec fn is_well_weighed(words: [Word], uses: [Use]) -> Bool {
   uses.size == words.size and every at, use in uses {
     (use.evidence is :firm) == is_running_text(words[at], use)
-      and (use.evidence is :worthless or (use.evidence is :label) == is_lettered_label(words[at]))
+      and (use.evidence is :worthless
+        or (use.evidence is :lettered_label) == is_lettered_label(words[at]))
       and (not use.extends_title or is_title_pair(words, uses, at - 1))
   }
 }
@@ -44,7 +45,7 @@ spec fn is_fair(sighting: Sighting, words: [Word], uses: [Use], at: Int) -> Bool
     :discounted(key) => key == words[at].key
       and not is_running_text(words[at], uses[at])
       and not is_lettered_label(words[at])
-    :label(key) => key == words[at].key and is_lettered_label(words[at])
+    :lettered_label(key) => key == words[at].key and is_lettered_label(words[at])
     :phrase(key) => is_phrase(key, words[at..end]) and every i in at..end {
       is_running_text(words[i], uses[i])
         or (i + 1 < end and is_title_pair(words, uses, i))
@@ -54,7 +55,7 @@ spec fn is_fair(sighting: Sighting, words: [Word], uses: [Use], at: Int) -> Bool
       and at + place < end
       and is_running_text(words[at + place], uses[at + place])
     :opening_name(key) => is_phrase(key, words[at..end])
-    :after(_, _) | :after_label(_, _) => false
+    :after(_, _) | :after_prefix(_, _) => false
   }
 }
 
@@ -63,7 +64,7 @@ spec fn is_phrase(key: [u8], words: [Word]) -> Bool {
 }
 
 spec fn is_about_one_word(sighting: Sighting) -> Bool {
-  sighting.topic is :word(_) | :name_part(_) | :discounted(_) | :label(_)
+  sighting.topic is :word(_) | :name_part(_) | :discounted(_) | :lettered_label(_)
 }
 
 pub spec fn has_word(sample: Str, key: [u8]) -> Bool {
@@ -78,9 +79,9 @@ pub spec fn could_teach(sample: Str, topic: Topic) -> Bool {
     :word(key) | :name_part(key) => any at, word in found {
       word.key == key and at < uses.size and is_running_text(word, uses[at])
     }
-    :discounted(key) | :label(key) => has_word(sample, key)
+    :discounted(key) | :lettered_label(key) => has_word(sample, key)
     :phrase(key) => every part in key.bytes.parts(' ') { has_word(sample, part) }
-    :firm_title(_, _) | :opening_name(_) | :after(_, _) | :after_label(_, _) => true
+    :firm_title(_, _) | :opening_name(_) | :after(_, _) | :after_prefix(_, _) => true
   }
 }
 

@@ -9,10 +9,10 @@ import ./spelling { Spelling, capitalized, has_case, has_cased_letter, lowercase
 import ./words { Word, is_title }
 
 type Evidence =
-  | firm       // The writer chose this spelling for the word itself.
-  | weak       // The word's position may be the reason for its capitals.
-  | label      // It's a list's letter, as in "(i)", and not the word that it looks like.
-  | worthless  // Every letter around it is a capital too.
+  | firm            // The writer chose this spelling for the word itself.
+  | weak            // The word's position may be the reason for its capitals.
+  | lettered_label  // It's a label such as "(i)", and not the word that it looks like.
+  | worthless       // Every letter around it is a capital too.
 
 // How the sample wrote one word. `extends_name` says that it and the word before it are neighbors,
 // and that both have capitals. `extends_title` says that it follows a title, and both are in prose.
@@ -153,7 +153,7 @@ fn invites_capital(word: Word) -> Bool {
 fn weigh(word: Word, spelling: Spelling, style: Style) -> Evidence {
   match style {
     :all_capitals => :worthless
-    _ if word.label is not none and has_cased_letter(word.key) => :label
+    _ if word.label is not none and has_cased_letter(word.key) => :lettered_label
     :heading => :weak
     :prose => if invites_capital(word) and spelling != lowercase { :weak } else { :firm }
   }
@@ -178,7 +178,7 @@ fn sightings_at(words: [Word], uses: [Use], at: Size) -> List<Sighting> {
     :firm if is_inside_name(uses, at) or is_inside_name(uses, at + 1) => :name_part(key)
     :firm => :word(key)
     :weak => :discounted(key)
-    :label => :label(key)
+    :lettered_label => :lettered_label(key)
     :worthless => return []
   }
 
@@ -244,7 +244,7 @@ fn strands_name_part(uses: [Use], start: Size, end: Size) -> Bool {
 // How the word after each stop was written, which shows whether that stop begins a sentence.
 // A label shows nothing, since "b)" is small even where one does.
 fn stop_sightings(words: [Word], uses: [Use]) -> List<Sighting> {
-  claim every sighting in result { sighting.topic is :after(_, _) | :after_label(_, _) }
+  claim every sighting in result { sighting.topic is :after(_, _) | :after_prefix(_, _) }
 
   var seen_lowercase = Set<Str>(), sightings = List<Sighting>()
   for at, word in words {
@@ -255,10 +255,10 @@ fn stop_sightings(words: [Word], uses: [Use]) -> List<Sighting> {
     :stop(stop) = word.gap else continue
     if uses[at].style is not :prose or word.label is not none { continue }
 
-    // After a label any sample may have the word in lowercase, so the counts keep the word too.
+    // After a line's prefix, any sample may have the word small, so the counts keep the word too.
     spelling = uses[at].spelling
     if stop.follows_prefix and spelling == capitalized {
-      sightings.push(Sighting { topic: :after_label(stop, word.key), form: [spelling] })
+      sightings.push(Sighting { topic: :after_prefix(stop, word.key), form: [spelling] })
       continue
     }
 

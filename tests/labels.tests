@@ -1,4 +1,4 @@
-// The rules for labels, tried on each form of label through the public interface.
+// The rules for a line's prefix, which is a label or a dotted number, tried on each form of one.
 
 import random
 import unicode
@@ -47,7 +47,7 @@ fn Restorer.last_word(self, text: Str, lines: Lines = :wrapped) -> Text {
   unicode.split_suffix_where(marked, c => unicode.is_letter(c) or c == '?').1
 }
 
-test "after a label, the samples decide whether a sentence begins, and until then it's marked" {
+test "after a prefix, the samples decide whether a sentence begins, and until then it's marked" {
   (ups, downs, wanted) = each(
     (0, 0, "we?"),
     (1, 0, "We?"),
@@ -58,9 +58,9 @@ test "after a label, the samples decide whether a sentence begins, and until the
     (8, 2, "We"),
   )
 
-  for label in list_labels() + times() + ["3.1"] {
-    sample = "{label} We pay.\n".repeat(ups) + "{label} we pay.\n".repeat(downs) + plain_text
-    expect taught([sample]).last_word("{label} we") == wanted
+  for prefix in list_labels() + times() + ["3.1"] {
+    sample = "{prefix} We pay.\n".repeat(ups) + "{prefix} we pay.\n".repeat(downs) + plain_text
+    expect taught([sample]).last_word("{prefix} we") == wanted
   }
 }
 
@@ -95,11 +95,11 @@ fn lines_before() -> List<Text> {
   marks + ["So\n", "So \r\n  ", "So Dr.\n", "3. Payment\n", "So, or\n", "So\n---\n", "So 3.1\n"]
 }
 
-test "whatever ends the line before, a capital after a label never outvotes running text" {
-  label = each("3.1 ", "10.2.1\t", "3.1 **", "§3.1 ", "1) ", "00:15 ")
+test "whatever ends the line before, a capital after a prefix never outvotes running text" {
+  prefix = each("3.1 ", "10.2.1\t", "3.1 **", "§3.1 ", "1) ", "00:15 ")
   word = each("We", "WE")
   for before in lines_before() {
-    restorer = taught(["{before}{label}{word} pay.\n\n".repeat(9), plain_text])
+    restorer = taught(["{before}{prefix}{word} pay.\n\n".repeat(9), plain_text])
     expect restorer.restore("so, we, 5 we pay").marked() == "So, we, 5 we pay"
   }
 }
@@ -121,21 +121,21 @@ test "list labels, times and dotted numbers are counted apart, and each kind's f
   kinds: List<List<Text>> = [list_labels(), times(), ["3.1", "10.2.1"]]
   shown = each(0..3)
   restorer = taught(["{kinds[shown][0]} We pay.\n".repeat(2) + plain_text])
-  for kind, labels in kinds {
-    for label in labels {
-      expect restorer.last_word("{label} we") == if kind == shown { "We" } else { "we?" }
+  for kind, prefixes in kinds {
+    for prefix in prefixes {
+      expect restorer.last_word("{prefix} we") == if kind == shown { "We" } else { "we?" }
     }
   }
 }
 
-test "what follows a label is learned alike, however the lines are dealt among samples" (
+test "what follows a prefix is learned alike, however the lines are dealt among samples" (
   seed: u64,
 ) {
-  labels: List<Text> = ["1)", "00:15", "3.1"]
+  prefixes: List<Text> = ["1)", "00:15", "3.1"]
   var rng = random.new(seed), lines = List<Text>()
   for _ in 0..rng.below(30) {
     word = ["We", "We", "You", "You", "Ann", "I", "WE", "we"][rng.below(8)]
-    lines.push("{labels[rng.below(3)]} {word} pay.")
+    lines.push("{prefixes[rng.below(3)]} {word} pay.")
   }
 
   for line in ["So we pay.", "# So you pay", "So Ann pays.", "(i) 5", "So i pay."] {
@@ -145,8 +145,8 @@ test "what follows a label is learned alike, however the lines are dealt among s
   whole = taught([lines.join("\n\n")])
   rng.shuffle(edit lines)
   dealt = taught(lines.chunks(1 + rng.below(4)).map(chunk => chunk.join("\n\n")))
-  for label in labels {
-    expect dealt.restore("{label} pay") == whole.restore("{label} pay")
+  for prefix in prefixes {
+    expect dealt.restore("{prefix} pay") == whole.restore("{prefix} pay")
   }
 }
 

@@ -22,26 +22,27 @@ const address_keys: List<Key> = [:new, :of, :dr, :us, :site, :mail]
 type Casing = lower | title | upper
 
 // What comes before a word. After "dr", a space or a wrapped line is written with a period.
-table Gap     | text: Str  | joins: Bool | opens: Bool | starts_line: Bool {
-  space       | " "        | true        | false       | false
-  hyphen      | "-"        | true        | false       | false
-  dangling    | "- "       | false       | false       | false
-  hyphen_wrap | "-\n"      | true        | false       | true
-  comma       | ", "       | false       | false       | false
-  bracket     | " ("       | false       | false       | false
-  sentence    | "? "       | false       | true        | false
-  wrap        | "\n"       | true        | false       | true
-  paragraph   | ".\n\n"    | false       | true        | true
-  heading     | ".\n\n# "  | false       | true        | true
-  item        | "?\n(1) "  | false       | false       | true
-  time        | "?\n0:15 " | false       | false       | true
-  section     | "?\n3.1 "  | false       | false       | true
-  letter      | ") "       | false       | false       | false  // After an "ii" that opens a line
+table Gap       | text: Str  | joins: Bool | opens: Bool | starts_line: Bool {
+  space         | " "        | true        | false       | false
+  hyphen        | "-"        | true        | false       | false
+  dangling      | "- "       | false       | false       | false
+  hyphen_wrap   | "-\n"      | true        | false       | true
+  comma         | ", "       | false       | false       | false
+  bracket       | " ("       | false       | false       | false
+  sentence      | "? "       | false       | true        | false
+  wrap          | "\n"       | true        | false       | true
+  paragraph     | ".\n\n"    | false       | true        | true
+  heading       | ".\n\n# "  | false       | true        | true
+  item          | "?\n(1) "  | false       | false       | true
+  time          | "?\n0:15 " | false       | false       | true
+  dotted_number | "?\n3.1 "  | false       | false       | true
+  letter        | ") "       | false       | false       | false  // After an "ii" that opens a line
 }
 
-fn Gap.has_label(self) -> Bool { self is :item | :time | :section | :letter }
+// Whether it ends with a line's prefix, which is a label or a dotted number.
+fn Gap.has_prefix(self) -> Bool { self is :item | :time | :dotted_number | :letter }
 
-fn Gap.label_kind(self) -> Gap {
+fn Gap.prefix_kind(self) -> Gap {
   if self is :letter { :item } else { self }
 }
 
@@ -138,7 +139,7 @@ fn style_at(tokens: [Token], at: Int) -> Style {
   line = tokens[start..end]
   has_period = tokens[end - 1].key is not :us
     and (end == tokens.size or tokens[end].gap.text.starts_with(".") or follows_title(tokens, end))
-  is_title_case = (line[0].casing is not :lower or line[0].gap is :item | :time | :section)
+  is_title_case = (line[0].casing is not :lower or line[0].gap is :item | :time | :dotted_number)
     and List.filled_by(line.size, i => start + i).all(i => suits_title_case(tokens, i))
   if line.all(token => token.casing is :upper) { return :all_capitals }
   if line[0].gap is :heading or (is_title_case and not has_period) { :heading } else { :prose }
@@ -254,13 +255,13 @@ fn habit(sample: [Token], word: [Token]) -> Casing {
   if commonest(hints) is some([:upper]) { :upper } else { :lower }
 }
 
-// Whether the documents begin a sentence after this kind of label more often than not. A capital
+// Whether the documents begin a sentence after this kind of prefix more often than not. A capital
 // only shows that if any of them has the word in lowercase too.
-fn opens_after(documents: [List<Token>], label: Gap) -> Bool {
+fn opens_after(documents: [List<Token>], prefix: Gap) -> Bool {
   sample = documents.join([])
   var lead = 0
   for at, token in sample {
-    if token.gap.label_kind() != label.label_kind() { continue }
+    if token.gap.prefix_kind() != prefix.prefix_kind() { continue }
     if style_at(sample, at) is not :prose { continue }
     has_lowercase = forms_of(sample, [token], i => not is_label(sample, i)).has([:lower])
     if token.casing is :title and has_lowercase { lead += 1 }
@@ -271,7 +272,7 @@ fn opens_after(documents: [List<Token>], label: Gap) -> Bool {
 }
 
 fn opens_sentence(documents: [List<Token>], gap: Gap) -> Bool {
-  gap.opens or (gap.has_label() and opens_after(documents, gap))
+  gap.opens or (gap.has_prefix() and opens_after(documents, gap))
 }
 
 fn casing_at(documents: [List<Token>], input: [Token], at: Int) -> Casing {
@@ -506,7 +507,7 @@ test "with a glossary too, and a word is marked just if it overrules an entry" (
     (wanted, overruled) = verdict(documents, input, matches, at)
     expect word == wanted
     if overruled.is_empty() {
-      may_be_unclear = token.gap.has_label() and not is_in_address(input, at)
+      may_be_unclear = token.gap.has_prefix() and not is_in_address(input, at)
       expect doubt is none or (doubt?.reason == :unclear_opening and may_be_unclear)
     } else {
       conflict = doubt else panic("an overruled entry isn't marked")

@@ -1,17 +1,18 @@
-// Counts the capitals that show a sentence beginning after a label. A capital only shows that once
-// some sample has its word small, and that sample may come earlier or later.
+// Counts the capitals that show a sentence beginning after a line's prefix, which is a label or a
+// dotted number. A capital only shows that once some sample has its word small, and that sample may
+// come earlier or later.
 
 part of counts
 
-// How many capitals show that a sentence begins after this kind of label.
-pub fn Counts.openings_after(self, label: Stop) -> Int { @openings.get(label) else 0 }
+// How many capitals show that a sentence begins after this kind of prefix.
+pub fn Counts.openings_after(self, prefix: Stop) -> Int { @openings.get(prefix) else 0 }
 
 // Adds the capitals that were waiting for this word to be seen small.
 fn add_openings_of(edit openings: Map<Stop, Int>, tallies: Map<Topic, Tally>, key: Str) {
   claim every stop: Stop {
     if stop.follows_prefix {
       (openings.get(stop) else 0)
-        == ((old openings).get(stop) else 0) + times_seen(tallies, :after_label(stop, key))
+        == ((old openings).get(stop) else 0) + times_seen(tallies, :after_prefix(stop, key))
     }
   }
 
@@ -20,13 +21,13 @@ fn add_openings_of(edit openings: Map<Stop, Int>, tallies: Map<Topic, Tally>, ke
       (openings.get(kind) else 0)
         == ((old openings).get(kind) else 0)
           + (if kind.follows_prefix and Int(kind) < at {
-            times_seen(tallies, :after_label(kind, key))
+            times_seen(tallies, :after_prefix(kind, key))
           } else {
             0
           })
     }
 
-    if stop.follows_prefix and tallies.get(:after_label(stop, key)) is some(tally) {
+    if stop.follows_prefix and tallies.get(:after_prefix(stop, key)) is some(tally) {
       openings.get_or_insert(stop, 0) += tally.counts.sum(count => count.times)
     }
   }
@@ -43,7 +44,7 @@ fn has_small(tallies: Map<Topic, Tally>, topic: Topic) -> Bool {
 
 fn Tally.has_small(self) -> Bool { @counts.any(count => count.form == [lowercase]) }
 
-// Each total is all the capitals after its kind of label whose word has been seen small.
+// Each total is all the capitals after its kind of prefix whose word has been seen small.
 spec fn are_totals(openings: Map<Stop, Int>, tallies: Map<Topic, Tally>) -> Bool {
   every stop: Stop {
     if stop.follows_prefix {
@@ -52,12 +53,12 @@ spec fn are_totals(openings: Map<Stop, Int>, tallies: Map<Topic, Tally>) -> Bool
   }
 }
 
-spec fn shown_in(tallies: Map<Topic, Tally>, label: Stop, topics: [Topic]) -> Int {
-  topics.sum(topic => shown_by(tallies, label, topic))
+spec fn shown_in(tallies: Map<Topic, Tally>, prefix: Stop, topics: [Topic]) -> Int {
+  topics.sum(topic => shown_by(tallies, prefix, topic))
 }
 
-spec fn shown_by(tallies: Map<Topic, Tally>, label: Stop, topic: Topic) -> Int {
-  if topic is :after_label(stop, key) and stop == label and is_seen_small(tallies, key) {
+spec fn shown_by(tallies: Map<Topic, Tally>, prefix: Stop, topic: Topic) -> Int {
+  if topic is :after_prefix(stop, key) and stop == prefix and is_seen_small(tallies, key) {
     times_seen(tallies, topic)
   } else {
     0
@@ -72,27 +73,32 @@ spec fn times_seen(tallies: Map<Topic, Tally>, topic: Topic) -> Int {
 proof fn totals_differ_at(
   one: Map<Topic, Tally>,
   other: Map<Topic, Tally>,
-  label: Stop,
+  prefix: Stop,
   changed: Topic,
 ) {
   require every topic: Topic {
-    topic == changed or shown_by(one, label, topic) == shown_by(other, label, topic)
+    topic == changed or shown_by(one, prefix, topic) == shown_by(other, prefix, topic)
   }
 
-  claim shown_in(one, label, one.keys()) - shown_by(one, label, changed)
-    == shown_in(other, label, other.keys()) - shown_by(other, label, changed)
+  claim shown_in(one, prefix, one.keys()) - shown_by(one, prefix, changed)
+    == shown_in(other, prefix, other.keys()) - shown_by(other, prefix, changed)
 
-  sums_differ_at(one, other, label, changed, one.keys(), other.keys())
+  sums_differ_at(one, other, prefix, changed, one.keys(), other.keys())
 }
 
-spec fn shown_among(tallies: Map<Topic, Tally>, label: Stop, topics: [Topic], topic: Topic) -> Int {
-  if topics.has(topic) { shown_by(tallies, label, topic) } else { 0 }
+spec fn shown_among(
+  tallies: Map<Topic, Tally>,
+  prefix: Stop,
+  topics: [Topic],
+  topic: Topic,
+) -> Int {
+  if topics.has(topic) { shown_by(tallies, prefix, topic) } else { 0 }
 }
 
 proof fn sums_differ_at(
   one: Map<Topic, Tally>,
   other: Map<Topic, Tally>,
-  label: Stop,
+  prefix: Stop,
   changed: Topic,
   left: [Topic],
   right: [Topic],
@@ -100,18 +106,18 @@ proof fn sums_differ_at(
   require left.all_distinct(topic => topic), right.all_distinct(topic => topic)
   require every topic: Topic {
     topic == changed
-      or shown_among(one, label, left, topic) == shown_among(other, label, right, topic)
+      or shown_among(one, prefix, left, topic) == shown_among(other, prefix, right, topic)
   }
 
   decreases left.size + right.size
-  claim shown_in(one, label, left) - shown_among(one, label, left, changed)
-    == shown_in(other, label, right) - shown_among(other, label, right, changed)
+  claim shown_in(one, prefix, left) - shown_among(one, prefix, left, changed)
+    == shown_in(other, prefix, right) - shown_among(other, prefix, right, changed)
 
   // Leaving one topic out of both lists takes as much from each side.
   if (left.last() else right.last()) is some(last) {
-    leaving_out(one, label, left, last)
-    leaving_out(other, label, right, last)
-    sums_differ_at(one, other, label, changed, all_but(left, last), all_but(right, last))
+    leaving_out(one, prefix, left, last)
+    leaving_out(other, prefix, right, last)
+    sums_differ_at(one, other, prefix, changed, all_but(left, last), all_but(right, last))
   }
 }
 
@@ -119,25 +125,25 @@ spec fn all_but(topics: [Topic], topic: Topic) -> [Topic] {
   if topics.find(topic) is some(at) { topics.without(at) } else { topics }
 }
 
-proof fn leaving_out(tallies: Map<Topic, Tally>, label: Stop, topics: [Topic], left_out: Topic) {
+proof fn leaving_out(tallies: Map<Topic, Tally>, prefix: Stop, topics: [Topic], left_out: Topic) {
   require topics.all_distinct(topic => topic)
 
   spec rest = all_but(topics, left_out)
   claim rest.all_distinct(topic => topic)
   claim every topic: Topic { rest.has(topic) == (topics.has(topic) and topic != left_out) }
-  claim shown_in(tallies, label, rest)
-    == shown_in(tallies, label, topics) - shown_among(tallies, label, topics, left_out)
+  claim shown_in(tallies, prefix, rest)
+    == shown_in(tallies, prefix, topics) - shown_among(tallies, prefix, topics, left_out)
 }
 
 // The topic whose capitals may show more once `counted` has another sighting.
-spec fn affected_by(counted: Topic, label: Stop) -> Topic {
-  if counted is :word(key) | :discounted(key) { :after_label(label, key) } else { counted }
+spec fn affected_by(counted: Topic, prefix: Stop) -> Topic {
+  if counted is :word(key) | :discounted(key) { :after_prefix(prefix, key) } else { counted }
 }
 
 // The totals depend on the tallies alone, and so not on the order of the samples.
-pub proof fn same_openings(one: Counts, other: Counts, label: Stop) {
+pub proof fn same_openings(one: Counts, other: Counts, prefix: Stop) {
   require every topic: Topic { one.get(topic) == other.get(topic) }
-  claim if label.follows_prefix { one.openings_after(label) == other.openings_after(label) }
+  claim if prefix.follows_prefix { one.openings_after(prefix) == other.openings_after(prefix) }
 
-  totals_differ_at(one.tallies, other.tallies, label, :word(""))
+  totals_differ_at(one.tallies, other.tallies, prefix, :word(""))
 }
