@@ -2,7 +2,8 @@
 
 import unicode
 import ./capitals { Lines, Restorer }
-import ./counts { Seen, Topic, batches_commute, with_sightings }
+import ./choices
+import ./counts { Seen, Topic, batches_commute, same_tally, with_sightings }
 import ./glossary { Passage }
 import ./samples { could_teach, has_word, sightings_in }
 import ./spelling { has_cased_letter }
@@ -37,7 +38,7 @@ pub proof fn sample_order_has_no_effect(
       samples_commute(topic, one, other)
     }
 
-    capitals.only_tallies_matter(a, b, text, lines)
+    only_tallies_matter(a, b, text, lines)
   }
 }
 
@@ -93,6 +94,25 @@ fn listing(glossaries: [Text]) -> Restorer {
 spec fn seen_in(documents: [Text], topic: Topic) -> [Seen] {
   last = documents.last() else return []
   with_sightings(seen_in(documents[..documents.size - 1], topic), topic, sightings_in(last))
+}
+
+proof fn only_tallies_matter(one: Restorer, other: Restorer, text: Str, lines: Lines) {
+  require every topic: Topic { one.counts.seen(topic) == other.counts.seen(topic) }
+  require identical(one.glossary, other.glossary)
+  claim if one.restore(text, lines) returns first and other.restore(text, lines) returns second {
+    first == second
+  }
+
+  // Counts with the same history give the same tallies, which are all that choosing reads.
+  prove every topic: Topic { one.counts.get(topic) == other.counts.get(topic) } by {
+    same_tally(one.counts, other.counts, topic)
+  }
+
+  if unicode.fold_simple(text) returns flat
+      and Passage.new(flat, lines) returns passage
+      and one.glossary.matches(passage) returns matches {
+    choices.only_tallies_matter(one.counts, other.counts, passage.words, matches)
+  }
 }
 
 proof fn samples_commute(topic: Topic, one: [Text], other: [Text]) {
