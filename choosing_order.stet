@@ -1,4 +1,4 @@
-// The proofs that a choice depends only on each topic's tally, and on the word's own matches.
+// The proof that a choice depends only on each topic's tally, and so not on the order of counting.
 
 part of choices
 
@@ -23,21 +23,6 @@ pub proof fn only_tallies_matter(one: Counts, other: Counts, words: [Word], matc
         at,
       )
     }
-  }
-}
-
-// The glossary has no effect on a word that no entry matches.
-pub proof fn unmatched_word_is_unaffected(
-  counts: Counts,
-  words: [Word],
-  matches: [Match],
-  at: Size,
-) {
-  require glossary.are_in_order(matches), at < words.size
-  require every one in matches { not (one.start <= at < one.end) }
-  claim if choose_all(counts, words, matches) returns listed
-      and choose_all(counts, words, []) returns unlisted {
-    listed[at] == unlisted[at]
   }
 }
 

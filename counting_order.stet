@@ -26,19 +26,6 @@ pub spec fn with_sightings(seen: [Seen], topic: Topic, sightings: [Sighting]) ->
   if last.topic == topic { with_form(before, last.form) } else { before }
 }
 
-// Whether nothing was counted of this word, or of any phrase that it's in.
-pub spec fn Counts.lacks(self, key: [u8]) -> Bool {
-  every topic: Topic { not is_about(topic, key) or @get(topic) is none }
-}
-
-pub spec fn is_about(topic: Topic, key: [u8]) -> Bool {
-  match topic {
-    :word(other) | :name_part(other) | :discounted(other) | :lettered_label(other) => other == key
-    :phrase(keys) => keys.bytes.parts(' ').has(key)
-    :firm_title(_, _) | :opening_name(_) | :after(_, _) | :after_prefix(_, _) => false
-  }
-}
-
 // Counting two batches in either order leaves every topic with the same tally.
 pub fn order_leaves_no_trace(
   counts: Counts,

@@ -118,6 +118,19 @@ pub fn Counts.get(self, topic: Topic) -> read Tally? {
   @tallies.get(topic)
 }
 
+// Whether nothing was counted of this word, or of any phrase that it's in.
+pub spec fn Counts.lacks(self, key: [u8]) -> Bool {
+  every topic: Topic { not is_about(topic, key) or @get(topic) is none }
+}
+
+pub spec fn is_about(topic: Topic, key: [u8]) -> Bool {
+  match topic {
+    :word(other) | :name_part(other) | :discounted(other) | :lettered_label(other) => other == key
+    :phrase(keys) => keys.bytes.parts(' ').has(key)
+    :firm_title(_, _) | :opening_name(_) | :after(_, _) | :after_prefix(_, _) => false
+  }
+}
+
 fn Tally.add(edit self, form: Form) {
   claim @seen() == with_form((old self).seen(), form)
   claim not @counts.is_empty()

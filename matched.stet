@@ -161,3 +161,18 @@ fn choice_from_entry(slot: Slot, entry: Match) -> Choice {
   if entry.is_one_word() or may_open { choice.place(slot.position) }
   choice
 }
+
+// The glossary has no effect on a word that no entry matches.
+pub proof fn unmatched_word_is_unaffected(
+  counts: Counts,
+  words: [Word],
+  matches: [Match],
+  at: Size,
+) {
+  require glossary.are_in_order(matches), at < words.size
+  require every one in matches { not (one.start <= at < one.end) }
+  claim if choose_all(counts, words, matches) returns listed
+      and choose_all(counts, words, []) returns unlisted {
+    listed[at] == unlisted[at]
+  }
+}
