@@ -75,41 +75,8 @@ fn Counts.add(edit self, sighting: Sighting) {
   edit tally = @tallies.get_or_insert(sighting.topic, Tally {})
   is_first_small = sighting.form == [lowercase] and not tally.has_small()
   tally.add(sighting.form)
-  prove every topic: Topic {
-    times_seen(@tallies, topic)
-      == times_seen(old @tallies, topic) + (if topic == sighting.topic { 1 } else { 0 })
-  }
-
-  prove every topic: Topic {
-    has_small(@tallies, topic)
-      == (has_small(old @tallies, topic) or (topic == sighting.topic and is_first_small))
-  }
-
-  prove not (is_first_small and has_small(old @tallies, sighting.topic))
-  prove every stop: Stop {
-    changed = affected_by(sighting.topic, stop)
-    shown_in(@tallies, stop, @tallies.keys()) - shown_by(@tallies, stop, changed)
-      == shown_in(old @tallies, stop, (old @tallies).keys()) - shown_by(old @tallies, stop, changed)
-  } by {
-    totals_differ_at(@tallies, old @tallies, stop, affected_by(sighting.topic, stop))
-  }
-
-  match sighting.topic {
-    :after_prefix(stop, key) if is_seen_small(@tallies, key) =>
-      @openings.get_or_insert(stop, 0) += 1
-    :word(key) if is_first_small and not has_small(@tallies, :discounted(key)) =>
-      add_openings_of(edit @openings, @tallies, key)
-    :discounted(key) if is_first_small and not has_small(@tallies, :word(key)) =>
-      add_openings_of(edit @openings, @tallies, key)
-    else => {}
-  }
-
-  prove every stop: Stop {
-    changed = affected_by(sighting.topic, stop)
-    not stop.follows_prefix
-      or (@openings.get(stop) else 0) - shown_by(@tallies, stop, changed)
-        == ((old @openings).get(stop) else 0) - shown_by(old @tallies, stop, changed)
-  }
+  proof one_more_sighting(old @tallies, @tallies, sighting.topic, is_first_small)
+  update_openings(edit @openings, @tallies, sighting.topic, is_first_small)
 }
 
 pub fn Counts.get(self, topic: Topic) -> read Tally? {

@@ -7,6 +7,31 @@ part of counts
 // How many capitals show that a sentence begins after this kind of prefix.
 pub fn Counts.openings_after(self, prefix: Stop) -> Int { @openings.get(prefix) else 0 }
 
+// `tallies` has just had a sighting of `counted`, which may be the first that's small.
+fn update_openings(
+  edit openings: Map<Stop, Int>,
+  tallies: Map<Topic, Tally>,
+  counted: Topic,
+  is_first_small: Bool,
+) {
+  proved require not is_first_small or has_small(tallies, counted)
+  claim every stop: Stop {
+    if stop.follows_prefix {
+      (openings.get(stop) else 0)
+        == ((old openings).get(stop) else 0) + newly_shown(tallies, stop, counted, is_first_small)
+    }
+  }
+
+  match counted {
+    :after_prefix(stop, key) if is_seen_small(tallies, key) => openings.get_or_insert(stop, 0) += 1
+    :word(key) if is_first_small and not has_small(tallies, :discounted(key)) =>
+      add_openings_of(edit openings, tallies, key)
+    :discounted(key) if is_first_small and not has_small(tallies, :word(key)) =>
+      add_openings_of(edit openings, tallies, key)
+    else => {}
+  }
+}
+
 // Adds the capitals that were waiting for this word to be seen small.
 fn add_openings_of(edit openings: Map<Stop, Int>, tallies: Map<Topic, Tally>, key: Str) {
   claim every stop: Stop {
@@ -67,6 +92,47 @@ spec fn shown_by(tallies: Map<Topic, Tally>, prefix: Stop, topic: Topic) -> Int 
 
 spec fn times_seen(tallies: Map<Topic, Tally>, topic: Topic) -> Int {
   if tallies.get(topic) is some(tally) { tally.counts.sum(count => count.times) } else { 0 }
+}
+
+// How many more capitals after `prefix` show an opening, now that `counted` has another sighting.
+spec fn newly_shown(
+  tallies: Map<Topic, Tally>,
+  prefix: Stop,
+  counted: Topic,
+  is_first_small: Bool,
+) -> Int {
+  match counted {
+    :after_prefix(stop, key) if stop == prefix and is_seen_small(tallies, key) => 1
+    :word(key) | :discounted(key)
+      if is_first_small
+        and not (has_small(tallies, :word(key)) and has_small(tallies, :discounted(key))) =>
+          times_seen(tallies, :after_prefix(prefix, key))
+    else => 0
+  }
+}
+
+// One more sighting of `counted` adds just `newly_shown` to what the tallies show.
+proof fn one_more_sighting(
+  before: Map<Topic, Tally>,
+  after: Map<Topic, Tally>,
+  counted: Topic,
+  is_first_small: Bool,
+) {
+  require every topic: Topic {
+    times_seen(after, topic) == times_seen(before, topic) + (if topic == counted { 1 } else { 0 })
+  }
+
+  require every topic: Topic {
+    has_small(after, topic) == (has_small(before, topic) or (topic == counted and is_first_small))
+  }
+
+  require not (is_first_small and has_small(before, counted))
+  claim every stop: Stop {
+    shown_in(after, stop, after.keys())
+      == shown_in(before, stop, before.keys()) + newly_shown(after, stop, counted, is_first_small)
+  } by {
+    totals_differ_at(after, before, stop, affected_by(counted, stop))
+  }
 }
 
 // If two sets of tallies only differ in what one topic shows, their totals differ by just that.
