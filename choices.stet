@@ -30,6 +30,13 @@ spec fn Choice.allows(self, spelling: FullSpelling) -> Bool {
 // Whether a word needs a capital because of what comes before it.
 data Position { needs_capital: Bool, is_sure: Bool }
 
+// The text's word number `at`, with its position and the known phrases that it's in. `next_key` is
+// the key of the word after it, if the two are neighbors.
+type Slot { at: Size, word: read Word, next_key: Str?, position: Position, covering: [Phrase] }
+  // Only an opening, a title or a stop calls for a capital. A title spares just "and" and "or".
+  claim if @position.needs_capital { @word.gap is :opening | :title | :stop(_) }
+  claim if @word.gap is :title and @word.key is not "and" | "or" { @position.needs_capital }
+
 // A spelling is beyond doubt once it's this many times as common as each of its rivals.
 const decisive_lead = 4
 
@@ -44,10 +51,10 @@ pub fn choose_all(counts: Counts, words: [Word], matches: [Match]) -> List<Choic
   // No known phrase is missed, and none is made up.
   claim result.size == words.size
   claim every at, choice in result {
-    known = phrases.covering(counts, words, at)
+    slot = slot_of(counts, words, phrases.covering(counts, words, at), at)
     matched = glossary.covering(matches, at)
-    choose_word(counts, words, known, matched, at) returns _
-      and choice == choose_word(counts, words, known, matched, at)
+    choose_with_firm_title(counts, words, slot, matched) returns _
+      and choice == choose_with_firm_title(counts, words, slot, matched)
   }
 
   var choices = List<Choice>(), covering = List<Phrase>()
@@ -56,73 +63,66 @@ pub fn choose_all(counts: Counts, words: [Word], matches: [Match]) -> List<Choic
 
     phrases.move_on(edit covering, counts, words, at)
     proof phrases.covers_no_unseen_word(counts, words, at)
-    choices.push(choose_word(counts, words, covering, glossary.covering(matches, at), at))
+    slot = slot_of(counts, words, covering, at)
+    choices.push(choose_with_firm_title(counts, words, slot, glossary.covering(matches, at)))
   }
 
   choices
 }
 
-fn choose_word(
-  counts: Counts,
-  words: [Word],
-  covering: [Phrase],
-  matches: [Match],
-  at: Size,
-) -> Choice {
-  claim if covering.is_empty() and matches.is_empty() and counts.lacks(words[at].key) {
+fn slot_of(counts: Counts, words: [Word], covering: [Phrase], at: Size) -> Slot {
+  from words, covering
+
+  has_neighbor = at + 1 < words.size and words[at + 1].gap.joins_neighbors()
+  Slot {
+    at,
+    word: words[at],
+    next_key: if has_neighbor { words[at + 1].key[..] } else { none },
+    position: position_of(counts, words, at),
+    covering,
+  }
+}
+
+// An opening "Dr. de Vries" only spells "Dr" where there's no running text for it to outvote.
+fn choose_with_firm_title(counts: Counts, words: [Word], slot: Slot, matches: [Match]) -> Choice {
+  spec key = slot.word.key
+  claim if slot.covering.is_empty() and matches.is_empty() and counts.lacks(key) {
     result.doubt == :unknown_word
   }
 
   // A title that running text has is chosen from its firm sightings, and any other word from all.
-  spec is_firm = is_title(words[at].key)
-    and (counts.get(:word(words[at].key)) else counts.get(:name_part(words[at].key))) is not none
+  spec is_firm =
+    is_title(key) and (counts.get(:word(key)) else counts.get(:name_part(key))) is not none
   claim if is_firm {
-    result == choose_among(
-      counts,
-      words,
-      phrases.with_firm_title(counts, words, covering, at),
-      matches,
-      at,
-    )
+    firm_covering = phrases.with_firm_title(counts, words, slot.covering, slot.at)
+    result == choose_by_kind(counts, Slot { ..slot, covering: firm_covering }, matches)
   }
 
-  claim if not is_firm { result == choose_among(counts, words, covering, matches, at) }
+  claim if not is_firm { result == choose_by_kind(counts, slot, matches) }
 
-  // An opening "Dr. de Vries" only spells "Dr" where there's no running text for it to outvote.
-  if is_title(words[at].key) and is_in_running_text(counts, words[at].key) {
-    choose_among(counts, words, phrases.with_firm_title(counts, words, covering, at), matches, at)
+  if is_title(slot.word.key) and is_in_running_text(counts, slot.word.key) {
+    firm = phrases.with_firm_title(counts, words, slot.covering, slot.at)
+    choose_by_kind(counts, Slot { ..slot, covering: firm }, matches)
   } else {
-    choose_among(counts, words, covering, matches, at)
+    choose_by_kind(counts, slot, matches)
   }
 }
 
-fn choose_among(
-  counts: Counts,
-  words: [Word],
-  covering: [Phrase],
-  matches: [Match],
-  at: Size,
-) -> Choice {
-  claim if words[at].is_in_address {
-    result == choose_in_address(counts, words[at].key, covering, matches, at)
+// Each of the three kinds of word has a file of its own. `matches` is those that the word is in.
+fn choose_by_kind(counts: Counts, slot: Slot, matches: [Match]) -> Choice {
+  claim if slot.word.is_in_address {
+    result == choose_in_address(counts, slot.word.key, slot.covering, matches, slot.at)
   } else if matches.is_empty() {
-    result == choose_in_place(counts, words, covering, at)
+    result == choose_unmatched(counts, slot)
   } else {
-    result == choose_matched(slot_of(counts, words, covering, at), matches)
+    result == choose_matched(slot, matches)
   }
 
-  if words[at].is_in_address {
-    return choose_in_address(counts, words[at].key, covering, matches, at)
+  if slot.word.is_in_address {
+    return choose_in_address(counts, slot.word.key, slot.covering, matches, slot.at)
   }
 
-  if matches.is_empty() { return choose_in_place(counts, words, covering, at) }
-  choose_matched(slot_of(counts, words, covering, at), matches)
-}
-
-fn slot_of(counts: Counts, words: [Word], covering: [Phrase], at: Size) -> Slot {
-  from words, covering
-
-  Slot { at, word: words[at], position: position_of(counts, words, at), covering }
+  if matches.is_empty() { choose_unmatched(counts, slot) } else { choose_matched(slot, matches) }
 }
 
 fn is_in_running_text(counts: Counts, key: Str) -> Bool {
@@ -135,9 +135,7 @@ fn is_seen(counts: Counts, key: Str) -> Bool {
 }
 
 // A phrase that holds the word before this one already shows what follows that word.
-fn is_tied_to_previous(covering: [Phrase], at: Size) -> Bool {
-  covering.any(phrase => phrase.start < at)
-}
+fn Slot.is_tied_to_previous(self) -> Bool { @covering.any(phrase => phrase.start < @at) }
 
 fn position_of(counts: Counts, words: [Word], at: Size) -> Position {
   // After a line's prefix, only the samples can begin a sentence, or settle the doubt.

@@ -14,37 +14,25 @@ pub proof fn only_tallies_matter(one: Counts, other: Counts, words: [Word], matc
       and choose_all(other, words, matches) returns second {
     prove every at in 0..words.size { first[at] == second[at] } by {
       prove phrases.covering(one, words, at) == phrases.covering(other, words, at)
-      same_word(
-        one,
-        other,
-        words,
-        phrases.covering(one, words, at),
-        glossary.covering(matches, at),
-        at,
-      )
+      same_position(one, other, words, at)
+      if slot_of(one, words, phrases.covering(one, words, at), at) returns slot {
+        same_word(one, other, words, slot, glossary.covering(matches, at))
+      }
     }
   }
 }
 
-proof fn same_word(
-  one: Counts,
-  other: Counts,
-  words: [Word],
-  covering: [Phrase],
-  matches: [Match],
-  at: Size,
-) {
+proof fn same_word(one: Counts, other: Counts, words: [Word], slot: Slot, matches: [Match]) {
   require every topic: Topic { one.get(topic) == other.get(topic) }
-  claim if choose_word(one, words, covering, matches, at) returns first
-      and choose_word(other, words, covering, matches, at) returns second {
+  claim if choose_with_firm_title(one, words, slot, matches) returns first
+      and choose_with_firm_title(other, words, slot, matches) returns second {
     first == second
   }
 
-  same_position(one, other, words, at)
-  same_firm(one, other, words, covering, at)
-  same_in_place(one, other, words, covering, at)
-  if phrases.with_firm_title(one, words, covering, at) returns firm {
-    same_in_place(one, other, words, firm, at)
+  same_firm(one, other, words, slot.covering, slot.at)
+  same_unmatched(one, other, slot)
+  if phrases.with_firm_title(one, words, slot.covering, slot.at) returns firm {
+    same_unmatched(one, other, Slot { ..slot, covering: firm })
   }
 }
 
@@ -58,21 +46,20 @@ proof fn same_firm(one: Counts, other: Counts, words: [Word], covering: [Phrase]
   }
 }
 
-proof fn same_in_place(one: Counts, other: Counts, words: [Word], covering: [Phrase], at: Size) {
+proof fn same_unmatched(one: Counts, other: Counts, slot: Slot) {
   require every topic: Topic { one.get(topic) == other.get(topic) }
-  claim if choose_in_place(one, words, covering, at) returns first
-      and choose_in_place(other, words, covering, at) returns second {
+  claim if choose_unmatched(one, slot) returns first
+      and choose_unmatched(other, slot) returns second {
     first == second
   }
 
-  if at < words.size { same_choice(one, other, words[at].key, covering, at) }
-  same_position(one, other, words, at)
+  same_phrase_or_habit(one, other, slot)
 }
 
-proof fn same_choice(one: Counts, other: Counts, key: Str, covering: [Phrase], at: Size) {
+proof fn same_phrase_or_habit(one: Counts, other: Counts, slot: Slot) {
   require every topic: Topic { one.get(topic) == other.get(topic) }
-  claim if choose(one, key, covering, at) returns first
-      and choose(other, key, covering, at) returns second {
+  claim if choose_by_phrase_or_habit(one, slot) returns first
+      and choose_by_phrase_or_habit(other, slot) returns second {
     first == second
   }
 }

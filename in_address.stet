@@ -110,10 +110,7 @@ pub proof fn other_word_is_unaffected(
   known = phrases.covering(counts, words, at)
   prove known == phrases.covering(counts, plain, at)
   same_firm_versions(counts, words, plain, known, at)
-  same_outside(counts, words, plain, known, at)
-  if phrases.with_firm_title(counts, words, known, at) returns firm {
-    same_outside(counts, words, plain, firm, at)
-  }
+  same_slot(counts, words, plain, known, at)
 }
 
 proof fn same_keys(words: [Word], plain: [Word], start: Int, end: Int) {
@@ -141,12 +138,10 @@ proof fn same_firm_versions(
   }
 }
 
-proof fn same_outside(counts: Counts, words: [Word], plain: [Word], covering: [Phrase], at: Size) {
-  require at < words.size, is_without_addresses(plain, words)
-  claim if choose_in_place(counts, words, covering, at) returns first
-      and choose_in_place(counts, plain, covering, at) returns second {
-    first == second
+proof fn same_slot(counts: Counts, words: [Word], plain: [Word], covering: [Phrase], at: Size) {
+  require at < words.size, not words[at].is_in_address, is_without_addresses(plain, words)
+  claim if slot_of(counts, words, covering, at) returns first
+      and slot_of(counts, plain, covering, at) returns second {
+    identical(first, second)
   }
-
-  same_keys(words, plain, at, at + 2)
 }

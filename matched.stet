@@ -2,9 +2,6 @@
 
 part of choices
 
-// The text's word number `at`, with its position and the known phrases that it's in.
-data Slot { at: Size, word: read Word, position: Position, covering: [Phrase] }
-
 // `matches` is those that the word is in.
 fn choose_matched(slot: Slot, matches: [Match]) -> Choice {
   // An entry's capitals are written or offered, except on a label that a one-word entry matches.
@@ -102,7 +99,7 @@ spec fn accepts(slot: Slot, entry: Match, stem: Spelling) -> Bool {
 fn wanted_by(slot: Slot, entry: Match, chosen: Spelling) -> FullSpelling {
   placed = choice_from_entry(slot, entry).spelling
   if placed.stem == chosen { return placed }
-  if not (entry.is_one_word() and is_tied_to_previous(slot.covering, slot.at)) { return placed }
+  if not (entry.is_one_word() and slot.is_tied_to_previous()) { return placed }
 
   // A phrase that holds the word before sets aside the rules for titles and labels, so the entry
   // "van" has no quarrel with a known "Dr. van".
@@ -127,7 +124,7 @@ fn decide_matched(slot: Slot, matches: [Match]) -> Choice {
   winner = glossary.strongest(matches) else panic("the word is matched")
   if winner.is_one_word() and phrases.strongest(slot.covering) is some(phrase) {
     var choice = Choice.of(phrase.spelling_at(slot.at))
-    if not is_tied_to_previous(slot.covering, slot.at) { choice.place(slot.position) }
+    if not slot.is_tied_to_previous() { choice.place(slot.position) }
     return choice
   }
 

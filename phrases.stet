@@ -99,13 +99,11 @@ pub fn key_of(words: [Word]) -> Text? {
   words.map(word => word.key[..]).join(" ")
 }
 
-// Whether the first two words were only seen together with capitals at the start of a sentence.
-// That could be a name, as "New York" is, or not, as with "In Paris".
-pub fn may_be_name(counts: Counts, words: [Word]) -> Bool {
-  words.size >= 2
-    and key_of(words[..2]) is some(key)
-    and counts.get(:opening_name(key)) is not none
-    and counts.get(:phrase(key)) is none
+// Whether the neighbors with these keys were only seen together with capitals at the start of a
+// sentence. That could be a name, as "New York" is, or not, as with "In Paris".
+pub fn may_be_name(counts: Counts, first: Str, second: Str) -> Bool {
+  key = "{first} {second}"
+  counts.get(:opening_name(key)) is not none and counts.get(:phrase(key)) is none
 }
 
 pub fn starting_at(counts: Counts, words: [Word], start: Size) -> List<Phrase> {

@@ -3,61 +3,65 @@
 
 part of choices
 
-// The final choice for a word that's in no match or address, with any capital that its position
-// calls for.
-fn choose_in_place(counts: Counts, words: [Word], covering: [Phrase], at: Size) -> Choice {
+// The final choice, with any capital that the word's position calls for.
+fn choose_unmatched(counts: Counts, slot: Slot) -> Choice {
   // Whatever lies between two words of a known phrase, the second is spelled as a phrase has it.
-  claim if covering.any(phrase => phrase.start < at) {
-    any phrase in covering { result.spelling.stem == phrase.spelling_at(at) }
+  claim if slot.covering.any(phrase => phrase.start < slot.at) {
+    any phrase in slot.covering { result.spelling.stem == phrase.spelling_at(slot.at) }
   }
 
   // The strongest phrase decides. Only a position that no phrase spans can add a capital to it.
-  claim if phrases.strongest(covering) is some(winner) {
-    result.spelling.stem == winner.spelling_at(at)
-      or (winner.spelling_at(at) == lowercase
+  claim if phrases.strongest(slot.covering) is some(winner) {
+    result.spelling.stem == winner.spelling_at(slot.at)
+      or (winner.spelling_at(slot.at) == lowercase
         and result.spelling.stem == capitalized
-        and words[at].gap is :opening | :title | :stop(_)
-        and covering.all(phrase => phrase.start >= at))
+        and slot.word.gap is :opening | :title | :stop(_)
+        and slot.covering.all(phrase => phrase.start >= slot.at))
   }
 
-  claim if covering.is_empty() and counts.lacks(words[at].key) { result.doubt == :unknown_word }
+  claim if slot.covering.is_empty() and counts.lacks(slot.word.key) {
+    result.doubt == :unknown_word
+  }
+
   claim result.spelling.ending == lowercase
 
   // With no phrase, a label is in lowercase wherever it stands, and has no doubt but
   // `:unknown_word`.
-  claim if covering.is_empty() and words[at].label is not none {
+  claim if slot.covering.is_empty() and slot.word.label is not none {
     result.spelling.stem == lowercase and result.doubt is none | some(:unknown_word)
   }
 
   // For any other word with no phrase, running text decides, and only its position adds a capital.
-  claim if covering.is_empty()
-      and words[at].label is none
-      and (counts.get(:word(words[at].key)) else counts.get(:name_part(words[at].key)))
+  claim if slot.covering.is_empty()
+      and slot.word.label is none
+      and (counts.get(:word(slot.word.key)) else counts.get(:name_part(slot.word.key)))
         is some(tally) {
     result.spelling.stem == tally.favorite().form[0]
       or (tally.favorite().form[0] == lowercase
         and result.spelling.stem == capitalized
-        and words[at].gap is :opening | :title | :stop(_))
+        and slot.word.gap is :opening | :title | :stop(_))
   }
 
   // Any other word after a title has a capital, unless it's "and", "or" or a label.
-  claim if words[at].gap is :title
-      and words[at].label is none
-      and words[at].key is not "and" | "or"
-      and covering.all(phrase => phrase.start >= at) {
+  claim if slot.word.gap is :title
+      and slot.word.label is none
+      and slot.word.key is not "and" | "or"
+      and slot.covering.all(phrase => phrase.start >= slot.at) {
     result.spelling.stem != lowercase
   }
 
-  if covering.is_empty() and words[at].label is not none {
-    return choose_label(counts, words[at].key)
+  if slot.covering.is_empty() and slot.word.label is not none {
+    return choose_label(counts, slot.word.key)
   }
 
-  var choice = choose(counts, words[at].key, covering, at)
-  if choice.spelling.stem == lowercase and phrases.may_be_name(counts, words[at..]) {
+  var choice = choose_by_phrase_or_habit(counts, slot)
+  if choice.spelling.stem == lowercase
+      and slot.next_key is some(next)
+      and phrases.may_be_name(counts, slot.word.key, next) {
     choice.add_rival(capitalized, :weak_evidence)
   }
 
-  if not is_tied_to_previous(covering, at) { choice.place(position_of(counts, words, at)) }
+  if not slot.is_tied_to_previous() { choice.place(slot.position) }
   choice
 }
 
@@ -67,24 +71,26 @@ fn choose_label(counts: Counts, key: Str) -> Choice {
   if is_known { Choice.of(lowercase) } else { guess(counts, key) }
 }
 
-// `covering` is the known phrases that the text's word number `at` is in.
-fn choose(counts: Counts, key: Str, covering: [Phrase], at: Size) -> Choice {
+// How the samples spell the word, before its position has a say.
+fn choose_by_phrase_or_habit(counts: Counts, slot: Slot) -> Choice {
   // Habits have no say in the spelling of a word that's in a known phrase.
-  claim covering.is_empty()
-    or any phrase in covering { result.spelling.stem == phrase.spelling_at(at) }
-  claim if phrases.strongest(covering) is some(winner) {
-    result.spelling.stem == winner.spelling_at(at)
+  claim slot.covering.is_empty()
+    or any phrase in slot.covering { result.spelling.stem == phrase.spelling_at(slot.at) }
+  claim if phrases.strongest(slot.covering) is some(winner) {
+    result.spelling.stem == winner.spelling_at(slot.at)
   }
 
   // Otherwise running text decides, whatever was seen in openings and headings.
-  claim if covering.is_empty()
-      and (counts.get(:word(key)) else counts.get(:name_part(key))) is some(tally) {
+  claim if slot.covering.is_empty()
+      and (counts.get(:word(slot.word.key)) else counts.get(:name_part(slot.word.key)))
+        is some(tally) {
     result.spelling.stem == tally.favorite().form[0]
   }
 
   // Each other spelling there is a rival, unless the chosen one is four times as common.
-  claim if covering.is_empty()
-      and (counts.get(:word(key)) else counts.get(:name_part(key))) is some(tally) {
+  claim if slot.covering.is_empty()
+      and (counts.get(:word(slot.word.key)) else counts.get(:name_part(slot.word.key)))
+        is some(tally) {
     every count in tally.counts {
       if 0 <= tally.favorite().times < 4 * count.times and count.form is [other] {
         result.allows(FullSpelling { stem: other })
@@ -95,35 +101,35 @@ fn choose(counts: Counts, key: Str, covering: [Phrase], at: Size) -> Choice {
   claim result.spelling.ending == lowercase
 
   // A word that was never seen is always in doubt.
-  claim if covering.is_empty()
-      and counts.get(:word(key)) is none
-      and counts.get(:name_part(key)) is none
-      and counts.get(:discounted(key)) is none {
+  claim if slot.covering.is_empty()
+      and counts.get(:word(slot.word.key)) is none
+      and counts.get(:name_part(slot.word.key)) is none
+      and counts.get(:discounted(slot.word.key)) is none {
     result.doubt == :unknown_word
   }
 
-  habit = habit_of(counts, key)
-  phrase = phrases.strongest(covering) else return habit
-  choice_from_phrase(phrase, covering, at, habit.spelling.stem)
+  habit = habit_of(counts, slot.word.key)
+  phrase = phrases.strongest(slot.covering) else return habit
+  choice_from_phrase(slot, phrase, habit.spelling.stem)
 }
 
-// `phrase` is the strongest of `covering`, and `habit` is how the word is spelled apart from them.
-fn choice_from_phrase(phrase: Phrase, covering: [Phrase], at: Size, habit: Spelling) -> Choice {
-  claim result.spelling.stem == phrase.spelling_at(at) and result.spelling.ending == lowercase
+// `phrase` is the word's strongest, and `habit` is how the word is spelled apart from its phrases.
+fn choice_from_phrase(slot: Slot, phrase: Phrase, habit: Spelling) -> Choice {
+  claim result.spelling.stem == phrase.spelling_at(slot.at) and result.spelling.ending == lowercase
 
   times = phrase.tally.favorite().times
-  var choice = Choice.of(phrase.spelling_at(at))
-  for other in covering {
+  var choice = Choice.of(phrase.spelling_at(slot.at))
+  for other in slot.covering {
     // A name explains its capitals, so an ordinary phrase that overlaps it is no challenge. Nor is
     // a phrase that gave way to a longer one, unless the winner was only seen once.
-    is_challenger = if other.is_inside(covering) {
+    is_challenger = if other.is_inside(slot.covering) {
       times == 1
     } else {
       other.is_name() or not phrase.is_name()
     }
 
     if not is_challenger { continue }
-    choice.weigh_rivals(times, other.tally, at - other.start)
+    choice.weigh_rivals(times, other.tally, slot.at - other.start)
   }
 
   if times == 1 and not phrase.is_name() { choice.add_rival(habit, :rare_phrase) }
