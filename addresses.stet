@@ -40,7 +40,7 @@ fn begins_web_address(text: Str, word: Word) -> Bool {
 }
 
 fn continues_web_address(text: Str, words: [Word], at: Size) -> Bool {
-  not marks_before(text, words, at).chars.any(ends_web_address)
+  not plain_marks_before(text, words, at).chars.any(ends_web_address)
 }
 
 fn ends_web_address(c: Char) -> Bool {
@@ -69,9 +69,9 @@ fn in_email_addresses(text: Str, words: [Word]) -> List<Size> {
 
 // Whether "-" or "+" directly joins word number `at` to the one before it.
 fn is_joined(text: Str, words: [Word], at: Size) -> Bool {
-  0 < at < words.size and marks_before(text, words, at) is "-" | "+"
+  0 < at < words.size and plain_marks_before(text, words, at) is "-" | "+"
 }
 
-fn marks_before(text: Str, words: [Word], at: Size) -> Text {
+fn plain_marks_before(text: Str, words: [Word], at: Size) -> Text {
   stops.plain(between(text, words, at))
 }

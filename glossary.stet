@@ -61,8 +61,8 @@ fn Glossary.add_entry(edit self, line: Passage) {
   ends = Ends {
     node,
     ending: line.words[line.words.size - 1].ending(line.text),
-    before: line.marks_before(0).trim_start(),
-    after: line.marks_before(line.words.size).trim_end(),
+    before: line.marks_key_before(0).trim_start(),
+    after: line.marks_key_before(line.words.size).trim_end(),
   }
 
   sizes = EndSizes {
@@ -207,7 +207,7 @@ fn Passage.step(self, node: Size, at: Size) -> Step {
   Step {
     node,
     ending: if node == root { none } else { @words[at - 1].ending(@text) },
-    marks: if is_plain { none } else { @marks_before(at) },
+    marks: if is_plain { none } else { @marks_key_before(at) },
     key: @words[at].exact_key(@text),
   }
 }
@@ -216,7 +216,8 @@ fn Passage.step(self, node: Size, at: Size) -> Step {
 fn Passage.follows_neighbor(self, at: Size) -> Bool {
   gap = @words[at].gap
   gap.joins_neighbors()
-    or (gap is :stop(:time | :dotted_number) and @marks_before(at).chars.all(words.is_transparent))
+    or (gap is :stop(:time | :dotted_number)
+      and @marks_key_before(at).chars.all(words.is_transparent))
 }
 
 fn Passage.follows_wrapped_hyphen(self, at: Size) -> Bool {
@@ -228,15 +229,18 @@ fn Passage.follows_wrapped_hyphen(self, at: Size) -> Bool {
 fn Passage.ends(self, node: Size, start: Size, end: Size, sizes: EndSizes) -> Ends {
   var ends = Ends { node, ending: none, before: "", after: "" }
   if sizes.has_ending { ends.ending = @words[end - 1].ending(@text) }
-  if sizes.before > 0 { ends.before = @marks_before(start).last_bytes(sizes.before) }
-  if sizes.after > 0 { ends.after = @marks_before(end).first_bytes(sizes.after) }
+  if sizes.before > 0 {
+    ends.before = @marks_key_before(start).last_bytes(sizes.before)
+  }
+
+  if sizes.after > 0 { ends.after = @marks_key_before(end).first_bytes(sizes.after) }
   ends
 }
 
 // What lies before word number `at`, or after the last word, in the form in which it's compared.
 // Each run of white space becomes a space, or else a line break if no match may cross it. No entry
 // has one of those.
-fn Passage.marks_before(self, at: Size) -> Text {
+fn Passage.marks_key_before(self, at: Size) -> Text {
   plain = stops.plain(unicode.fold_simple(words.between(@text, @words, at))).replace("’", "'")
   most_breaks = if @lines is :separate { 0 } else { 1 }
   var marks = "", rest = plain[..]

@@ -26,13 +26,13 @@ pub fn style_of(sample: Str, line: [Word]) -> Style {
   body = if has_small_label(sample, line) { line[1..] } else { line }
   start = body[0].start
   end = line[line.size - 1].end
-  (ending, below) = sample[end..].cut('\n')
+  (rest_of_line, below) = sample[end..].cut('\n')
   if not sample[start..end].chars.any(is_small) { return :all_capitals }
   if is_heading_mark(last_line(sample[..start])) { return :heading }
   if below is some(rest) and is_underline(rest.cut('\n').0.trim()) { return :heading }
 
   // A short sentence can be nothing but names, so a period speaks against a title.
-  is_sentence = has_final_period(line[line.size - 1], ending)
+  is_sentence = has_final_period(line[line.size - 1], rest_of_line)
   if not is_sentence and is_title_case(sample, body) { :heading } else { :prose }
 }
 
@@ -43,9 +43,9 @@ fn has_small_label(sample: Str, line: [Word]) -> Bool {
     and line[1..].any(word => has_cased_letter(word.key))
 }
 
-// `ending` is the rest of the line after its last word. The period of "U.S." is that word's own.
-fn has_final_period(last: Word, ending: Str) -> Bool {
-  marks = stops.plain(ending)
+// `last` is the line's last word. The period of "U.S." is that word's own.
+fn has_final_period(last: Word, rest_of_line: Str) -> Bool {
+  marks = stops.plain(rest_of_line)
   if stops.is_abbreviation(last.key) { marks.trim_prefix(".").has('.') } else { marks.has('.') }
 }
 

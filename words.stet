@@ -72,7 +72,7 @@ pub fn split(text: Str, lines: Lines = :wrapped) -> List<Word> {
     }
 
     written = first_word(rest)
-    stem = without_contraction(written)
+    stem = without_ending(written)
     key = key_of(stem)
     gap: Gap = match words.last() {
       some(previous) if not starts_afresh => gap_of(previous.key, role_of(previous), between, key)
@@ -139,7 +139,7 @@ pub fn Word.ending(self, text: Str) -> Ending? {
   Ending.from_name(unicode.split_suffix_where(@ending_text(text), is_word_char).1.lower_ascii())
 }
 
-// What lies between word number `at` and the one before it, apart from that one's contraction. The
+// What lies between word number `at` and the one before it, apart from that one's ending. The
 // text's ends stand in for a word that isn't there.
 pub fn between(text: Str, words: [Word], at: Size) -> Str {
   from text
@@ -187,7 +187,7 @@ fn first_word(text: Str) -> Str {
 
 fn is_apostrophe(c: Char) -> Bool { c is '\'' | '’' | 'ʼ' }
 
-fn without_contraction(word: Str) -> Str {
+fn without_ending(word: Str) -> Str {
   claim if word.chars.first() is some(c) and is_word_char(c) { not result.is_empty() }
 
   (rest, ending) = unicode.split_suffix_where(word, is_word_char)

@@ -465,9 +465,9 @@ test "a line in title case is prose just if its last period is no dotted abbrevi
     ("3.1", false),
   )
 
-  (ending, has_later_period) =
+  (rest_of_line, has_later_period) =
     each((".", false), (".)", false), (".”\r", false), (".?", false), (".).", true), ("...", true))
-  restorer = taught(["The New Moon in {last}{ending}\n".repeat(9), "So, new."])
+  restorer = taught(["The New Moon in {last}{rest_of_line}\n".repeat(9), "So, new."])
   wanted = if is_dotted and not has_later_period { "So, new moon" } else { "So, New Moon" }
   expect restorer.restore("so, new moon").text == wanted
 }
