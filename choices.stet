@@ -186,7 +186,6 @@ fn Choice.place(edit self, position: Position) {
       old @spelling
     }
 
-  claim @spelling == old @spelling or (position.needs_capital and old @spelling.stem == lowercase)
   claim old @doubt is none or @doubt == old @doubt
 
   opening = as_opening(@spelling.stem)

@@ -26,24 +26,7 @@ pub spec fn with_sightings(seen: [Seen], topic: Topic, sightings: [Sighting]) ->
   if last.topic == topic { with_form(before, last.form) } else { before }
 }
 
-// Counting two batches in either order leaves every topic with the same tally.
-pub fn order_leaves_no_trace(
-  counts: Counts,
-  one: [Sighting],
-  other: [Sighting],
-  topic: Topic,
-) -> ProofOnly<Bool> {
-  claim result
-
-  var forward = counts, backward = counts
-  forward.add_all(one)
-  forward.add_all(other)
-  backward.add_all(other)
-  backward.add_all(one)
-  proof batches_commute(counts.seen(topic), topic, one, other)
-  proof_only(forward.seen(topic) == backward.seen(topic))
-}
-
+// Counting two batches in either order leaves a topic with the same tally.
 pub proof fn batches_commute(seen: [Seen], topic: Topic, one: [Sighting], other: [Sighting]) {
   claim with_sightings(with_sightings(seen, topic, one), topic, other)
     == with_sightings(with_sightings(seen, topic, other), topic, one)

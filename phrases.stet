@@ -1,6 +1,7 @@
 // Finds the phrases that the samples know in a flattened text, and settles which of several
 // overlapping ones decides a word.
 
+import ./capacity { max_list_size }
 import ./counts { Counts, Tally, Topic }
 import ./spelling { Spelling, lowercase }
 import ./words { Word }
@@ -31,12 +32,12 @@ pub proof fn keys_come_apart(words: [Word]) {
 pub spec fn known(counts: Counts, words: [Word], start: Int, end: Int) -> [Phrase] {
   claim result.all(phrase => phrase.start == start and phrase.end == end)
 
-  if not (0 <= start <= end <= words.size <= 1 << 48 and are_neighbors(words[start..end])) {
+  if not (0 <= start <= end <= words.size <= max_list_size and are_neighbors(words[start..end])) {
     return []
   }
 
   key = joined_keys(words[start..end])
-  if not (is_utf8(key) and key.size <= 1 << 48) { return [] }
+  if not (is_utf8(key) and key.size <= max_list_size) { return [] }
   if counts.get(:phrase(key)) is some(tally) { [Phrase { start, end, tally }] } else { [] }
 }
 
@@ -126,7 +127,7 @@ pub fn starting_at(counts: Counts, words: [Word], start: Size) -> List<Phrase> {
 pub spec fn firm_version(counts: Counts, words: [Word], phrase: Phrase, at: Size) -> [Phrase] {
   if not (phrase.start <= phrase.end <= words.size) { return [] }
   key = joined_keys(words[phrase.start..phrase.end])
-  if not (is_utf8(key) and key.size <= 1 << 48) { return [] }
+  if not (is_utf8(key) and key.size <= max_list_size) { return [] }
   tally = if at + 1 == phrase.end {
     counts.get(:phrase(key))
   } else if phrase.start <= at {

@@ -211,5 +211,6 @@ pub proof fn same_openings(one: Counts, other: Counts, prefix: Stop) {
   require every topic: Topic { one.get(topic) == other.get(topic) }
   claim if prefix.follows_prefix { one.openings_after(prefix) == other.openings_after(prefix) }
 
+  // The lemma lets one topic differ. None does here, so it gets one that adds nothing to a total.
   totals_differ_at(one.tallies, other.tallies, prefix, :word(""))
 }

@@ -2,6 +2,7 @@
 
 part evidence, fair_sightings
 
+import ./capacity { max_list_size }
 import ./counts { Counts, Sighting, Topic, batches_join, topic_after, with_sightings }
 import ./headings { Style }
 import ./phrases
@@ -17,7 +18,7 @@ pub spec fn sightings_in(sample: Str) -> [Sighting] {
 }
 
 spec fn sightings_before(words: [Word], uses: [Use], end: Int) -> [Sighting] {
-  if not (0 < end <= 1 << 48 and is_well_weighed(words, uses)) { return [] }
+  if not (0 < end <= max_list_size and is_well_weighed(words, uses)) { return [] }
   sightings_before(words, uses, end - 1) + sightings_at(words, uses, end - 1)
 }
 
