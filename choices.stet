@@ -51,10 +51,11 @@ pub fn choose_all(counts: Counts, words: [Word], matches: [Match]) -> List<Choic
   // No known phrase is missed, and none is made up.
   claim result.size == words.size
   claim every at, choice in result {
-    slot = slot_of(counts, words, phrases.covering(counts, words, at), at)
+    known = phrases.covering(counts, words, at)
     matched = glossary.covering(matches, at)
-    choose_with_firm_title(counts, words, slot, matched) returns _
-      and choice == choose_with_firm_title(counts, words, slot, matched)
+    slot_of(counts, words, known, at) returns _
+      and choose_with_firm_title(counts, words, slot_of(counts, words, known, at), matched) returns _
+      and choice == choose_with_firm_title(counts, words, slot_of(counts, words, known, at), matched)
   }
 
   var choices = List<Choice>(), covering = List<Phrase>()
