@@ -54,8 +54,14 @@ pub fn choose_all(counts: Counts, words: [Word], matches: [Match]) -> List<Choic
     known = phrases.covering(counts, words, at)
     matched = glossary.covering(matches, at)
     slot_of(counts, words, known, at) returns _
-      and choose_with_firm_title(counts, words, slot_of(counts, words, known, at), matched) returns _
-      and choice == choose_with_firm_title(counts, words, slot_of(counts, words, known, at), matched)
+      and choose_with_firm_title(
+        counts,
+        words,
+        slot_of(counts, words, known, at),
+        matched,
+      ) returns _
+      and choice
+        == choose_with_firm_title(counts, words, slot_of(counts, words, known, at), matched)
   }
 
   var choices = List<Choice>(), covering = List<Phrase>()

@@ -7,8 +7,9 @@ part of counts
 // How many capitals show that a sentence begins after this kind of prefix.
 pub fn Counts.openings_after(self, prefix: Stop) -> Int { @openings.get(prefix) else 0 }
 
-// `tallies` has just had a sighting of `counted`, which may be the first that's small.
-fn update_openings(
+// `tallies` has just had a sighting of `counted`, which may be the first that's small. This runs
+// for every sighting, so it's inlined.
+inline fn update_openings(
   edit openings: Map<Stop, Int>,
   tallies: Map<Topic, Tally>,
   counted: Topic,

@@ -129,6 +129,7 @@ fn Letters.spelled(self, spelling: FullSpelling) -> Text {
   claim unicode.folded(result) == unicode.folded(@stem) + unicode.folded(@ending)
   claim @stem.is_empty() or not result.is_empty()
 
+  if @ending.is_empty() { return spell(@stem, spelling.stem) }
   proof folding.folds_piecewise(spell(@stem, spelling.stem), spell(@ending, spelling.ending))
   spell(@stem, spelling.stem) + spell(@ending, spelling.ending)
 }
