@@ -50,18 +50,15 @@ pub fn choose_all(counts: Counts, words: [Word], matches: [Match]) -> List<Choic
 
   // No known phrase is missed, and none is made up.
   claim result.size == words.size
+  claim every at in 0..words.size {
+    slot_of(counts, words, phrases.covering(counts, words, at), at) returns _
+  }
+
   claim every at, choice in result {
-    known = phrases.covering(counts, words, at)
+    slot = slot_of(counts, words, phrases.covering(counts, words, at), at)
     matched = glossary.covering(matches, at)
-    slot_of(counts, words, known, at) returns _
-      and choose_with_firm_title(
-        counts,
-        words,
-        slot_of(counts, words, known, at),
-        matched,
-      ) returns _
-      and choice
-        == choose_with_firm_title(counts, words, slot_of(counts, words, known, at), matched)
+    choose_with_firm_title(counts, words, slot, matched) returns _
+      and choice == choose_with_firm_title(counts, words, slot, matched)
   }
 
   var choices = List<Choice>(), covering = List<Phrase>()

@@ -1,5 +1,5 @@
-// Chooses the spelling of a word that's in an email or a web address. Nothing here is told where
-// the word stands in its sentence, so that can't give it a capital.
+// Chooses the spelling of a word that's in an email or a web address. It gets no Slot, so nothing
+// here is told where the word stands in its sentence, and that can't give it a capital.
 
 part of choices
 

@@ -18,14 +18,6 @@ fn write(flat: Str, found: [Word], chosen: [Choice]) -> Restored {
     )
   }
 
-  claim every at, word in found {
-    if chosen.get(at)?.doubt == :unknown_word
-        and flat.slice(word.start, word.end) is some(letters)
-        and has_cased_letter(letters) {
-      result.marks_as_unknown(flat, word)
-    }
-  }
-
   // So does each rival that would look different.
   claim every at, word in found {
     letters = letters_of(flat, word, chosen[at])
@@ -34,6 +26,15 @@ fn write(flat: Str, found: [Word], chosen: [Choice]) -> Restored {
           and letters.spelled(rival) != letters.spelled(chosen[at].spelling) {
         result.offers(flat, word, letters.spelled(rival))
       }
+    }
+  }
+
+  // An unknown word is marked even with no such rival, if it has a letter with case.
+  claim every at, word in found {
+    if chosen.get(at)?.doubt == :unknown_word
+        and flat.slice(word.start, word.end) is some(letters)
+        and has_cased_letter(letters) {
+      result.marks_as_unknown(flat, word)
     }
   }
 
