@@ -1,18 +1,9 @@
-fn taught(samples: [Str]) -> Restorer {
-  var restorer = Restorer.new()
-  for sample in samples { restorer.learn(sample) }
-  restorer
-}
-
-// Whether `wanted` comes back from both its lowercase and its uppercase copy.
-fn Restorer.recovers(self, wanted: Str) -> Bool {
-  @restore(unicode.lower(wanted)).text == wanted and @restore(unicode.upper(wanted)).text == wanted
-}
+import ./tests/helpers { annotated, recovers, taught }
 
 test "words get their usual spelling, and sentences a capital" {
   restorer = taught(["We told Alice that I saw McDonald at NASA with an iPhone."])
-  expect restorer.recovers("Then I saw Alice. NASA told McDonald! iPhone sales rose.\n\nThe end")
-  expect restorer.recovers("  (So I'm at Alice's desk, 3 doors down.)\r\n")
+  expect recovers(restorer, "Then I saw Alice. NASA told McDonald! iPhone sales rose.\n\nThe end")
+  expect recovers(restorer, "  (So I'm at Alice's desk, 3 doors down.)\r\n")
 }
 
 test "text with no words comes back as it is" {
@@ -22,13 +13,13 @@ test "text with no words comes back as it is" {
 
 test "other alphabets are restored too" {
   restorer = taught(["Мы любим город Москва, and Émile saw ο Οδυσσέας on the Straße."])
-  expect restorer.recovers("Город Москва, E\u{301}mile, Οδυσσέας, νέος")
+  expect recovers(restorer, "Город Москва, E\u{301}mile, Οδυσσέας, νέος")
   expect restorer.restore("THE STRASSE, the straße").text == "The Strasse, the Straße"
 }
 
 test "Cherokee, which folds to its capitals, comes back in small letters too" {
   restorer = taught(["Dr. ꭰꮒ came. ".repeat(2), "So, Ꮳꮃꭹ, ꭴꮩ. ꭰꮄ"])
-  expect restorer.recovers("So, Ꮳꮃꭹ, Dr. ꭰꮒ, ꭴꮩ. ꭰꮄ")
+  expect recovers(restorer, "So, Ꮳꮃꭹ, Dr. ꭰꮒ, ꭴꮩ. ꭰꮄ")
   expect restorer.restore("SO, ᎦᏬ").marked() == "So, [ꭶꮼ?]"
 }
 
@@ -37,7 +28,7 @@ test "Georgian and circled letters come back small, and aren't marked" {
 }
 
 test "a sigma that ends no Greek word keeps its form" {
-  expect taught(["It is within 3σ, or kσ."]).recovers("It is within 3σ, or kσ.")
+  expect recovers(taught(["It is within 3σ, or kσ."]), "It is within 3σ, or kσ.")
 }
 
 test "case is simple folding" {
@@ -48,36 +39,36 @@ test "case is simple folding" {
 }
 
 test "a capital stays on its letter when a ligature or an ß is written out" {
-  expect taught(["So, OﬃceMax, GießenPark, GROßE."]).recovers("So, OfficeMax, GiessenPark, GROSSE")
+  expect recovers(taught(["So, OﬃceMax, GießenPark, GROßE."]), "So, OfficeMax, GiessenPark, GROSSE")
   restorer = taught(["So, OfficeMax, GiessenPark, GROSSE."])
   expect restorer.restore("so, oﬃcemax, gießenpark, große").text == "So, OﬃceMax, GießenPark, GROßE"
 }
 
 test "openings never outvote running text" {
   opening = each("Still it rains. ", "Still it rains\n", "- Still it rains\n", "a: \"STILL on\" ")
-  expect taught([opening.repeat(100), "It is still here."]).recovers("We still wait.")
+  expect recovers(taught([opening.repeat(100), "It is still here."]), "We still wait.")
 }
 
 test "an emoji doesn't hide the start of a sentence" {
   warning = "⚠\u{FE0F} Check the oil. "
-  expect Restorer.new().recovers(warning)
-  expect taught([warning.repeat(9), "We check the oil."]).recovers("We check the oil.")
+  expect recovers(Restorer.new(), warning)
+  expect recovers(taught([warning.repeat(9), "We check the oil."]), "We check the oil.")
 }
 
 test "the period of a unit or a possessive is no title's" {
   opening = each("It took 5 ms. However, it ran. ", "At the Dr's. However, it ran. ")
-  expect taught([opening.repeat(9), "It is, however, slow."]).recovers("It is, however, slow.")
-  expect taught(["It takes 5 ms in all."]).recovers("It takes 9 ms. In all, it is slow.")
+  expect recovers(taught([opening.repeat(9), "It is, however, slow."]), "It is, however, slow.")
+  expect recovers(taught(["It takes 5 ms in all."]), "It takes 9 ms. In all, it is slow.")
 }
 
 test "a title after a record's number is still a title" {
   sample = each("We met Ms. van Dyke.", "On May 5 Ms. van Dyke came.")
-  expect taught([sample]).recovers("1042 Ms. van Dyke")
+  expect recovers(taught([sample]), "1042 Ms. van Dyke")
 }
 
 test "a section's number doesn't hide the start of a sentence" {
   restorer = taught(["3.1 Each tenant pays the rent.\n\n".repeat(9), "We ask each tenant."])
-  expect restorer.recovers("We ask each tenant. We give 5 each.")
+  expect recovers(restorer, "We ask each tenant. We give 5 each.")
 }
 
 test "nor does it directly under a heading, or after a semicolon" {
@@ -90,18 +81,18 @@ test "nor does it directly under a heading, or after a semicolon" {
 
 test "Greek questions and Armenian sentences end in their own marks" {
   greek = taught(["Τι κάνεις; Είμαι καλά. ".repeat(9), "Εγώ είμαι καλά."])
-  expect greek.recovers("Εγώ είμαι καλά. Τι κάνεις; Εγώ είμαι καλά.")
-  expect Restorer.new().recovers("Ես տանն եմ։ Նա տանն է։")
+  expect recovers(greek, "Εγώ είμαι καλά. Τι κάνεις; Εγώ είμαι καλά.")
+  expect recovers(Restorer.new(), "Ես տանն եմ։ Նա տանն է։")
 }
 
 test "capitals that an opening doesn't explain still count there" {
-  expect taught(["NASA flew. McDonald ran. iPhone sales rose."]).recovers("A NASA McDonald iPhone")
+  expect recovers(taught(["NASA flew. McDonald ran. iPhone sales rose."]), "A NASA McDonald iPhone")
 }
 
 test "headings never outvote running text" {
   heading = each("The Annual Report\n", "THE ANNUAL REPORT\n", "# our Annual REPORT is out.\n")
   restorer = taught([heading.repeat(100), "We read the annual report."])
-  expect restorer.recovers("See the annual report.")
+  expect recovers(restorer, "See the annual report.")
 }
 
 test "tildes underline a heading, and a plus sign is a bullet" {
@@ -112,7 +103,7 @@ test "tildes underline a heading, and a plus sign is a bullet" {
 
 test "a heading may have a long preposition in lowercase" {
   headings = "What Happens during the Annual Review\n\n".repeat(9)
-  expect taught([headings, "We read the annual review."]).recovers("See the annual review.")
+  expect recovers(taught([headings, "We read the annual review."]), "See the annual review.")
 }
 
 test "a heading may have a small if or v, or an address after a minor word" {
@@ -139,7 +130,7 @@ test "a heading may end in a dotted abbreviation" {
 }
 
 test "a word that's only in headings keeps just the capitals that a heading doesn't explain" {
-  expect taught(["Working With NASA\n\nANNUAL REPORT"]).recovers("An annual report, with NASA")
+  expect recovers(taught(["Working With NASA\n\nANNUAL REPORT"]), "An annual report, with NASA")
 }
 
 test "a known phrase outranks the habits of its words" {
@@ -149,32 +140,32 @@ test "a known phrase outranks the habits of its words" {
     "She left New York for a job at Bank of America.",
   ])
 
-  expect restorer.recovers("A new flat near New York, by a bank of sand and Bank of America.")
+  expect recovers(restorer, "A new flat near New York, by a bank of sand and Bank of America.")
 }
 
 test "a lowercase phrase outranks a habit of capitals" {
   restorer = taught(["We saw Turkey. ".repeat(50), "They ate roast turkey."])
-  expect restorer.recovers("Cold roast turkey, from Turkey")
+  expect recovers(restorer, "Cold roast turkey, from Turkey")
 }
 
 test "a name beats a commoner phrase that overlaps it" {
   restorer = taught(["We sat in the new car. ".repeat(50), "She left New York."])
-  expect restorer.recovers("It's in the New York office, not in the new one.")
+  expect recovers(restorer, "It's in the New York office, not in the new one.")
 }
 
 test "a longer phrase beats a name inside it" {
   restorer = taught(["We saw a White House aide. ".repeat(50), "Buy white house paint."])
-  expect restorer.recovers("Some white house paint for one White House room")
+  expect recovers(restorer, "Some white house paint for one White House room")
 }
 
 test "a name lends its capitals neither to its words nor to their other neighbors" {
   restorer = taught(["We like the New York office. ".repeat(50), "It is new."])
-  expect restorer.recovers("Take the new road to York.")
+  expect recovers(restorer, "Take the new road to York.")
 }
 
 test "nor does a name that begins after a quote or a wrapped line" {
   sample = each("We read “Red Giants of the sky”.", "We read\nRed Giants of the sky.")
-  expect taught([sample, "They are giants."]).recovers("Two giants of the sea")
+  expect recovers(taught([sample, "They are giants."]), "Two giants of the sea")
 }
 
 test "a name of any length is restored" {
@@ -183,13 +174,13 @@ test "a name of any length is restored" {
     "She joined a Royal Society for the Protection of Birds walk.",
   ])
 
-  expect restorer.recovers("One Royal Society for the Protection of Birds badge")
+  expect recovers(restorer, "One Royal Society for the Protection of Birds badge")
 }
 
 test "a phrase spans a hyphen or a wrapped line, but not punctuation" {
   restorer = taught(["It is new. She left New York on May 5, as you may know."])
-  expect restorer.recovers("A New-York cab, in New\nYork by May 12")
-  expect restorer.recovers("It is new, York is not. All new. York is old.")
+  expect recovers(restorer, "A New-York cab, in New\nYork by May 12")
+  expect recovers(restorer, "It is new, York is not. All new. York is old.")
 }
 
 test "a phrase spans a line that wraps at its hyphen" {
@@ -200,7 +191,7 @@ test "a phrase spans a line that wraps at its hyphen" {
 
 test "a sample's line may wrap at a hyphen too" {
   restorer = taught(["So, Cola, so, Cola, so coca-\ncola. ".repeat(2)])
-  expect restorer.recovers("So, coca-cola, Cola")
+  expect recovers(restorer, "So, coca-cola, Cola")
 }
 
 test "a sample's capital after a wrapped hyphen is discounted" {
@@ -209,83 +200,86 @@ test "a sample's capital after a wrapped hyphen is discounted" {
 }
 
 test "a typesetter's spaces, hyphens and apostrophes count as the plain ones do" {
-  expect taught(["We met Dr. van Dyke."]).recovers("We met Dr.\u{A0}van Dyke.")
-  expect taught(["We met Dr.\u{A0}Okafor."]).recovers("We met Okafor.")
-  expect taught(["It is new, in New York."]).recovers("A New\u{2011}York cab")
-  expect taught(["We met O'Brien."]).recovers("We met O\u{2BC}Brien\u{2BC}s son.")
-  expect Restorer.new().recovers("Bring these\n•\tA map")
+  expect recovers(taught(["We met Dr. van Dyke."]), "We met Dr.\u{A0}van Dyke.")
+  expect recovers(taught(["We met Dr.\u{A0}Okafor."]), "We met Okafor.")
+  expect recovers(taught(["It is new, in New York."]), "A New\u{2011}York cab")
+  expect recovers(taught(["We met O'Brien."]), "We met O\u{2BC}Brien\u{2BC}s son.")
+  expect recovers(Restorer.new(), "Bring these\n•\tA map")
 }
 
 test "a byte order mark doesn't hide a heading" {
-  expect taught(["\u{FEFF}# Our Annual Report is out"]).recovers("See the annual report.")
+  expect recovers(taught(["\u{FEFF}# Our Annual Report is out"]), "See the annual report.")
 }
 
 test "with no samples, each stop has its usual meaning" {
-  expect Restorer.new().recovers(`One: two, e.g. three... four. "Why?" she said, "Five." Six`)
+  expect recovers(Restorer.new(), `One: two, e.g. three... four. "Why?" she said, "Five." Six`)
 }
 
 test "a comma or a period after a question decides whether the sentence goes on" {
-  expect Restorer.new().recovers(`We asked "why?", and then we left.`)
-  expect taught(["So, Yahoo."]).recovers("We use Yahoo!, which won (at last!); and so on.")
-  expect taught([`"Why?" she said. `.repeat(2)]).recovers("We won (at last!). Then we left.")
+  expect recovers(Restorer.new(), `We asked "why?", and then we left.`)
+  expect recovers(taught(["So, Yahoo."]), "We use Yahoo!, which won (at last!); and so on.")
+  expect recovers(taught([`"Why?" she said. `.repeat(2)]), "We won (at last!). Then we left.")
 }
 
 test "no sentence begins after a bracketed outcry, or after a ! that's no outcry" {
-  expect Restorer.new().recovers(each("We won [at last!] and left.", "So a != b", "Use !important"))
+  expect recovers(
+    Restorer.new(),
+    each("We won [at last!] and left.", "So a != b", "Use !important"),
+  )
 }
 
 test "the samples show which periods don't end a sentence" {
-  expect taught(["It took approx. five days."]).recovers("Wait approx. ten days. Then go.")
+  expect recovers(taught(["It took approx. five days."]), "Wait approx. ten days. Then go.")
 }
 
 test "the samples show whether a colon is followed by a capital" {
-  expect taught(["Note: The door is by the stairs."]).recovers("Warning: Mind the step.")
-  expect taught(["We met two: Ann and Bo."]).recovers("Bring this: a map.")
+  expect recovers(taught(["Note: The door is by the stairs."]), "Warning: Mind the step.")
+  expect recovers(taught(["We met two: Ann and Bo."]), "Bring this: a map.")
 }
 
 test "a name after an abbreviation doesn't make it the end of a sentence" {
-  expect taught(["He left the U.S. Army. ".repeat(9)]).recovers("Some U.S. troops")
+  expect recovers(taught(["He left the U.S. Army. ".repeat(9)]), "Some U.S. troops")
 }
 
 test "a name follows a title" {
-  expect taught(["We asked Dr. Okafor."]).recovers("Ask Okafor, or Dr. Brown.")
+  expect recovers(taught(["We asked Dr. Okafor."]), "Ask Okafor, or Dr. Brown.")
 }
 
 test "a known phrase keeps the word after its title in lowercase" {
-  expect taught(["We met Mr. and Mrs. Smith and the dog."]).recovers("We met Mr. and Mrs. Smith")
-  expect taught(["We met Dr. van Dyke today."]).recovers("We met Dr. van Dyke today.")
+  expect recovers(taught(["We met Mr. and Mrs. Smith and the dog."]), "We met Mr. and Mrs. Smith")
+  expect recovers(taught(["We met Dr. van Dyke today."]), "We met Dr. van Dyke today.")
 }
 
 test "phrases with a title rank as others do" {
   restorer = taught(["We met Dr. van Dyke today.", "We met Dr. Van Horn today. ".repeat(3)])
-  expect restorer.recovers("Today, Dr. van Dyke, Dr. Van Horn")
+  expect recovers(restorer, "Today, Dr. van Dyke, Dr. Van Horn")
 }
 
 test "a word that no phrase ties to its title gets a capital" {
-  expect taught(["We know brown is dull, said Dr. Ray."]).recovers("Dr. Brown is dull")
-  expect taught(["We met Dr. van Dyke today."]).recovers("Mr. Van Dyke")
+  expect recovers(taught(["We know brown is dull, said Dr. Ray."]), "Dr. Brown is dull")
+  expect recovers(taught(["We met Dr. van Dyke today."]), "Mr. Van Dyke")
 }
 
 test "a phrase with a title spans a wrapped line, but no separate line or paragraph" {
   restorer = taught(["We met Dr. van Dyke today."])
-  expect restorer.recovers("We met Dr.\nvan Dyke")
-  expect restorer.recovers("We met Dr.\n\nVan Dyke")
+  expect recovers(restorer, "We met Dr.\nvan Dyke")
+  expect recovers(restorer, "We met Dr.\n\nVan Dyke")
   expect restorer.restore("WE MET DR.\nVAN DYKE", lines: :separate).text == "We met Dr.\nVan Dyke"
 }
 
 test "a lowercase word counts after a title that opened a sentence or a line" {
   before = each("", "It rained. ", "It rained\n", "It rained\n- ", "She said, \"", "So (")
   restorer = taught(["{before}Dr. de Vries came today."])
-  expect restorer.recovers("Dr. de Vries came today.")
-  expect restorer.recovers("We met Dr. de Vries.")
+  expect recovers(restorer, "Dr. de Vries came today.")
+  expect recovers(restorer, "We met Dr. de Vries.")
 }
 
 test "it counts along with the phrase's other sightings" {
   opening = each("Dr. de Vries came. ", "So,\nDr. de Vries came. ")
   others = "So, Dr. de Vries, Dr. De Vries, Dr. De Vries, Dr. De Vries."
-  expect taught([opening, others]).recovers("Dr. De Vries")
-  expect taught([opening.repeat(2), others]).recovers("Dr. de Vries")
-  expect taught(["We met\nDr. de Vries.", "We met Dr. De Vries."]).recovers("We met Dr. de Vries")
+  expect recovers(taught([opening, others]), "Dr. De Vries")
+  expect recovers(taught([opening.repeat(2), others]), "Dr. de Vries")
+  expect recovers(taught(["We met\nDr. de Vries.", "We met Dr. De Vries."]), "We met Dr. de Vries")
 }
 
 test "a title in a heading or on a line of capitals teaches no phrase" {
@@ -297,97 +291,95 @@ test "a title in a heading or on a line of capitals teaches no phrase" {
 
 test "an opening title never outvotes running text" {
   openings = "Prof. de Vries came. ".repeat(100)
-  expect taught([openings, "We met prof. Smit."]).recovers("Ask prof. de Vries.")
-  expect taught([openings, "We met prof. de Vries."]).recovers("So prof. de Vries came.")
-  expect taught([openings, "So, Prof, Prof, prof. de Vries."]).recovers("Ask prof. de Vries.")
+  expect recovers(taught([openings, "We met prof. Smit."]), "Ask prof. de Vries.")
+  expect recovers(taught([openings, "We met prof. de Vries."]), "So prof. de Vries came.")
+  expect recovers(taught([openings, "So, Prof, Prof, prof. de Vries."]), "Ask prof. de Vries.")
 }
 
 test "nor does it when the title's period is left out" {
   openings = "Prof. de Vries came. ".repeat(100)
-  expect taught([openings, "We met prof. Smit."]).recovers("Ask prof de Vries.")
-  expect taught([openings, "So, Prof, Prof, prof de Vries."]).recovers("Ask prof. de Vries.")
+  expect recovers(taught([openings, "We met prof. Smit."]), "Ask prof de Vries.")
+  expect recovers(taught([openings, "So, Prof, Prof, prof de Vries."]), "Ask prof. de Vries.")
 }
 
 test "a second title can be the lowercase word" {
   restorer = taught(["Prof. dr. de Vries came.", "So, Dr, Dr, Dr."])
-  expect restorer.recovers("Prof. dr. Smit, Prof. dr. de Vries")
+  expect recovers(restorer, "Prof. dr. Smit, Prof. dr. de Vries")
 }
 
 test "a lowercase word counts after a title that follows another capital" {
   sample = each("We met Prof. Dr. van Dyke.", "On Monday Dr. van Dyke came.")
-  expect taught([sample]).recovers("Ask Dr. van Dyke.")
+  expect recovers(taught([sample]), "Ask Dr. van Dyke.")
 }
 
 test "a conjunction gets no capital from a title" {
   restorer = taught(["We saw Mrs. Lee, and Dr. Ray or Mr. Fox."])
-  expect restorer.recovers("Dr. and Mrs. Lee, Mr. or Mrs. Fox")
-  expect Restorer.new().recovers(each("Mr. and", "Ms.\nor", "Dr. Anders", "Dr. Orr"))
+  expect recovers(restorer, "Dr. and Mrs. Lee, Mr. or Mrs. Fox")
+  expect recovers(Restorer.new(), each("Mr. and", "Ms.\nor", "Dr. Anders", "Dr. Orr"))
 }
 
 test "a conjunction after a title still gets one from an opening or a phrase" {
-  expect Restorer.new().recovers("Mr.\n\nAnd")
+  expect recovers(Restorer.new(), "Mr.\n\nAnd")
   expect Restorer.new().restore("MR.\nOR", lines: :separate).text == "Mr.\nOr"
-  expect taught(["We met Dr. Or, or so."]).recovers("Dr. Or, or so")
+  expect recovers(taught(["We met Dr. Or, or so."]), "Dr. Or, or so")
 }
 
-// Each doubt about `text`, as its word, its reason and its alternatives.
-fn doubts(sample: Str, text: Str) -> List<Text> {
-  restored = taught([sample]).restore(text)
-  restored.doubts.map(doubt => {
-    word = restored.text[doubt.start..doubt.end]
-    "{word} {doubt.reason.name} {doubt.alternatives.join(" ")}".trim_end()
-  })
+fn annotated_after(sample: Str, text: Str) -> Text { annotated(taught([sample]), text) }
+
+test annotated_after {
+  "We saw Ann.", "ANN, ann, 12, 東京"            => "Ann, Ann, 12, 東京"
+  "We saw Ann.", "zed, zed"                      => "Zed[unknown_word], zed[unknown_word Zed]"
+  "Ann ran.", "ann, ann"                         => "Ann, ann[weak_evidence Ann]"
+  "NASA ran.", "ran, nasa"                       => "Ran, NASA[weak_evidence nasa]"
+  "We left New York.", "left, york"              => "Left, York[weak_evidence york]"
+  "It may, in May.", "may, may"                  => "May, may[mixed_usage May]"
+  "It may, may, may, May.", "may, may"           => "May, may[mixed_usage May]"
+  "It may, may, may, may, May.", "may, may"      => "May, may"
+  "A smith, Jo Smith, Al Smith.", "smith, smith" => "Smith, smith[mixed_usage Smith]"
+  "It may, may, in May.", "in may"               => "In May[rare_phrase may]"
+  "It may, may, may, in May, in May.", "in may"  => "In May"
+  "So, in may, in May.", "in may"                => "In may[mixed_usage May]"
+  "So, in May, in May, may be.", "in may be"     => "In May[mixed_usage may] be"
+  "It is new, in New York.", "in new york"       => "In New York"
+  "New York is new.", "is new york"              => "Is new[weak_evidence New] York"
+  "So, a, b.", "a: b"                            => "A: b[unclear_opening B]"
+  "So, a: b.", "a: b"                            => "A: b"
+  "So, ca. ten.", "ca. ten"                      => "Ca. ten[unclear_opening Ten]"
+  "So, ca. ten, ca. ten.", "ca. ten"             => "Ca. ten"
 }
 
-test doubts {
-  "We saw Ann.", "ANN, ann, 12, 東京"                => []
-  "We saw Ann.", "zed, zed"                          => ["Zed unknown_word", "zed unknown_word Zed"]
-  "Ann ran.", "ann, ann"                             => ["ann weak_evidence Ann"]
-  "NASA ran.", "ran, nasa"                           => ["NASA weak_evidence nasa"]
-  "We left New York.", "left, york"                  => ["York weak_evidence york"]
-  "It may, in May.", "may, may"                      => ["may mixed_usage May"]
-  "It may, may, may, May.", "may, may"               => ["may mixed_usage May"]
-  "It may, may, may, may, May.", "may, may"          => []
-  "A smith, Jo Smith, Al Smith.", "smith, smith"     => ["smith mixed_usage Smith"]
-  "It may, may, in May.", "in may"                   => ["May rare_phrase may"]
-  "It may, may, may, in May, in May.", "in may"      => []
-  "So, in may, in May.", "in may"                    => ["may mixed_usage May"]
-  "So, in May, in May, may be.", "in may be"         => ["May mixed_usage may"]
-  "It is new, in New York.", "in new york"           => []
-  "New York is new.", "is new york"                  => ["new weak_evidence New"]
-  "a Red Car Co, red car, red car.", "a, red car co" => ["Red mixed_usage red", "Car mixed_usage car"]
-  "So, a, b.", "a: b"                                => ["b unclear_opening B"]
-  "So, a: b.", "a: b"                                => []
-  "So, ca. ten.", "ca. ten"                          => ["ten unclear_opening Ten"]
-  "So, ca. ten, ca. ten.", "ca. ten"                 => []
+test "a phrase that's seen once is marked where a commoner one inside it disagrees" {
+  expect annotated_after("a Red Car Co, red car, red car.", "a, red car co")
+    == "A, Red[mixed_usage red] Car[mixed_usage car] Co"
 }
 
 test "a word that names spell in two ways is marked" {
-  names = "We met Ann DeVito, Bo Devito"
-  expect doubts("{names}.", "devito") == ["Devito mixed_usage DeVito"]
-  expect doubts("{names}, Al DeVito, Di Devito, Devito.", "devito") == ["Devito mixed_usage DeVito"]
+  sample = "We met Ann DeVito, Bo Devito{each(".", ", Al DeVito, Di Devito, Devito.")}"
+  expect annotated(taught([sample]), "devito") == "Devito[mixed_usage DeVito]"
 }
 
 test "phrases with a title tie and raise doubts as others do" {
   tie = "So, Dr. van Dyke, Dr. Van Dyke"
-  expect doubts("{tie}.", "dr. van dyke") == ["van mixed_usage Van"]
-  expect doubts("{tie}, Dr. Van Dyke.", "dr. van dyke") == ["Van mixed_usage van"]
-  expect doubts("So, Long, Long, Dr. long.", "dr. long") == ["long rare_phrase Long"]
-  expect doubts("So, Dr. van Dyke.", "dr. van dyke") == []
-  expect doubts("So, Mr. Fox, Dr. van Dyke.", "mr. van dyke") == []
+  expect annotated(taught(["{tie}."]), "dr. van dyke") == "Dr. van[mixed_usage Van] Dyke"
+  expect annotated(taught(["{tie}, Dr. Van Dyke."]), "dr. van dyke")
+    == "Dr. Van[mixed_usage van] Dyke"
+  expect annotated(taught(["So, Long, Long, Dr. long."]), "dr. long")
+    == "Dr. long[rare_phrase Long]"
+  expect annotated(taught(["So, Dr. van Dyke."]), "dr. van dyke") == "Dr. van Dyke"
+  expect annotated(taught(["So, Mr. Fox, Dr. van Dyke."]), "mr. van dyke") == "Mr. Van Dyke"
 }
 
 test "after an opening title, a capital counts as much as a small letter" {
-  (times, mixed) = each((9, ""), (3, "De mixed_usage de, "))
-  sample = "Dr. De Vries came.\n".repeat(times) + "Dr. de Vries came.\n".repeat(2)
-  expect taught([sample]).recovers("Dr. De Vries left.")
-  expect doubts(sample, "DR. DE VRIES LEFT.").join(", ") == "{mixed}left unknown_word Left"
+  (times, doubt) = each((9, ""), (3, "[mixed_usage de]"))
+  restorer = taught(["Dr. De Vries came.\n".repeat(times) + "Dr. de Vries came.\n".repeat(2)])
+  expect recovers(restorer, "Dr. De Vries left.")
+  expect annotated(restorer, "DR. DE VRIES LEFT.") == "Dr. De{doubt} Vries left[unknown_word Left]."
 }
 
 test "after a dotted number, no sentence begins and the word is marked, until the samples show" {
   sample = "So we pay, and we go."
-  expect taught([sample]).recovers("3.1 we go.")
-  expect doubts(sample, "3.1 WE GO.") == ["we unclear_opening We"]
+  expect recovers(taught([sample]), "3.1 we go.")
+  expect annotated(taught([sample]), "3.1 WE GO.") == "3.1 we[unclear_opening We] go."
 }
 
 test "a timestamp doesn't hide the start of a sentence" {
@@ -402,7 +394,7 @@ test "nor does a list's number" {
 }
 
 test "a capital after a label counts if any sample has that word small" {
-  many = List.filled(100, "1) We pay.")
+  many: List<Text> = List.filled(100, "1) We pay.")
   samples = each(many + ["1) we go."], ["1) we go."] + many)
   expect taught(samples).restore("1) WE PAY.").marked() == "1) We pay."
 
@@ -439,8 +431,9 @@ test "a list's letters stay small, and its sentences get the samples' capitals" 
 
 test "a label's letter doesn't follow the word that it looks like" {
   sample = "So you must pay, and I do."
-  expect taught([sample]).recovers("(i) you must pay.")
-  expect doubts(sample, "(I) YOU MUST PAY.") == ["you unclear_opening You"]
+  expect recovers(taught([sample]), "(i) you must pay.")
+  expect annotated(taught([sample]), "(I) YOU MUST PAY.")
+    == "(i) you[unclear_opening You] must pay."
 }
 
 test "a sample's label never outvotes the word that it looks like" {
@@ -469,18 +462,21 @@ test "a bare number or a time of day that opens a line can begin a known phrase"
 }
 
 test "the limits in README.md" {
-  expect taught(["1) We go.\n2) We go, we do."]).recovers("12 we go, [1] we go")
+  expect recovers(taught(["1) We go.\n2) We go, we do."]), "12 we go, [1] we go")
   after_label = "1) {each("\"", "(", "- ")}we go"
   expect taught(["1) We go.\n2) We go, we do."]).restore(after_label).marked() == after_label
-  expect taught(["00:00:15.500 We go.\n".repeat(9), "So, we do."]).recovers("So, We go")
-  expect taught(["(A) We go.\n(B) We go, we do."]).recovers("(a) We go")
-  expect taught(["It is on Oak Dr. west of town."]).recovers("Ask Dr. west")
+  expect recovers(taught(["00:00:15.500 We go.\n".repeat(9), "So, we do."]), "So, We go")
+  expect recovers(taught(["(A) We go.\n(B) We go, we do."]), "(a) We go")
+  expect recovers(taught(["It is on Oak Dr. west of town."]), "Ask Dr. west")
 
   heading = "The New Model at Acme Inc."
-  expect taught(["{heading}\n".repeat(9), "So, new."]).recovers("So, the New Model")
+  expect recovers(taught(["{heading}\n".repeat(9), "So, new."]), "So, the New Model")
   set_apart = each("# {heading}\n", "{heading}\n---\n")
-  expect taught([set_apart.repeat(9), "So, new."]).recovers("So, the new model")
-  expect taught(["The New Model of van Dyke\n".repeat(9), "So, new."]).recovers("So, the New Model")
+  expect recovers(taught([set_apart.repeat(9), "So, new."]), "So, the new model")
+  expect recovers(
+    taught(["The New Model of van Dyke\n".repeat(9), "So, new."]),
+    "So, the New Model",
+  )
 }
 
 test "doubts are marked in a copy of the text" {

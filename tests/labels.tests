@@ -3,12 +3,7 @@
 import random
 import unicode
 import ../capitals { Lines, Restorer }
-
-fn taught(samples: [Text]) -> Restorer {
-  var restorer = Restorer.new()
-  for sample in samples { restorer.learn(sample) }
-  restorer
-}
+import ./helpers { taught }
 
 // This has every label's letters in running text, so that none is unknown.
 const plain_text =

@@ -3,6 +3,7 @@
 import random
 import unicode
 import ../capitals { Lines, Restorer }
+import ./helpers { taught }
 
 // There are few words, so that documents share phrases and disagree about them.
 const vocabulary: List<Text> = ["new", "york", "of", "dr", "u.s", "é's", "ⱥσ", "7"]
@@ -42,12 +43,6 @@ fn cased(word: Str, casing: Casing) -> Text {
 
 fn written(document: Document) -> Text {
   document.map(piece => cased(vocabulary[piece.word], piece.casing) + piece.separator.text).join("")
-}
-
-fn taught(samples: [Text]) -> Restorer {
-  var restorer = Restorer.new()
-  for sample in samples { restorer.learn(sample) }
-  restorer
 }
 
 test "only case changes, and the input's case has no effect" (
