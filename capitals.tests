@@ -11,39 +11,6 @@ test "text with no words comes back as it is" {
   expect Restorer.new().restore(text).text == text
 }
 
-test "other alphabets are restored too" {
-  restorer = taught(["Мы любим город Москва, and Émile saw ο Οδυσσέας on the Straße."])
-  expect recovers(restorer, "Город Москва, E\u{301}mile, Οδυσσέας, νέος")
-  expect restorer.restore("THE STRASSE, the straße").text == "The Strasse, the Straße"
-}
-
-test "Cherokee, which folds to its capitals, comes back in small letters too" {
-  restorer = taught(["Dr. ꭰꮒ came. ".repeat(2), "So, Ꮳꮃꭹ, ꭴꮩ. ꭰꮄ"])
-  expect recovers(restorer, "So, Ꮳꮃꭹ, Dr. ꭰꮒ, ꭴꮩ. ꭰꮄ")
-  expect restorer.restore("SO, ᎦᏬ").marked() == "So, [ꭶꮼ?]"
-}
-
-test "Georgian and circled letters come back small, and aren't marked" {
-  expect taught(["So we met."]).restore("WE MET ᲗᲑᲘᲚᲘᲡᲘ Ⓜ.").marked() == "We met თბილისი ⓜ."
-}
-
-test "a sigma that ends no Greek word keeps its form" {
-  expect recovers(taught(["It is within 3σ, or kσ."]), "It is within 3σ, or kσ.")
-}
-
-test "case is simple folding" {
-  restorer = taught(["So, Straße, İzmir, ırmak, \u{B5}m."])
-  expect restorer.restore("SO, STRASSE, STRAẞE").text == "So, Strasse, Straße"
-  expect restorer.restore("SO, İZMİR, IRMAK. ırmak").text == "So, İzmİr, irmak. ırmak"
-  expect restorer.restore("SO, \u{B5}M").text == "So, \u{3BC}m"
-}
-
-test "a capital stays on its letter when a ligature or an ß is written out" {
-  expect recovers(taught(["So, OﬃceMax, GießenPark, GROßE."]), "So, OfficeMax, GiessenPark, GROSSE")
-  restorer = taught(["So, OfficeMax, GiessenPark, GROSSE."])
-  expect restorer.restore("so, oﬃcemax, gießenpark, große").text == "So, OﬃceMax, GießenPark, GROßE"
-}
-
 test "openings never outvote running text" {
   opening = each("Still it rains. ", "Still it rains\n", "- Still it rains\n", "a: \"STILL on\" ")
   expect recovers(taught([opening.repeat(100), "It is still here."]), "We still wait.")
@@ -197,14 +164,6 @@ test "a sample's line may wrap at a hyphen too" {
 test "a sample's capital after a wrapped hyphen is discounted" {
   sample = "So, coca, cola, Coca-\nCola."
   expect taught([sample, sample]).restore("SO, COCA-COLA.").marked() == "So, coca-cola."
-}
-
-test "a typesetter's spaces, hyphens and apostrophes count as the plain ones do" {
-  expect recovers(taught(["We met Dr. van Dyke."]), "We met Dr.\u{A0}van Dyke.")
-  expect recovers(taught(["We met Dr.\u{A0}Okafor."]), "We met Okafor.")
-  expect recovers(taught(["It is new, in New York."]), "A New\u{2011}York cab")
-  expect recovers(taught(["We met O'Brien."]), "We met O\u{2BC}Brien\u{2BC}s son.")
-  expect recovers(Restorer.new(), "Bring these\n•\tA map")
 }
 
 test "a byte order mark doesn't hide a heading" {

@@ -28,3 +28,14 @@ pub fn annotated(restorer: Restorer, text: Str, lines: Lines = :wrapped) -> Text
 
   noted
 }
+
+// Every character that has this Unicode property or category.
+pub fn chars_with(property: Str) -> List<Char> {
+  ranges = unicode.property_ranges(property) else panic("no such property")
+  var chars = List<Char>()
+  for range in ranges.chunks(2) {
+    for code in range[0]..=range[1] { chars.push(Char.of(u32(code)) else panic("a surrogate")) }
+  }
+
+  chars
+}

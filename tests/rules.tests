@@ -3,47 +3,8 @@
 import random
 import unicode
 import ../capitals { Lines, Restorer }
-import ./helpers { taught }
-
-// There are few words, so that documents share phrases and disagree about them.
-const vocabulary: List<Text> = ["new", "york", "of", "dr", "u.s", "é's", "ⱥσ", "7"]
-
-type Casing = lower | title | upper
-type Title = mr | mrs | ms | dr | prof
-
-table Separator | text: Str {
-  space         | " "
-  space_too     | " "
-  hyphen        | "-"
-  comma         | ", "
-  period        | ". "
-  colon         | ": "
-  quote         | ", \""
-  line          | "\n"
-  paragraph     | "\n\n"
-  heading       | "\n# "
-  bracket       | ") "
-  item          | "\n(1) "
-  time          | "\n0:15 "
-}
-
-type WordNumber = Int where 0 <= it < 8
-data Piece { word: WordNumber, casing: Casing, separator: Separator }
-type Document = List<Piece> where it.size <= 40
-
-fn cased(word: Str, casing: Casing) -> Text {
-  var text = ""
-  for at, c in word.char_list() {
-    is_capital = casing is :upper or (casing is :title and at == 0)
-    text.push_char(if is_capital { unicode.upper_char(c) } else { c })
-  }
-
-  text
-}
-
-fn written(document: Document) -> Text {
-  document.map(piece => cased(vocabulary[piece.word], piece.casing) + piece.separator.text).join("")
-}
+import ./documents { Casing, Document, Entries, Piece, Title, cased, lines_of, vocabulary, written }
+import ./helpers { chars_with, taught }
 
 test "only case changes, and the input's case has no effect" (
   sample: Document,
@@ -65,41 +26,6 @@ test "any text can be learned from and restored" (sample: Text, text: Text) {
   expect restored.marked("", "") == restored.text
 }
 
-test "every character keeps its identity" {
-  var text = ""
-  for code in 0..0x2_0000 {
-    if Char.of(u32(code)) is some(c) and unicode.upper_char(c) != unicode.lower_char(c) {
-      text.add("a {c}{c}. {c}, ")
-    }
-  }
-
-  expect unicode.equals_no_case(taught([text]).restore(text).text, text)
-}
-
-// Each capital that can begin a word, with its small letter.
-fn letter_pairs() -> List<(Char, Char)> {
-  var pairs = List<(Char, Char)>()
-  for code in 0..0x2_0000 {
-    small = Char.of(u32(code)) else continue
-    capital = unicode.title_char(small)
-    if unicode.is_letter(small) and capital != small and unicode.lower_char(capital) == small {
-      pairs.push((capital, small))
-    }
-  }
-
-  pairs
-}
-
-test "every alphabet's words are learned, and marked if they're unknown" {
-  pairs = letter_pairs()
-  expect pairs.size > 1300
-  for (capital, small) in pairs {
-    sample = "So, {small}{capital}x, {capital}{small}y, Dr. {small}z."
-    expect taught([sample]).restore(cased(sample, :upper)).text == sample
-    expect Restorer.new().restore("1, {capital}").marked() == "1, [{small}?]"
-  }
-}
-
 test "the order of the samples has no effect" (
   documents: [Document; 4],
   input: Document,
@@ -110,14 +36,6 @@ test "the order of the samples has no effect" (
   rng.shuffle(edit shuffled)
   text = written(input) + samples.join(" ")
   expect taught(shuffled).restore(text) == taught(samples).restore(text)
-}
-
-// Each entry is a piece or a few, and so may have punctuation at its end.
-type Entries = List<Entry> where it.size <= 12
-type Entry = List<Piece> where 1 <= it.size <= 3
-
-fn lines_of(entries: Entries) -> List<Text> {
-  entries.flat_map(entry => written(entry).lines().map(line => copy line))
 }
 
 test "with a glossary too, only case changes, and the input's case has no effect" (
@@ -264,17 +182,6 @@ test "a word that the samples don't have is marked" (
   expect marked.lower_ascii().contains("[zed?]")
 }
 
-// Every character that has this Unicode property or category.
-fn chars_with(property: Str) -> List<Char> {
-  ranges = unicode.property_ranges(property) else panic("no such property")
-  var chars = List<Char>()
-  for range in ranges.chunks(2) {
-    for code in range[0]..=range[1] { chars.push(Char.of(u32(code)) else panic("a surrogate")) }
-  }
-
-  chars
-}
-
 test "the last mark after a ? or ! decides whether a sentence begins, whatever it closes" {
   outcry = each("?", "!", "?!")
   (last, next) = each(("", "then"), (",", "then"), (";", "then"), (".", "Then"))
@@ -321,35 +228,6 @@ test "however a sentence starts, its capital is learned for that place and no ot
   expect restorer.restore(opening).text == opening
 }
 
-table Typesetting   | plain: Str | typeset: Str {
-  no_break_space    | " "        | "\u{A0}"
-  narrow_space      | " "        | "\u{202F}"
-  tab               | " "        | "\t"
-  hyphen            | "-"        | "\u{2010}"
-  no_break_hyphen   | "-"        | "\u{2011}"
-  curly_apostrophe  | "'"        | "’"
-  letter_apostrophe | "'"        | "\u{2BC}"
-  windows_line_ends | "\n"       | "\r\n"
-}
-
-test "how punctuation is encoded has no effect, in the samples or in the input" (
-  sample: Document,
-  input: Document,
-  lines: Lines,
-) {
-  // These lines put each mark where it matters: in a heading, a bullet, a title and a name.
-  extra = "# New York of\nof York-of New\n\nNew York-new\n- Dr. of York-New, O'York's."
-  taught_text = "{extra}\n{written(sample)}"
-  text = "{extra}\n{written(input)}"
-  wanted = taught([taught_text]).restore(text, lines).marked()
-  way = each(Typesetting.all)
-  bom = each("", "\u{FEFF}")
-  expect taught([bom + taught_text.replace(way.plain, way.typeset)]).restore(text, lines).marked()
-    == wanted
-  expect taught([taught_text]).restore(bom + text.replace(way.plain, way.typeset), lines).marked()
-    == bom + wanted.replace(way.plain, way.typeset)
-}
-
 test "wrapping the input at its hyphens changes nothing else" (
   sample: Document,
   entries: Entries,
@@ -364,41 +242,6 @@ test "wrapping the input at its hyphens changes nothing else" (
   wrap = each("-\n", "- \r\n\t", "\u{2010}\n\u{A0}")
   expect restorer.restore(text.replace("-", wrap)).marked().replace(wrap, "-")
     == restorer.restore(text).marked()
-}
-
-// Each small letter that Unicode also writes as several characters, with those characters.
-fn spelled_out_letters() -> List<(Text, Text)> {
-  var pairs = List<(Text, Text)>()
-  for c in chars_with("L") {
-    if unicode.fold_char(c) != c or unicode.lower_char(c) != c { continue }
-    for long in [unicode.fold_full("{c}"), unicode.nfd("{c}")] {
-      if long.char_count() > 1 and unicode.fold_simple(long) == long { pairs.push(("{c}", long)) }
-    }
-  }
-
-  pairs
-}
-
-test "each capital stays on its letter, however the letters before it are encoded" {
-  pairs = spelled_out_letters()
-  expect pairs.size > 11_000
-  for (short, long) in pairs {
-    for (seen, given) in [(short, long), (long, short)] {
-      wanted = "So, A{given}bC{given}dE"
-      expect taught(["So, A{seen}bC{seen}dE."]).restore(wanted).marked() == wanted
-    }
-  }
-}
-
-test "a last sigma takes its final form after a Greek letter, and after nothing else" {
-  greek = Set.of(chars_with("Greek"))
-  for c in chars_with("LC") + chars_with("Nd") {
-    // The micro sign and the ohm sign are Greek letters by rule 2.
-    sigma = if greek.has(unicode.fold_char(c)) { "ς" } else { "σ" }
-    for accent in ["", "\u{301}"] {
-      expect Restorer.new().restore("so {c}{accent}Σ").text.ends_with(sigma)
-    }
-  }
 }
 
 // Publishers' styles leave any of English's common prepositions in lowercase.
