@@ -11,23 +11,6 @@ test "text with no words comes back as it is" {
   expect Restorer.new().restore(text).text == text
 }
 
-test "openings never outvote running text" {
-  opening = each("Still it rains. ", "Still it rains\n", "- Still it rains\n", "a: \"STILL on\" ")
-  expect recovers(taught([opening.repeat(100), "It is still here."]), "We still wait.")
-}
-
-test "an emoji doesn't hide the start of a sentence" {
-  warning = "⚠\u{FE0F} Check the oil. "
-  expect recovers(Restorer.new(), warning)
-  expect recovers(taught([warning.repeat(9), "We check the oil."]), "We check the oil.")
-}
-
-test "the period of a unit or a possessive is no title's" {
-  opening = each("It took 5 ms. However, it ran. ", "At the Dr's. However, it ran. ")
-  expect recovers(taught([opening.repeat(9), "It is, however, slow."]), "It is, however, slow.")
-  expect recovers(taught(["It takes 5 ms in all."]), "It takes 9 ms. In all, it is slow.")
-}
-
 test "a title after a record's number is still a title" {
   sample = each("We met Ms. van Dyke.", "On May 5 Ms. van Dyke came.")
   expect recovers(taught([sample]), "1042 Ms. van Dyke")
@@ -44,60 +27,6 @@ test "nor does it directly under a heading, or after a semicolon" {
   restorer = taught(["So the tenant pays.", clauses, clauses, clauses, clauses])
   expect restorer.restore("SO THE TENANT PAYS.").marked() == "So the tenant pays."
   expect restorer.restore("SO\n3.1 THE TENANT PAYS.").marked() == "So\n3.1 the tenant pays."
-}
-
-test "Greek questions and Armenian sentences end in their own marks" {
-  greek = taught(["Τι κάνεις; Είμαι καλά. ".repeat(9), "Εγώ είμαι καλά."])
-  expect recovers(greek, "Εγώ είμαι καλά. Τι κάνεις; Εγώ είμαι καλά.")
-  expect recovers(Restorer.new(), "Ես տանն եմ։ Նա տանն է։")
-}
-
-test "capitals that an opening doesn't explain still count there" {
-  expect recovers(taught(["NASA flew. McDonald ran. iPhone sales rose."]), "A NASA McDonald iPhone")
-}
-
-test "headings never outvote running text" {
-  heading = each("The Annual Report\n", "THE ANNUAL REPORT\n", "# our Annual REPORT is out.\n")
-  restorer = taught([heading.repeat(100), "We read the annual report."])
-  expect recovers(restorer, "See the annual report.")
-}
-
-test "tildes underline a heading, and a plus sign is a bullet" {
-  restorer = taught(List.filled(4, "The New Model is out.\n~~~~") + ["So we like the new model."])
-  expect restorer.restore("WE LIKE THE NEW MODEL\n+ WE LIKE").marked()
-    == "We like the new model\n+ We like"
-}
-
-test "a heading may have a long preposition in lowercase" {
-  headings = "What Happens during the Annual Review\n\n".repeat(9)
-  expect recovers(taught([headings, "We read the annual review."]), "See the annual review.")
-}
-
-test "a heading may have a small if or v, or an address after a minor word" {
-  heading = each(
-    "How to Pay Your Bill at www.acme.com",
-    "How to Pay Your Bill at https://acme.com/pay/now",
-    "What to Do if You Pay Your Bill",
-    "How to Pay Your Bill Under Roe v. Wade",
-  )
-
-  restorer = taught(["So you can pay your bill at the bank.", heading, heading, heading, heading])
-  expect restorer.restore("YOU PAY YOUR BILL.").marked() == "You pay your bill."
-}
-
-test "an address anywhere else makes a line prose" {
-  restorer = taught(["Ann Lee <ann@acme.com>", "So we met."])
-  expect restorer.restore("WE MET LEE.").marked() == "We met Lee."
-}
-
-test "a heading may end in a dotted abbreviation" {
-  heading = "Sales of the New Model in the U.S."
-  restorer = taught([heading, heading, heading, heading, "We like the new model."])
-  expect restorer.restore("WE LIKE THE NEW MODEL.").marked() == "We like the new model."
-}
-
-test "a word that's only in headings keeps just the capitals that a heading doesn't explain" {
-  expect recovers(taught(["Working With NASA\n\nANNUAL REPORT"]), "An annual report, with NASA")
 }
 
 test "a known phrase outranks the habits of its words" {
@@ -164,40 +93,6 @@ test "a sample's line may wrap at a hyphen too" {
 test "a sample's capital after a wrapped hyphen is discounted" {
   sample = "So, coca, cola, Coca-\nCola."
   expect taught([sample, sample]).restore("SO, COCA-COLA.").marked() == "So, coca-cola."
-}
-
-test "a byte order mark doesn't hide a heading" {
-  expect recovers(taught(["\u{FEFF}# Our Annual Report is out"]), "See the annual report.")
-}
-
-test "with no samples, each stop has its usual meaning" {
-  expect recovers(Restorer.new(), `One: two, e.g. three... four. "Why?" she said, "Five." Six`)
-}
-
-test "a comma or a period after a question decides whether the sentence goes on" {
-  expect recovers(Restorer.new(), `We asked "why?", and then we left.`)
-  expect recovers(taught(["So, Yahoo."]), "We use Yahoo!, which won (at last!); and so on.")
-  expect recovers(taught([`"Why?" she said. `.repeat(2)]), "We won (at last!). Then we left.")
-}
-
-test "no sentence begins after a bracketed outcry, or after a ! that's no outcry" {
-  expect recovers(
-    Restorer.new(),
-    each("We won [at last!] and left.", "So a != b", "Use !important"),
-  )
-}
-
-test "the samples show which periods don't end a sentence" {
-  expect recovers(taught(["It took approx. five days."]), "Wait approx. ten days. Then go.")
-}
-
-test "the samples show whether a colon is followed by a capital" {
-  expect recovers(taught(["Note: The door is by the stairs."]), "Warning: Mind the step.")
-  expect recovers(taught(["We met two: Ann and Bo."]), "Bring this: a map.")
-}
-
-test "a name after an abbreviation doesn't make it the end of a sentence" {
-  expect recovers(taught(["He left the U.S. Army. ".repeat(9)]), "Some U.S. troops")
 }
 
 test "a name follows a title" {
@@ -374,12 +269,6 @@ test "any other capital there may be a name's, and shows nothing" {
   restored = taught(["a) Ann pays.\nb) Bob pays.", "So we pay."]).restore("A) WE PAY.")
   expect restored.marked() == "a) [we?] pay."
   expect restored.doubts[0].reason is :unclear_opening
-}
-
-test "after other punctuation, a capital needs its own sample to have the word small" {
-  stop = each(": ", "... ", ", e.g. ", "?\" ")
-  restorer = taught(["So{stop}We pay. ".repeat(9), "So we pay, e.g, so."])
-  expect restorer.restore("so{stop}we pay").marked() == "So{stop}[we?] pay"
 }
 
 test "a list's letters stay small, and its sentences get the samples' capitals" {

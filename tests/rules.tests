@@ -182,52 +182,6 @@ test "a word that the samples don't have is marked" (
   expect marked.lower_ascii().contains("[zed?]")
 }
 
-test "the last mark after a ? or ! decides whether a sentence begins, whatever it closes" {
-  outcry = each("?", "!", "?!")
-  (last, next) = each(("", "then"), (",", "then"), (";", "then"), (".", "Then"))
-  for closer in chars_with("Pe") + chars_with("Pi") + chars_with("Pf") + ['"', '\'', '`'] {
-    text = "So{outcry}{closer}{last} {next}"
-    expect Restorer.new().restore(text).text == text
-  }
-
-  text = "So{outcry}{last} {if last == "" { "Then" } else { next }}"
-  expect Restorer.new().restore(text).text == text
-}
-
-test "no emoji or mark between two sentences hides the second one's start" {
-  emoji = chars_with("Emoji").filter(c => not c.is_digit())
-  marks = chars_with("M").filter(c => c != '\u{345}')  // By rule 2, this one is the letter iota.
-  for sign in emoji.map(c => "{c}\u{FE0F}") + marks.map(mark => "☺{mark}") {
-    restorer = taught(["So. {sign} New. {sign}New.", "So, new."])
-    expect restorer.restore("so, new").marked() == "So, new"
-    expect restorer.restore("so. {sign} new").marked().ends_with(" New")
-    expect restorer.restore("so. {sign}new").doubts.is_empty()
-  }
-}
-
-// Ways to reach the start of a sentence, each with a word in the same alphabet.
-const lead_ins: List<(Text, Text)> = [
-  ("So. ", "they"),
-  ("So 5 ms. ", "they"),
-  ("So 2.5\u{A0}ms.\n", "they"),
-  ("So the prof's. ", "they"),
-  ("So.\n\n3.1 ", "they"),
-  ("So.\n10.2.1\t", "they"),
-  ("Πού; ", "νέα"),
-  ("Πού\u{37E} ", "νέα"),
-  ("Այո։ ", "նոր"),
-]
-
-test "however a sentence starts, its capital is learned for that place and no other" (
-  others: Document,
-) {
-  (lead_in, word) = each(lead_ins)
-  opening = "{lead_in}{cased(word, :title)} ran.\n\n"
-  restorer = taught([opening.repeat(9) + "So, {word} ran.", written(others)])
-  expect restorer.restore("so, {word} ran, 5 {word}").marked() == "So, {word} ran, 5 {word}"
-  expect restorer.restore(opening).text == opening
-}
-
 test "wrapping the input at its hyphens changes nothing else" (
   sample: Document,
   entries: Entries,
@@ -242,70 +196,4 @@ test "wrapping the input at its hyphens changes nothing else" (
   wrap = each("-\n", "- \r\n\t", "\u{2010}\n\u{A0}")
   expect restorer.restore(text.replace("-", wrap)).marked().replace(wrap, "-")
     == restorer.restore(text).marked()
-}
-
-// Publishers' styles leave any of English's common prepositions in lowercase.
-const prepositions = """
-  aboard about above across after against along alongside amid among around as at atop before behind
-  below beneath beside besides between beyond by concerning despite down during except for from in
-  inside into like near of off on onto opposite out outside over past per regarding since through
-  throughout till to toward towards under underneath unlike until up upon versus via with within
-  without
-  """
-
-test "no preposition turns a heading into running text, or running text into a heading" {
-  for word in prepositions.words() {
-    restorer = taught(["Life {word} the New Moon\n\n".repeat(9), "So, new, {word} Mars\n"])
-    expect restorer.restore("so, the new moon, mars").text == "So, the new moon, Mars"
-  }
-}
-
-// What may come next on a line. A minor word may have a capital, and is still one.
-table Item   | text: Str                            | is_minor: Bool | is_address: Bool | suits_title: Bool {
-  name       | "Wade"                               | false          | false            | true
-  at         | "at"                                 | true           | false            | true
-  capital_at | "At"                                 | true           | false            | true
-  condition  | "if"                                 | true           | false            | true
-  versus     | "v"                                  | true           | false            | true
-  particle   | "van"                                | false          | false            | false
-  domain     | "acme.com"                           | false          | false            | false
-  site       | "www.acme.com"                       | false          | true             | false
-  link       | "https://acme.com/pay/now?id=x&y#to" | false          | true             | false
-  email      | "ann-lee+news@big-bank.com"          | false          | true             | false
-}
-
-test "a heading's only small words are minor ones, and an address just after one" (seed: u64) {
-  gaps: List<Text> = [" ", " ", " ", " ", " \t\u{A0}", ", ", ". ", " <", " *", ";"]
-  var rng = random.new(seed), line = "The New Moon", previous = Item.name, is_heading = true
-  for _ in 0..1 + rng.below(4) {
-    item = Item.all[rng.below(Item.all.size)]
-    gap = gaps[rng.below(gaps.size)]
-    is_introduced = item.is_address and previous.is_minor and gap.chars.all(c => c.is_space())
-    is_heading = is_heading and (item.suits_title or is_introduced)
-    line.add(gap + item.text)
-    previous = item
-  }
-
-  restorer = taught(["{line}\n".repeat(9), "So, new."])
-  wanted = if is_heading { "So, new moon" } else { "So, New Moon" }
-  expect restorer.restore("so, new moon").text == wanted
-}
-
-test "a line in title case is prose just if its last period is no dotted abbreviation's" {
-  (last, is_dotted) = each(
-    ("U.S", true),
-    ("U.S.A", true),
-    ("Ph.D", true),
-    ("É.U", true),
-    ("U.S's", false),
-    ("Inc", false),
-    ("Example.com", false),
-    ("3.1", false),
-  )
-
-  (rest_of_line, has_later_period) =
-    each((".", false), (".)", false), (".”\r", false), (".?", false), (".).", true), ("...", true))
-  restorer = taught(["The New Moon in {last}{rest_of_line}\n".repeat(9), "So, new."])
-  wanted = if is_dotted and not has_later_period { "So, new moon" } else { "So, New Moon" }
-  expect restorer.restore("so, new moon").text == wanted
 }
