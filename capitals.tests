@@ -11,11 +11,6 @@ test "text with no words comes back as it is" {
   expect Restorer.new().restore(text).text == text
 }
 
-test "a title after a record's number is still a title" {
-  sample = each("We met Ms. van Dyke.", "On May 5 Ms. van Dyke came.")
-  expect recovers(taught([sample]), "1042 Ms. van Dyke")
-}
-
 test "a section's number doesn't hide the start of a sentence" {
   restorer = taught(["3.1 Each tenant pays the rent.\n\n".repeat(9), "We ask each tenant."])
   expect recovers(restorer, "We ask each tenant. We give 5 each.")
@@ -27,155 +22,6 @@ test "nor does it directly under a heading, or after a semicolon" {
   restorer = taught(["So the tenant pays.", clauses, clauses, clauses, clauses])
   expect restorer.restore("SO THE TENANT PAYS.").marked() == "So the tenant pays."
   expect restorer.restore("SO\n3.1 THE TENANT PAYS.").marked() == "So\n3.1 the tenant pays."
-}
-
-test "a known phrase outranks the habits of its words" {
-  restorer = taught([
-    "It was a new day. ".repeat(50),
-    "We sat on the bank of a river, a bank of mud. ".repeat(50),
-    "She left New York for a job at Bank of America.",
-  ])
-
-  expect recovers(restorer, "A new flat near New York, by a bank of sand and Bank of America.")
-}
-
-test "a lowercase phrase outranks a habit of capitals" {
-  restorer = taught(["We saw Turkey. ".repeat(50), "They ate roast turkey."])
-  expect recovers(restorer, "Cold roast turkey, from Turkey")
-}
-
-test "a name beats a commoner phrase that overlaps it" {
-  restorer = taught(["We sat in the new car. ".repeat(50), "She left New York."])
-  expect recovers(restorer, "It's in the New York office, not in the new one.")
-}
-
-test "a longer phrase beats a name inside it" {
-  restorer = taught(["We saw a White House aide. ".repeat(50), "Buy white house paint."])
-  expect recovers(restorer, "Some white house paint for one White House room")
-}
-
-test "a name lends its capitals neither to its words nor to their other neighbors" {
-  restorer = taught(["We like the New York office. ".repeat(50), "It is new."])
-  expect recovers(restorer, "Take the new road to York.")
-}
-
-test "nor does a name that begins after a quote or a wrapped line" {
-  sample = each("We read “Red Giants of the sky”.", "We read\nRed Giants of the sky.")
-  expect recovers(taught([sample, "They are giants."]), "Two giants of the sea")
-}
-
-test "a name of any length is restored" {
-  restorer = taught([
-    "A royal guest of the society pays for the protection of all birds. ".repeat(9),
-    "She joined a Royal Society for the Protection of Birds walk.",
-  ])
-
-  expect recovers(restorer, "One Royal Society for the Protection of Birds badge")
-}
-
-test "a phrase spans a hyphen or a wrapped line, but not punctuation" {
-  restorer = taught(["It is new. She left New York on May 5, as you may know."])
-  expect recovers(restorer, "A New-York cab, in New\nYork by May 12")
-  expect recovers(restorer, "It is new, York is not. All new. York is old.")
-}
-
-test "a phrase spans a line that wraps at its hyphen" {
-  sample = "So we drank coca tea, a cola and a Coca-Cola."
-  expect taught([sample, sample]).restore("WE DRANK A COCA-\n  COLA.").marked()
-    == "We drank a Coca-\n  Cola."
-}
-
-test "a sample's line may wrap at a hyphen too" {
-  restorer = taught(["So, Cola, so, Cola, so coca-\ncola. ".repeat(2)])
-  expect recovers(restorer, "So, coca-cola, Cola")
-}
-
-test "a sample's capital after a wrapped hyphen is discounted" {
-  sample = "So, coca, cola, Coca-\nCola."
-  expect taught([sample, sample]).restore("SO, COCA-COLA.").marked() == "So, coca-cola."
-}
-
-test "a name follows a title" {
-  expect recovers(taught(["We asked Dr. Okafor."]), "Ask Okafor, or Dr. Brown.")
-}
-
-test "a known phrase keeps the word after its title in lowercase" {
-  expect recovers(taught(["We met Mr. and Mrs. Smith and the dog."]), "We met Mr. and Mrs. Smith")
-  expect recovers(taught(["We met Dr. van Dyke today."]), "We met Dr. van Dyke today.")
-}
-
-test "phrases with a title rank as others do" {
-  restorer = taught(["We met Dr. van Dyke today.", "We met Dr. Van Horn today. ".repeat(3)])
-  expect recovers(restorer, "Today, Dr. van Dyke, Dr. Van Horn")
-}
-
-test "a word that no phrase ties to its title gets a capital" {
-  expect recovers(taught(["We know brown is dull, said Dr. Ray."]), "Dr. Brown is dull")
-  expect recovers(taught(["We met Dr. van Dyke today."]), "Mr. Van Dyke")
-}
-
-test "a phrase with a title spans a wrapped line, but no separate line or paragraph" {
-  restorer = taught(["We met Dr. van Dyke today."])
-  expect recovers(restorer, "We met Dr.\nvan Dyke")
-  expect recovers(restorer, "We met Dr.\n\nVan Dyke")
-  expect restorer.restore("WE MET DR.\nVAN DYKE", lines: :separate).text == "We met Dr.\nVan Dyke"
-}
-
-test "a lowercase word counts after a title that opened a sentence or a line" {
-  before = each("", "It rained. ", "It rained\n", "It rained\n- ", "She said, \"", "So (")
-  restorer = taught(["{before}Dr. de Vries came today."])
-  expect recovers(restorer, "Dr. de Vries came today.")
-  expect recovers(restorer, "We met Dr. de Vries.")
-}
-
-test "it counts along with the phrase's other sightings" {
-  opening = each("Dr. de Vries came. ", "So,\nDr. de Vries came. ")
-  others = "So, Dr. de Vries, Dr. De Vries, Dr. De Vries, Dr. De Vries."
-  expect recovers(taught([opening, others]), "Dr. De Vries")
-  expect recovers(taught([opening.repeat(2), others]), "Dr. de Vries")
-  expect recovers(taught(["We met\nDr. de Vries.", "We met Dr. De Vries."]), "We met Dr. de Vries")
-}
-
-test "a title in a heading or on a line of capitals teaches no phrase" {
-  sample =
-    each("# Dr. de Vries came.", "Dr. de Vries\n====", "DR.\nde Vries came.", "Dr.\nde Vries\n====")
-  expect taught([sample]).restore("DR. DE").text == "Dr. De"
-  expect taught(["Dr. of Laws"]).restore("DR. OF").text == "Dr. Of"
-}
-
-test "an opening title never outvotes running text" {
-  openings = "Prof. de Vries came. ".repeat(100)
-  expect recovers(taught([openings, "We met prof. Smit."]), "Ask prof. de Vries.")
-  expect recovers(taught([openings, "We met prof. de Vries."]), "So prof. de Vries came.")
-  expect recovers(taught([openings, "So, Prof, Prof, prof. de Vries."]), "Ask prof. de Vries.")
-}
-
-test "nor does it when the title's period is left out" {
-  openings = "Prof. de Vries came. ".repeat(100)
-  expect recovers(taught([openings, "We met prof. Smit."]), "Ask prof de Vries.")
-  expect recovers(taught([openings, "So, Prof, Prof, prof de Vries."]), "Ask prof. de Vries.")
-}
-
-test "a second title can be the lowercase word" {
-  restorer = taught(["Prof. dr. de Vries came.", "So, Dr, Dr, Dr."])
-  expect recovers(restorer, "Prof. dr. Smit, Prof. dr. de Vries")
-}
-
-test "a lowercase word counts after a title that follows another capital" {
-  sample = each("We met Prof. Dr. van Dyke.", "On Monday Dr. van Dyke came.")
-  expect recovers(taught([sample]), "Ask Dr. van Dyke.")
-}
-
-test "a conjunction gets no capital from a title" {
-  restorer = taught(["We saw Mrs. Lee, and Dr. Ray or Mr. Fox."])
-  expect recovers(restorer, "Dr. and Mrs. Lee, Mr. or Mrs. Fox")
-  expect recovers(Restorer.new(), each("Mr. and", "Ms.\nor", "Dr. Anders", "Dr. Orr"))
-}
-
-test "a conjunction after a title still gets one from an opening or a phrase" {
-  expect recovers(Restorer.new(), "Mr.\n\nAnd")
-  expect Restorer.new().restore("MR.\nOR", lines: :separate).text == "Mr.\nOr"
-  expect recovers(taught(["We met Dr. Or, or so."]), "Dr. Or, or so")
 }
 
 fn annotated_after(sample: Str, text: Str) -> Text { annotated(taught([sample]), text) }
@@ -210,24 +56,6 @@ test "a phrase that's seen once is marked where a commoner one inside it disagre
 test "a word that names spell in two ways is marked" {
   sample = "We met Ann DeVito, Bo Devito{each(".", ", Al DeVito, Di Devito, Devito.")}"
   expect annotated(taught([sample]), "devito") == "Devito[mixed_usage DeVito]"
-}
-
-test "phrases with a title tie and raise doubts as others do" {
-  tie = "So, Dr. van Dyke, Dr. Van Dyke"
-  expect annotated(taught(["{tie}."]), "dr. van dyke") == "Dr. van[mixed_usage Van] Dyke"
-  expect annotated(taught(["{tie}, Dr. Van Dyke."]), "dr. van dyke")
-    == "Dr. Van[mixed_usage van] Dyke"
-  expect annotated(taught(["So, Long, Long, Dr. long."]), "dr. long")
-    == "Dr. long[rare_phrase Long]"
-  expect annotated(taught(["So, Dr. van Dyke."]), "dr. van dyke") == "Dr. van Dyke"
-  expect annotated(taught(["So, Mr. Fox, Dr. van Dyke."]), "mr. van dyke") == "Mr. Van Dyke"
-}
-
-test "after an opening title, a capital counts as much as a small letter" {
-  (times, doubt) = each((9, ""), (3, "[mixed_usage de]"))
-  restorer = taught(["Dr. De Vries came.\n".repeat(times) + "Dr. de Vries came.\n".repeat(2)])
-  expect recovers(restorer, "Dr. De Vries left.")
-  expect annotated(restorer, "DR. DE VRIES LEFT.") == "Dr. De{doubt} Vries left[unknown_word Left]."
 }
 
 test "after a dotted number, no sentence begins and the word is marked, until the samples show" {

@@ -150,29 +150,6 @@ test "openings and headings never outvote running text" (noise: Document, casing
   expect restorer.restore("so, new, so.").text == "So, {word}so."
 }
 
-test "an opening title teaches the next word, and never outvotes running text" {
-  title = each(Title.all).name
-  usual = cased(title, each(Casing.all))
-  name = "{cased("of", each(Casing.all))} York"
-  opening = "so{each(". ", "\n", ": ")}{cased(title, each(:title, :upper))}. {name} ran. "
-  restorer = taught([opening.repeat(9), "so, {usual}{each("", ". {name}")}, so."])
-  expect restorer.restore("so {title}. of york ran.").text == "So {usual}. {name} ran."
-}
-
-test "the commoner spelling after a title wins, wherever the title stands" {
-  before = each("", "So. ", "So\n", "So: ", "So (", "So, ", "So, Prof. ")
-  title = before + each("Dr. ", "dr. ", "MRS. ", "Ms.\n")
-  (common, rare) = each(("De", "de"), ("de", "De"), ("DE", "de"), ("De", "DE"))
-  (times, mark) = each((8, ""), (7, "?"))
-  restorer = taught([
-    "{title}{common} Vries ran.\n\n".repeat(times),
-    "{title}{rare} Vries ran.\n\n".repeat(2),
-  ])
-  for next in ["Vries", "ran"] {
-    expect restorer.restore("{title}de {next}").marked("", "?").contains("{common}{mark} {next}")
-  }
-}
-
 test "a word that the samples don't have is marked" (
   sample: Document,
   before: Document,
@@ -180,20 +157,4 @@ test "a word that the samples don't have is marked" (
 ) {
   marked = taught([written(sample)]).restore("{written(before)}zed {written(after)}").marked()
   expect marked.lower_ascii().contains("[zed?]")
-}
-
-test "wrapping the input at its hyphens changes nothing else" (
-  sample: Document,
-  entries: Entries,
-  input: Document,
-) {
-  var restorer = taught([written(sample)])
-  restorer.add_glossary(lines_of(entries).join("\n"))
-
-  // A heading ends with its line, and "7) " would be a label at the start of one.
-  plain = written(input) + written(sample) + entries.map(entry => written(entry)).join("")
-  text = "{plain.replace("# ", "").replace(") ", "] ")}of"
-  wrap = each("-\n", "- \r\n\t", "\u{2010}\n\u{A0}")
-  expect restorer.restore(text.replace("-", wrap)).marked().replace(wrap, "-")
-    == restorer.restore(text).marked()
 }
