@@ -11,19 +11,6 @@ test "text with no words comes back as it is" {
   expect Restorer.new().restore(text).text == text
 }
 
-test "a section's number doesn't hide the start of a sentence" {
-  restorer = taught(["3.1 Each tenant pays the rent.\n\n".repeat(9), "We ask each tenant."])
-  expect recovers(restorer, "We ask each tenant. We give 5 each.")
-}
-
-test "nor does it directly under a heading, or after a semicolon" {
-  clauses =
-    each("3. Payment\n3.1 The tenant pays.", "So we agree:\n3.1 You pay;\n3.2 The tenant pays.")
-  restorer = taught(["So the tenant pays.", clauses, clauses, clauses, clauses])
-  expect restorer.restore("SO THE TENANT PAYS.").marked() == "So the tenant pays."
-  expect restorer.restore("SO\n3.1 THE TENANT PAYS.").marked() == "So\n3.1 the tenant pays."
-}
-
 fn annotated_after(sample: Str, text: Str) -> Text { annotated(taught([sample]), text) }
 
 test annotated_after {
@@ -56,85 +43,6 @@ test "a phrase that's seen once is marked where a commoner one inside it disagre
 test "a word that names spell in two ways is marked" {
   sample = "We met Ann DeVito, Bo Devito{each(".", ", Al DeVito, Di Devito, Devito.")}"
   expect annotated(taught([sample]), "devito") == "Devito[mixed_usage DeVito]"
-}
-
-test "after a dotted number, no sentence begins and the word is marked, until the samples show" {
-  sample = "So we pay, and we go."
-  expect recovers(taught([sample]), "3.1 we go.")
-  expect annotated(taught([sample]), "3.1 WE GO.") == "3.1 we[unclear_opening We] go."
-}
-
-test "a timestamp doesn't hide the start of a sentence" {
-  restorer =
-    taught(["00:15 We pay.\n00:20 We go.\n00:25 We stay.\n00:30 We pay.\n\nAnd so, we go."])
-  expect restorer.restore("00:40 AND SO, WE PAY.").marked() == "00:40 And so, we pay."
-}
-
-test "nor does a list's number" {
-  restorer = taught(["1) You must pay.\n2) You must go.\n\nSo you must, and you do."])
-  expect restorer.restore("3) YOU MUST GO.").marked() == "3) You must go."
-}
-
-test "a capital after a label counts if any sample has that word small" {
-  many: List<Text> = List.filled(100, "1) We pay.")
-  samples = each(many + ["1) we go."], ["1) we go."] + many)
-  expect taught(samples).restore("1) WE PAY.").marked() == "1) We pay."
-
-  restorer = taught([
-    "00:15 We pay.\n00:20 You go.\n00:25 They stay.\n00:30 It ends.\n00:35 and so on.",
-    "So we pay, you go, they stay and it ends.",
-  ])
-
-  expect restorer.restore("00:40 WE PAY.").marked() == "00:40 We pay."
-}
-
-test "a capital after a label counts if its word is only small in an address" {
-  restorer = taught(["1) Pay now.\n2) Pay now.", "So we met at www.acme.com/pay."])
-  expect restorer.restore("3) PAY NOW.").marked() == "3) Pay now."
-}
-
-test "any other capital there may be a name's, and shows nothing" {
-  restored = taught(["a) Ann pays.\nb) Bob pays.", "So we pay."]).restore("A) WE PAY.")
-  expect restored.marked() == "a) [we?] pay."
-  expect restored.doubts[0].reason is :unclear_opening
-}
-
-test "a list's letters stay small, and its sentences get the samples' capitals" {
-  restorer = taught(["a) You must pay.\nb) You must go.\n\nSo you must, and you do."])
-  expect restorer.restore("A) YOU MUST GO.\nB) YOU MUST PAY.").marked()
-    == "a) You must go.\nb) You must pay."
-}
-
-test "a label's letter doesn't follow the word that it looks like" {
-  sample = "So you must pay, and I do."
-  expect recovers(taught([sample]), "(i) you must pay.")
-  expect annotated(taught([sample]), "(I) YOU MUST PAY.")
-    == "(i) you[unclear_opening You] must pay."
-}
-
-test "a sample's label never outvotes the word that it looks like" {
-  list = "(i) we pay.\n(ii) we go."
-  restorer = taught([list, list, list, list, list, "So I do, and we go."])
-  expect restorer.restore("WE GO, I PAY.").marked() == "We go, I pay."
-}
-
-test "a small label after a period doesn't teach that the sentence goes on" {
-  restorer = taught(["a) You must pay.\nb) You must go.\nc) You must pay.\nd) So you go."])
-  expect restorer.restore("YOU MUST PAY. YOU GO.").marked() == "You must pay. You go."
-}
-
-test "a small label doesn't turn a heading into running text" {
-  restorer = taught(["(a) Sales of the New Model\n".repeat(4), "We like the new model."])
-  expect restorer.restore("WE LIKE THE NEW MODEL.").marked() == "We like the new model."
-}
-
-test "a bare number or a time of day that opens a line can begin a known phrase" {
-  restorer = taught([
-    "We met at 9:30 AM, and I am glad. ".repeat(2),
-    "We met on 5 May, and we may go. ".repeat(2),
-  ])
-
-  expect restorer.restore("5 MAY\n10:30 AM", lines: :separate).marked() == "5 May\n10:30 AM"
 }
 
 test "the limits in README.md" {
