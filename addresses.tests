@@ -72,7 +72,7 @@ const marks: List<Text> = [
   "?",
 ]
 
-test "the same words are found as by trying every start" (seed: u64) {
+test "addresses have the same words as a slow search finds" (seed: u64) {
   var rng = random.new(seed), text = ""
   for _ in 0..40 {
     text.add(parts[rng.below(parts.size)] + marks[rng.below(marks.size)])

@@ -88,7 +88,7 @@ test "a known phrase still spells its words, in an address too" {
     == "To Sales@Acme.com, www.a/New-York/new"
 }
 
-test "but a phrase that begins with a small address gets no sentence's capital" {
+test "a phrase that begins with a small address gets no sentence's capital" {
   expect annotated(taught(["So, a@b.c wrote."]), "A@B.C WROTE.") == "a@b.c wrote."
 }
 

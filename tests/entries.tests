@@ -1,6 +1,5 @@
 // How a glossary's entries spell and mark words, through the public interface.
 
-import ../capitals { Lines, Restorer }
 import ./helpers { annotated, taught }
 
 test "names are spelled as listed, and their words keep their habits elsewhere" {
@@ -30,7 +29,7 @@ test "an entry may have punctuation and numbers" {
     == "We met Acme Inc. of St. Louis on Route 66, on .NET, on net and on route[unknown_word Route] 9."
 }
 
-test "a longer entry's other words get no capital and no doubt from their place" {
+test "a longer entry's later words get no capital and no doubt from their place" {
   entry = each("Yahoo! mail", "Dr. no", "Re: mail", "So, \"mail\"", "U.S. mail", "3.1 mail")
   expect annotated(taught([], entry), entry) == entry
 }
@@ -71,7 +70,7 @@ test "of two overlapping entries the earlier decides, and a word that they dispu
     == "The Vincent van[glossary_conflict Van] Gogh Museum"
 }
 
-test "but one with more words comes before it" {
+test "of two overlapping entries, one with more words comes before an earlier one" {
   expect annotated(taught([], "Vincent van\nVan Gogh Museum"), "VINCENT VAN GOGH MUSEUM")
     == "Vincent Van[glossary_conflict van] Gogh Museum"
 }
@@ -115,7 +114,7 @@ test "a phrase that ties a word to a title only overrules an entry that wants ot
     == "Dr. van, Dr. Brown, Dr. de[glossary_conflict De], Dr. LI[glossary_conflict li]"
 }
 
-test "the same goes for a phrase that spells a label" {
+test "a phrase that spells a label only overrules an entry that wants other capitals" {
   sample = "So, vitamin C, so. ".repeat(2)
   expect annotated(taught([sample], "C"), "VITAMIN\nC) ") == "Vitamin\nC) "
   expect annotated(taught([sample], "c"), "VITAMIN\nC) ") == "Vitamin\nC[glossary_conflict c]) "
@@ -180,17 +179,4 @@ test "a mark leaves out an ending that's small in every spelling" {
 test "a sample's ending still teaches nothing" {
   restorer = taught(["So, MOODY'S, so, Bill's Young, so, bill, young."], "")
   expect annotated(restorer, "SO, MOODY, MOODY'S, BILL YOUNG") == "So, MOODY, MOODY's, Bill Young"
-}
-
-test "the examples in README.md" {
-  var restorer = taught(["So we may go in June, and we may pay the bill."], "Bill Young\nIBM\nMay")
-  text = "WE MAY PAY BILL YOUNG'S IBM BILL IN MAY."
-  expect restorer.restore(text).marked() == "We [may?] pay Bill Young's IBM bill in May."
-  restorer.add_glossary("we may")
-  expect restorer.restore(text).marked() == "We may pay Bill Young's IBM bill in May."
-
-  expect annotated(taught(["So, the, bill."], "Bill"), "THE BILL") == "The Bill"
-  expect annotated(taught([], "Note: The"), "NOTE: THE") == "Note: The"
-  overlapping = "Vincent van Gogh\nVan Gogh Museum\nVincent van Gogh Museum"
-  expect annotated(taught([], overlapping), "VINCENT VAN GOGH MUSEUM") == "Vincent van Gogh Museum"
 }

@@ -474,7 +474,9 @@ fn verdict(
   (word, wanted.filter(other => other != word))
 }
 
-test "with a glossary too, and a word is marked just if it overrules an entry" (seed: u64) {
+test "a matched word is spelled as the model has it, and marked just if it overrules an entry" (
+  seed: u64,
+) {
   var rng = random.new(seed), plain = Restorer.new()
   keys = [Key.new, :dr, :ii, :york, :us]
   known = each(keys[..3], keys[..], address_keys[..])
