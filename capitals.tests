@@ -20,6 +20,13 @@ test "separate lines each begin a sentence, and share no phrase" {
     == "It is new\nYork\nIt is"
 }
 
+test "the first example in README.md works as shown" {
+  restorer = taught(["She left New York in a new car.", "We took the road to NASA."])
+  restored = restorer.restore("WE TOOK A NEW ROAD TO NEW YORK, TO ZED")
+  expect restored.text == "We took a new road to New York, to zed"
+  expect restored.marked() == "We took a new road to New York, to [zed?]"
+}
+
 test "the glossaries in README.md work as shown" {
   var restorer = taught(["So we may go in June, and we may pay the bill."], "Bill Young\nIBM\nMay")
   text = "WE MAY PAY BILL YOUNG'S IBM BILL IN MAY."
