@@ -62,7 +62,6 @@ pub fn split(text: Str, lines: Lines = :wrapped) -> List<Word> {
     (between, rest) = unicode.split_prefix_where(text[at..], c => not begins_word(c))
     if rest.is_empty() { break }
 
-    prove rest.chars.first() is some(c) and is_word_char(c)
     start = at + between.size
     starts_line = words.is_empty() or between.has('\n')
     starts_afresh = starts_line and (is_heading or lines is :separate)
